@@ -1,0 +1,35 @@
+// Who the caller is, and what they may do.
+import codec
+import error
+import server/auth
+import server/config
+import server/http
+import server/saved_state
+import ./state { database, State }
+
+pub const employee_role = 0
+pub const auditor_role = 1
+pub const administrator_role = 2
+
+pub type Caller = http.SignedIn<Text>
+pub type Administrator = http.Staff<Text>
+
+// Administrators come from a setting, and everyone else from the store. A person's name can't have
+// a colon, so an administrator is never taken for a person, and holds no access.
+pub fn sign_in(administrators: config.Tokens, request: http.SignInRequest) -> auth.SignIn<Text> {
+  if auth.verify_token(request.bearer(), administrators) is some(proof) {
+    return auth.by_proof_lookup(proof, known => :found("admin:{known.id}", administrator_role))
+  }
+
+  auth.by_hash(request.bearer(), hash => {
+    found = database.state().people.find(it => it.token_hash, codec.hex(hash))
+    (name, person) = found else return :unknown
+    :found(name, if person.is_auditor { auditor_role } else { employee_role })
+  })
+}
+
+// A token can be withdrawn while a request that used it waits for its turn to write.
+pub fn check_still_signed_in(state: State, user: saved_state.AppUser) {
+  hash = user.key_hash else return
+  if state.people.get(user.id)?.token_hash != hash { fail error.new(401, code: "token_revoked") }
+}
