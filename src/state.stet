@@ -1,5 +1,6 @@
 // The stored data. Rows are kept in memory, and each change is synced to disk before its response
 // is sent.
+import error
 import server/saved_state { Tx }
 import server/store
 import ./access
@@ -32,6 +33,10 @@ pub type State {
 pub State is store.Tables
 
 pub const database = saved_state.Database<State>.new()
+
+pub fn State.check_person(self, name: Str) {
+  if not @people.has(name) { fail error.not_found("nobody has that name") }
+}
 
 pub State is saved_state.Stored {
   fn check_caller(self, user: saved_state.AppUser, _now: Moment) {

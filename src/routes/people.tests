@@ -1,4 +1,4 @@
-import server/scenarios { anonymous, count_writes_containing, kill, start }
+import server/scenarios { anonymous, as_user, count_writes_containing, kill, start }
 import ../company { administrator, hire, with_server }
 
 with scenarios
@@ -32,5 +32,29 @@ test "a token is never written to disk" {
     client = administrator().with_header("idempotency-key", "first")
     token = client.post("/people", `{"name":"annabel"}`).text_at("token")
     expect count_writes_containing("annabel") > 0 and count_writes_containing(token) == 0
+  })
+}
+
+test "a token stops working once it's replaced or withdrawn" {
+  with_server(() => {
+    first = hire("ann")
+    second = as_user("ann").with_login(administrator().post("/people/ann/token", ""))
+    expect first.get("/people").status() == 401 and second.get("/people").status() == 200
+    expect administrator().delete("/people/ann/token").status() == 204
+    expect second.get("/people").status() == 401
+    expect administrator().post("/people/nobody/token", "").status() == 404
+  })
+}
+
+test "people are listed in pages, with their current roles" {
+  with_server(() => {
+    (ann, _, _) = (hire("ann"), hire("bo"), hire("cy"))
+    expect ann.put("/people/ann/role", `{"is_auditor":true}`).status() == 403
+    expect administrator().put("/people/cy/role", `{"is_auditor":true}`).status() == 200
+
+    first = ann.get("/people?limit=2")
+    expect first.int_at("items.size") == 2
+    expect ann.get("/people?from={first.text_at("next")}").body
+      == `{"items":[{"name":"cy","is_auditor":true}],"next":null}`
   })
 }
