@@ -5,6 +5,7 @@ import server/auth
 import server/config
 import server/http
 import server/saved_state
+import server/verbs
 import ./state { database, State }
 
 pub const employee_role = 0
@@ -12,6 +13,7 @@ pub const auditor_role = 1
 pub const administrator_role = 2
 
 pub type Caller = http.SignedIn<Text>
+pub type Auditor = verbs.HasRole<Text, auditor_role>  // An administrator passes too.
 pub type Administrator = http.Staff<Text>
 
 // Administrators come from a setting, and everyone else from the store. A person's name can't have

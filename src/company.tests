@@ -1,7 +1,7 @@
 // Helpers for the tests that run the real server on a simulated network, disk and clock. A scene
 // starts on 2027-03-01, just after 09:00 UTC.
 import json
-import server/scenarios { TestClient, as_user }
+import server/scenarios { Reply, TestClient, as_user }
 import ./main
 
 const administrator_token = "a-token-for-the-tests-administrator"
@@ -17,4 +17,17 @@ pub fn administrator() -> TestClient {
 pub fn hire(name: Str, is_auditor: Bool = false) -> TestClient {
   body = json.object().put("name", name).put("is_auditor", is_auditor).finish()
   as_user(name).with_login(administrator().post("/people", body))
+}
+
+pub fn add_group(name: Str, members: [Str] = []) {
+  expect administrator().post("/groups", json.object().put("name", name).finish()).status() == 201
+  for member in members { expect join(member, name).status() == 204 }
+}
+
+pub fn join(member: Str, group: Str) -> Reply {
+  administrator().put("/groups/{group}/members/{member}", "")
+}
+
+pub fn leave(member: Str, group: Str) -> Reply {
+  administrator().delete("/groups/{group}/members/{member}")
 }

@@ -4,6 +4,7 @@ import error
 import server/saved_state { Tx }
 import server/store
 import ./access
+import ./history { Stamp, Tenure }
 
 // A name has one spelling, and is safe in a URL's path.
 pub type Name = Text
@@ -26,13 +27,52 @@ pub PersonIndexes is store.Indexes<Text, Person> {
   }
 }
 
+pub data Group { created: Stamp }
+
+// A member, its group, and how many times it had been in that group before.
+pub type MembershipKey = (Text, Text, Int)
+
+pub data MembershipIndexes { group: store.Index<Text> }
+
+pub MembershipIndexes is store.Indexes<MembershipKey, Tenure> {
+  fn add_keys(edit self, key: MembershipKey, _tenure: Tenure) { @group.add(key.1) }
+}
+
 pub type State {
+  pub readonly last_change_at: Moment = Moment.epoch(),
   pub people: store.Table<Text, Person, store.InMemory, PersonIndexes> = store.Table(),
+  pub groups: store.Table<Text, Group> = store.Table(),
+  pub memberships: store.Table<MembershipKey, Tenure, store.InMemory, MembershipIndexes> =
+    store.Table(),
 }
 
 pub State is store.Tables
 
 pub const database = saved_state.Database<State>.new()
+
+// Each change is dated later than the one before, even if the clock stands still or is set back.
+// Otherwise a change could alter the past, or bring back access that had ended.
+pub fn State.begin_change(edit self, tx: Tx) -> Stamp {
+  @last_change_at = max(tx.now, @last_change_at + 1us)
+  Stamp { by: tx.user_id, at: @last_change_at }
+}
+
+// People and groups share one set of names.
+pub fn State.check_name_is_free(self, name: Str) {
+  if @people.has(name) or @groups.has(name) {
+    fail error.conflict("a person or a group has that name", code: "name_taken")
+  }
+}
+
+pub fn State.check_party(self, name: Str) {
+  if not (@people.has(name) or @groups.has(name)) {
+    fail error.not_found("no person or group has that name")
+  }
+}
+
+pub fn State.check_group(self, name: Str) {
+  if not @groups.has(name) { fail error.not_found("no group has that name") }
+}
 
 pub fn State.check_person(self, name: Str) {
   if not @people.has(name) { fail error.not_found("nobody has that name") }
@@ -46,12 +86,23 @@ pub State is saved_state.Stored {
   // This runs after every change, whichever route made it. If a rule is broken, nothing is saved.
   fn rules(before: State, after: State, edit tx: Tx) {
     // A new table won't compile until it's listed here.
-    State { people } = after
+    State { last_change_at, people, groups, memberships } = after
+    stamp = Stamp { by: tx.user_id, at: last_change_at }
 
     is_setup_unchanged = people.all_changes(before.people, (_, _, _) => false)
+      and groups.all_changes(before.groups, (_, _, _) => false)
+      and memberships.all_changes(before.memberships, (_, _, _) => false)
     tx.guard_rule(
       "only an administrator changes the setup",
       tx.role == access.administrator_role or is_setup_unchanged,
     )
+
+    is_later = last_change_at > before.last_change_at and last_change_at >= tx.now
+    is_past_kept = last_change_at >= before.last_change_at
+      and memberships.all_changes(before.memberships, (_, was, now) => {
+        is_later and history.is_tenure_step(was, now, stamp)
+      })
+
+    tx.guard_rule("the past never changes", is_past_kept)
   }
 }

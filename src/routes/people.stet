@@ -1,6 +1,5 @@
 // People, and the tokens that they sign in with.
 import codec
-import error
 import json { Json }
 import server/auth
 import server/http { Request, Response }
@@ -23,10 +22,7 @@ data PersonView is Json { name: Text, is_auditor: Bool }
 fn add(caller: Administrator, request: Request, new: NewPerson) -> Response {
   token = auth.new_token()
   database.write(request, caller, (state, _) => {
-    if state.people.has(new.name) {
-      fail error.conflict("that name is in use", code: "name_taken")
-    }
-
+    state.check_name_is_free(new.name)
     person = Person { is_auditor: new.is_auditor, token_hash: codec.hex(token.hash) }
     state.people.insert(new.name, person)
     view = PersonView { name: new.name, is_auditor: new.is_auditor }

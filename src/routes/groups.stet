@@ -1,0 +1,65 @@
+// Groups, and their members.
+import json { Json }
+import server/http { Request, Response }
+import server/verbs { Verbs }
+import ../access { Administrator, Auditor, Caller }
+import ../groups
+import ../state { database, Group, Name }
+import ./paging { Listing, Wanted }
+
+pub fn add_routes(edit router: http.Router<Text>) {
+  router.write("POST /groups", add)
+  router.read("GET /groups", list)
+  router.read("GET /groups/:group/members", list_members)
+  router.write("PUT /groups/:group/members/:member", add_member)
+  router.write("DELETE /groups/:group/members/:member", remove_member)
+}
+
+data NewGroup is Json { name: Name }
+data GroupView is Json { name: Text }
+
+fn add(caller: Administrator, request: Request, new: NewGroup) -> Response {
+  database.write(request, caller, (state, tx) => {
+    state.check_name_is_free(new.name)
+    state.groups.insert(new.name, Group { created: state.begin_change(tx) })
+    http.json_of(201, GroupView { name: new.name })
+  })
+}
+
+fn list(_: Caller, request: Request, wanted: Wanted) -> Listing<GroupView> {
+  database.read(request, state => {
+    page = state.groups.all().page(wanted.from, wanted.limit, (name, _) => GroupView { name })
+    paging.listing(page)
+  })
+}
+
+data MemberView is Json { name: Text, is_group: Bool, since: Moment, added_by: Text }
+
+fn list_members(_: Auditor, request: Request, group: Name, wanted: Wanted) -> Listing<MemberView> {
+  database.read(request, state => {
+    state.check_group(group)
+    rows = state.memberships.all_with_key(it => it.group, group)
+    paging.listing(rows.page(wanted.from, wanted.limit, ((name, _, _), tenure) => {
+      if tenure.end is not none { return none }
+      is_group = state.groups.has(name)
+      MemberView { name, is_group, since: tenure.start.at, added_by: tenure.start.by }
+    }))
+  })
+}
+
+fn add_member(caller: Administrator, request: Request, group: Name, member: Name) -> Response {
+  database.write(request, caller, (state, tx) => {
+    stamp = state.begin_change(tx)
+    groups.join(edit state, member, group, stamp)
+    http.empty(204)
+  })
+}
+
+fn remove_member(caller: Administrator, request: Request, group: Name, member: Name) -> Response {
+  database.write(request, caller, (state, tx) => {
+    tx.allow_when_full()
+    stamp = state.begin_change(tx)
+    groups.leave(edit state, member, group, stamp)
+    http.empty(204)
+  })
+}
