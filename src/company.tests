@@ -31,3 +31,8 @@ pub fn join(member: Str, group: Str) -> Reply {
 pub fn leave(member: Str, group: Str) -> Reply {
   administrator().delete("/groups/{group}/members/{member}")
 }
+
+pub fn add_entitlement(name: Str, owners: List<Text>) {
+  body = json.object().put("name", name).put("owners", owners).finish()
+  expect administrator().post("/entitlements", body).status() == 201
+}

@@ -7,6 +7,7 @@ import server/config
 import server/http
 import server/saved_state
 import ./access
+import ./routes/entitlements
 import ./routes/groups
 import ./routes/people
 import ./state { database }
@@ -14,6 +15,7 @@ import ./state { database }
 fn add_routes(edit router: http.Router<Text>) {
   people.add_routes(edit router)
   groups.add_routes(edit router)
+  entitlements.add_routes(edit router)
   router.health("/healthz", () => true)
 }
 

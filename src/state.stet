@@ -4,7 +4,7 @@ import error
 import server/saved_state { Tx }
 import server/store
 import ./access
-import ./history { Stamp, Tenure }
+import ./history { Stamp, Tenures }
 
 // A name has one spelling, and is safe in a URL's path.
 pub type Name = Text
@@ -29,21 +29,17 @@ pub PersonIndexes is store.Indexes<Text, Person> {
 
 pub data Group { created: Stamp }
 
-// A member, its group, and how many times it had been in that group before.
-pub type MembershipKey = (Text, Text, Int)
+pub type Description = Text where it.size <= 1_000
 
-pub data MembershipIndexes { group: store.Index<Text> }
-
-pub MembershipIndexes is store.Indexes<MembershipKey, Tenure> {
-  fn add_keys(edit self, key: MembershipKey, _tenure: Tenure) { @group.add(key.1) }
-}
+pub data Entitlement { description: Description, created: Stamp }
 
 pub type State {
   pub readonly last_change_at: Moment = Moment.epoch(),
   pub people: store.Table<Text, Person, store.InMemory, PersonIndexes> = store.Table(),
   pub groups: store.Table<Text, Group> = store.Table(),
-  pub memberships: store.Table<MembershipKey, Tenure, store.InMemory, MembershipIndexes> =
-    store.Table(),
+  pub memberships: Tenures = store.Table(),  // by member and group
+  pub entitlements: store.Table<Text, Entitlement> = store.Table(),
+  pub ownerships: Tenures = store.Table(),  // by person and entitlement
 }
 
 pub State is store.Tables
@@ -74,6 +70,10 @@ pub fn State.check_group(self, name: Str) {
   if not @groups.has(name) { fail error.not_found("no group has that name") }
 }
 
+pub fn State.check_entitlement(self, name: Str) {
+  if not @entitlements.has(name) { fail error.not_found("no entitlement has that name") }
+}
+
 pub fn State.check_person(self, name: Str) {
   if not @people.has(name) { fail error.not_found("nobody has that name") }
 }
@@ -86,12 +86,14 @@ pub State is saved_state.Stored {
   // This runs after every change, whichever route made it. If a rule is broken, nothing is saved.
   fn rules(before: State, after: State, edit tx: Tx) {
     // A new table won't compile until it's listed here.
-    State { last_change_at, people, groups, memberships } = after
+    State { last_change_at, people, groups, memberships, entitlements, ownerships } = after
     stamp = Stamp { by: tx.user_id, at: last_change_at }
 
     is_setup_unchanged = people.all_changes(before.people, (_, _, _) => false)
       and groups.all_changes(before.groups, (_, _, _) => false)
       and memberships.all_changes(before.memberships, (_, _, _) => false)
+      and entitlements.all_changes(before.entitlements, (_, _, _) => false)
+      and ownerships.all_changes(before.ownerships, (_, _, _) => false)
     tx.guard_rule(
       "only an administrator changes the setup",
       tx.role == access.administrator_role or is_setup_unchanged,
@@ -100,6 +102,9 @@ pub State is saved_state.Stored {
     is_later = last_change_at > before.last_change_at and last_change_at >= tx.now
     is_past_kept = last_change_at >= before.last_change_at
       and memberships.all_changes(before.memberships, (_, was, now) => {
+        is_later and history.is_tenure_step(was, now, stamp)
+      })
+      and ownerships.all_changes(before.ownerships, (_, was, now) => {
         is_later and history.is_tenure_step(was, now, stamp)
       })
 

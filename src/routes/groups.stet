@@ -38,7 +38,7 @@ data MemberView is Json { name: Text, is_group: Bool, since: Moment, added_by: T
 fn list_members(_: Auditor, request: Request, group: Name, wanted: Wanted) -> Listing<MemberView> {
   database.read(request, state => {
     state.check_group(group)
-    rows = state.memberships.all_with_key(it => it.group, group)
+    rows = state.memberships.all_with_key(it => it.place, group)
     paging.listing(rows.page(wanted.from, wanted.limit, ((name, _, _), tenure) => {
       if tenure.end is not none { return none }
       is_group = state.groups.has(name)

@@ -1,0 +1,76 @@
+// Entitlements, and their owners.
+import error
+import json { Json }
+import server/http { Request, Response }
+import server/verbs { Verbs }
+import ../access { Administrator, Caller }
+import ../history
+import ../state { database, Description, Entitlement, Name, State }
+import ./paging { Listing, Wanted }
+
+pub fn add_routes(edit router: http.Router<Text>) {
+  router.write("POST /entitlements", add)
+  router.read("GET /entitlements", list)
+  router.write("PUT /entitlements/:entitlement/owners/:person", add_owner)
+  router.write("DELETE /entitlements/:entitlement/owners/:person", remove_owner)
+}
+
+data NewEntitlement is Json { name: Name, description: Description = "", owners: List<Name> = [] }
+data EntitlementView is Json { name: Text, description: Text, owners: List<Text> }
+
+fn view(state: State, name: Str, entitlement: Entitlement) -> EntitlementView {
+  owners = history.seated_in(state.ownerships, name, state.last_change_at)
+  EntitlementView { name, description: entitlement.description, owners }
+}
+
+fn add(caller: Administrator, request: Request, new: NewEntitlement) -> Response {
+  database.write(request, caller, (state, tx) => {
+    if state.entitlements.has(new.name) {
+      fail error.conflict("an entitlement has that name", code: "name_taken")
+    }
+
+    stamp = state.begin_change(tx)
+    entitlement = Entitlement { description: new.description, created: stamp }
+    state.entitlements.insert(new.name, entitlement)
+    for owner in new.owners {
+      state.check_person(owner)
+      history.begin_tenure(edit state.ownerships, owner, new.name, stamp)
+    }
+
+    http.json_of(201, view(state, new.name, entitlement))
+  })
+}
+
+fn list(_: Caller, request: Request, wanted: Wanted) -> Listing<EntitlementView> {
+  database.read(request, state => {
+    rows = state.entitlements.all()
+    paging.listing(rows.page(wanted.from, wanted.limit, (name, row) => view(state, name, row)))
+  })
+}
+
+fn add_owner(caller: Administrator, request: Request, entitlement: Name, person: Name) -> Response {
+  database.write(request, caller, (state, tx) => {
+    state.check_entitlement(entitlement)
+    state.check_person(person)
+    stamp = state.begin_change(tx)
+    history.begin_tenure(edit state.ownerships, person, entitlement, stamp)
+    http.empty(204)
+  })
+}
+
+fn remove_owner(
+  caller: Administrator,
+  request: Request,
+  entitlement: Name,
+  person: Name,
+) -> Response {
+  database.write(request, caller, (state, tx) => {
+    tx.allow_when_full()
+    stamp = state.begin_change(tx)
+    if not history.end_tenure(edit state.ownerships, person, entitlement, stamp) {
+      fail error.not_found("that isn't an owner of the entitlement")
+    }
+
+    http.empty(204)
+  })
+}
