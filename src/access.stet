@@ -6,7 +6,9 @@ import server/config
 import server/http
 import server/saved_state
 import server/verbs
-import ./state { database, State }
+import ./grants
+import ./groups
+import ./state { database, Grant, State }
 
 pub const employee_role = 0
 pub const auditor_role = 1
@@ -34,4 +36,32 @@ pub fn sign_in(administrators: config.Tokens, request: http.SignInRequest) -> au
 pub fn check_still_signed_in(state: State, user: saved_state.AppUser) {
   hash = user.key_hash else return
   if state.people.get(user.id)?.token_hash != hash { fail error.new(401, code: "token_revoked") }
+}
+
+fn may_audit(caller: Caller) -> Bool { caller.role >= auditor_role }
+
+pub fn permit_asking_about(caller: Caller, person: Str) {
+  claim succeeds == (caller.id == person or caller.role >= auditor_role)
+
+  if caller.id != person and not may_audit(caller) {
+    fail error.forbidden("only an auditor can ask about someone else", code: "not_allowed")
+  }
+}
+
+pub fn permit_listing_grants(state: State, caller: Caller, entitlement: Str, now: Moment) {
+  if not (may_audit(caller) or grants.is_owner(state, caller.id, entitlement, now)) {
+    fail error.forbidden("only an owner or an auditor can list these", code: "not_allowed")
+  }
+}
+
+// A grant that the caller has nothing to do with gets 404, as if it didn't exist.
+pub fn visible_grant(state: State, caller: Caller, id: Str, now: Moment) -> Grant {
+  grant = error.found(state.grants.get(id))
+  is_visible = may_audit(caller)
+    or grant.made.by == caller.id
+    or grants.is_owner(state, caller.id, grant.entitlement, now)
+    or (grant.is_live(now) and groups.above(state, [caller.id], now).has(grant.holder))
+    or grant.holder == caller.id
+  if not is_visible { fail error.not_found() }
+  grant
 }

@@ -36,3 +36,32 @@ pub fn add_entitlement(name: Str, owners: List<Text>) {
   body = json.object().put("name", name).put("owners", owners).finish()
   expect administrator().post("/entitlements", body).status() == 201
 }
+
+// These are the first moments of those months in 2027.
+pub const april = "2027-04-01T00:00:00.000Z"
+pub const may = "2027-05-01T00:00:00.000Z"
+pub const june = "2027-06-01T00:00:00.000Z"
+
+pub fn offer(
+  from: TestClient,
+  entitlement: Str,
+  to: Str,
+  until: Str,
+  may_delegate: Bool = false,
+) -> Reply {
+  body = json.object().put("entitlement", entitlement).put("to", to).put("expires_at", until)
+  from.post("/grants", body.put("may_delegate", may_delegate).finish())
+}
+
+// Makes a grant that has to be accepted, and returns its id.
+pub fn give(
+  from: TestClient,
+  entitlement: Str,
+  to: Str,
+  until: Str,
+  may_delegate: Bool = false,
+) -> Text {
+  reply = offer(from, entitlement, to, until, may_delegate)
+  expect reply.status() == 201
+  reply.text_at("id")
+}

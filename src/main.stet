@@ -8,6 +8,7 @@ import server/http
 import server/saved_state
 import ./access
 import ./routes/entitlements
+import ./routes/grants
 import ./routes/groups
 import ./routes/people
 import ./state { database }
@@ -16,6 +17,7 @@ fn add_routes(edit router: http.Router<Text>) {
   people.add_routes(edit router)
   groups.add_routes(edit router)
   entitlements.add_routes(edit router)
+  grants.add_routes(edit router)
   router.health("/healthz", () => true)
 }
 

@@ -4,6 +4,7 @@ import error
 import server/saved_state { Tx }
 import server/store
 import ./access
+import ./grants as granting
 import ./history { Stamp, Tenures }
 
 // A name has one spelling, and is safe in a URL's path.
@@ -33,6 +34,35 @@ pub type Description = Text where it.size <= 1_000
 
 pub data Entitlement { description: Description, created: Stamp }
 
+// `made.by` is the grantor, and the holder is a person or a group.
+pub data Grant {
+  entitlement: Text,
+  holder: Text,
+  may_delegate: Bool,
+  made: Stamp,
+  expires_at: Moment,
+}
+
+pub fn Grant.ends_at(self) -> Moment { @expires_at }
+pub fn Grant.is_live(self, at: Moment) -> Bool { @made.at <= at < @ends_at() }
+
+// The indexes that have the end in them let a search skip the grants that are over.
+pub data GrantIndexes {
+  grantor: store.Index<Text>,
+  entitlement: store.Index<Text>,
+  holder_and_end: store.Index<(Text, Moment)>,
+  entitlement_and_end: store.Index<(Text, Moment)>,
+}
+
+pub GrantIndexes is store.Indexes<Text, Grant> {
+  fn add_keys(edit self, _id: Text, grant: Grant) {
+    @grantor.add(grant.made.by)
+    @entitlement.add(grant.entitlement)
+    @holder_and_end.add((grant.holder, grant.ends_at()))
+    @entitlement_and_end.add((grant.entitlement, grant.ends_at()))
+  }
+}
+
 pub type State {
   pub readonly last_change_at: Moment = Moment.epoch(),
   pub people: store.Table<Text, Person, store.InMemory, PersonIndexes> = store.Table(),
@@ -40,6 +70,7 @@ pub type State {
   pub memberships: Tenures = store.Table(),  // by member and group
   pub entitlements: store.Table<Text, Entitlement> = store.Table(),
   pub ownerships: Tenures = store.Table(),  // by person and entitlement
+  pub grants: store.Table<Text, Grant, store.InMemory, GrantIndexes> = store.Table(),
 }
 
 pub State is store.Tables
@@ -52,6 +83,9 @@ pub fn State.begin_change(edit self, tx: Tx) -> Stamp {
   @last_change_at = max(tx.now, @last_change_at + 1us)
   Stamp { by: tx.user_id, at: @last_change_at }
 }
+
+// The present moment for a read, which is never before the latest change.
+pub fn State.now(self, clock: Moment) -> Moment { max(clock, @last_change_at) }
 
 // People and groups share one set of names.
 pub fn State.check_name_is_free(self, name: Str) {
@@ -86,7 +120,7 @@ pub State is saved_state.Stored {
   // This runs after every change, whichever route made it. If a rule is broken, nothing is saved.
   fn rules(before: State, after: State, edit tx: Tx) {
     // A new table won't compile until it's listed here.
-    State { last_change_at, people, groups, memberships, entitlements, ownerships } = after
+    State { last_change_at, people, groups, memberships, entitlements, ownerships, grants } = after
     stamp = Stamp { by: tx.user_id, at: last_change_at }
 
     is_setup_unchanged = people.all_changes(before.people, (_, _, _) => false)
@@ -107,7 +141,16 @@ pub State is saved_state.Stored {
       and ownerships.all_changes(before.ownerships, (_, was, now) => {
         is_later and history.is_tenure_step(was, now, stamp)
       })
+      and grants.all_changes(before.grants, (_, was, now) => {
+        is_later and was is none and now?.made == stamp
+      })
 
     tx.guard_rule("the past never changes", is_past_kept)
+
+    is_within_source = grants.all_changes(before.grants, (_, was, now) => {
+      was is not none or (now is some(grant) and granting.is_within_source(before, grant))
+    })
+
+    tx.guard_rule("a new grant doesn't outlast or exceed its source", is_within_source)
   }
 }

@@ -1,0 +1,54 @@
+// Handing out access, and finding who has it.
+//
+// Every live grant has a chain of sources back to an owner, and none of them ends before it does.
+// So access expires with no work to do, and a grant that's live needs no further test.
+import error
+import ./groups
+import ./history
+import ./state { Grant, State }
+
+// The live grants that were made to this party itself, by id.
+pub fn made_to(state: State, party: Str, at: Moment) -> List<(Text, Grant)> {
+  rows = state.grants.all_by(it => it.holder_and_end).under(party).after((party, at))
+  rows.to_list().filter(((_, grant)) => grant.is_live(at))
+}
+
+// The live grants that reach a party, directly or through its groups.
+pub fn reaching(state: State, party: Str, at: Moment) -> List<(Text, Grant)> {
+  groups.above(state, [party], at).keys().flat_map(holder => made_to(state, holder, at))
+}
+
+pub fn is_owner(state: State, person: Str, entitlement: Str, at: Moment) -> Bool {
+  history.tenure_at(state.ownerships, person, entitlement, at) is not none
+}
+
+// How long these grants let their holder delegate the entitlement, if they do at all.
+pub fn may_delegate_until(held: [(Text, Grant)], entitlement: Str) -> Moment? {
+  sources = held.filter(((_, grant)) => grant.may_delegate and grant.entitlement == entitlement)
+  sources.map(((_, grant)) => grant.ends_at()).max()
+}
+
+fn check_source(state: State, grant: Grant) {
+  if is_owner(state, grant.made.by, grant.entitlement, grant.made.at) { return }
+  limit = may_delegate_until(reaching(state, grant.made.by, grant.made.at), grant.entitlement)
+    else fail error.forbidden("you have no right to grant that", code: "no_source")
+  if grant.ends_at() > limit {
+    fail error.new(422, "your right to grant that ends at {limit}", code: "outlasts_source")
+  }
+}
+
+pub fn is_within_source(state: State, grant: Grant) -> Bool {
+  check_source(state, grant) catch _ { return false }
+  true
+}
+
+pub fn give(edit state: State, id: Str, grant: Grant) {
+  state.check_entitlement(grant.entitlement)
+  state.check_party(grant.holder)
+  if grant.expires_at <= grant.made.at {
+    fail error.new(422, "the expiry has already passed", code: "already_expired")
+  }
+
+  check_source(state, grant)
+  state.grants.insert(id, grant)
+}
