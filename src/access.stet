@@ -65,3 +65,16 @@ pub fn visible_grant(state: State, caller: Caller, id: Str, now: Moment) -> Gran
   if not is_visible { fail error.not_found() }
   grant
 }
+
+pub fn permit_revoking(state: State, caller: Caller, id: Str, now: Moment) {
+  grant = visible_grant(state, caller, id, now)
+  may_revoke = caller.role == administrator_role
+    or grant.made.by == caller.id
+    or grants.is_owner(state, caller.id, grant.entitlement, now)
+  if not may_revoke {
+    fail error.forbidden(
+      "only its grantor, an owner or an administrator can revoke a grant",
+      code: "not_allowed",
+    )
+  }
+}

@@ -65,3 +65,7 @@ pub fn give(
   expect reply.status() == 201
   reply.text_at("id")
 }
+
+pub fn revoke(by: TestClient, id: Str) -> Reply { by.post("/grants/{id}/revoke", "") }
+
+pub fn status_of(id: Str) -> Text { administrator().get("/grants/{id}").text_at("status") }

@@ -18,6 +18,11 @@ pub fn reaching(state: State, party: Str, at: Moment) -> List<(Text, Grant)> {
   groups.above(state, [party], at).keys().flat_map(holder => made_to(state, holder, at))
 }
 
+pub fn of_entitlement(state: State, entitlement: Str, at: Moment) -> List<(Text, Grant)> {
+  rows = state.grants.all_by(it => it.entitlement_and_end).under(entitlement)
+  rows.after((entitlement, at)).to_list().filter(((_, grant)) => grant.is_live(at))
+}
+
 pub fn is_owner(state: State, person: Str, entitlement: Str, at: Moment) -> Bool {
   history.tenure_at(state.ownerships, person, entitlement, at) is not none
 }

@@ -19,9 +19,3 @@ pub fn join(edit state: State, member: Str, group: Str, stamp: Stamp) {
 
   history.begin_tenure(edit state.memberships, member, group, stamp)
 }
-
-pub fn leave(edit state: State, member: Str, group: Str, stamp: Stamp) {
-  if not history.end_tenure(edit state.memberships, member, group, stamp) {
-    fail error.not_found("that isn't a member of the group")
-  }
-}

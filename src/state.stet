@@ -6,6 +6,7 @@ import server/store
 import ./access
 import ./grants as granting
 import ./history { Stamp, Tenures }
+import ./revocation
 
 // A name has one spelling, and is safe in a URL's path.
 pub type Name = Text
@@ -34,6 +35,15 @@ pub type Description = Text where it.size <= 1_000
 
 pub data Entitlement { description: Description, created: Stamp }
 
+pub type Cause =
+  | revoked
+  | source_revoked(grant: Text)
+  | member_removed(member: Text, group: Text)
+  | owner_removed(person: Text)
+
+// A change that brought a grant's end forward.
+pub data Cut { made: Stamp, ends_at: Moment, cause: Cause }
+
 // `made.by` is the grantor, and the holder is a person or a group.
 pub data Grant {
   entitlement: Text,
@@ -41,10 +51,32 @@ pub data Grant {
   may_delegate: Bool,
   made: Stamp,
   expires_at: Moment,
+  cuts: List<Cut> = [],
 }
 
-pub fn Grant.ends_at(self) -> Moment { @expires_at }
+pub fn Grant.ends_at(self) -> Moment { @cuts.last()?.ends_at else @expires_at }
 pub fn Grant.is_live(self, at: Moment) -> Bool { @made.at <= at < @ends_at() }
+
+// Whether a change made with `stamp` may edit a grant like this. It may make one, or bring its end
+// forward as far as that moment, and nothing else.
+fn is_grant_step(before: Grant?, after: Grant?, stamp: Stamp) -> Bool {
+  // No such step alters the answer about any earlier moment.
+  claim every at: Moment {
+    if result and at < stamp.at {
+      (before is some(was) and was.is_live(at)) == (after is some(now) and now.is_live(at))
+    }
+  }
+
+  // Nor does it make a grant last longer, or bring one back.
+  claim if result and before is some(was) { after is some(now) and now.ends_at() < was.ends_at() }
+
+  now = after else return false
+  was = before else return now.made == stamp and now.cuts.is_empty()
+  cut = now.cuts.last() else return false
+  cut.made == stamp
+    and stamp.at <= cut.ends_at < was.ends_at()
+    and now == Grant { ..was, cuts: was.cuts + [cut] }
+}
 
 // The indexes that have the end in them let a search skip the grants that are over.
 pub data GrantIndexes {
@@ -142,7 +174,7 @@ pub State is saved_state.Stored {
         is_later and history.is_tenure_step(was, now, stamp)
       })
       and grants.all_changes(before.grants, (_, was, now) => {
-        is_later and was is none and now?.made == stamp
+        is_later and is_grant_step(was, now, stamp)
       })
 
     tx.guard_rule("the past never changes", is_past_kept)
@@ -152,5 +184,35 @@ pub State is saved_state.Stored {
     })
 
     tx.guard_rule("a new grant doesn't outlast or exceed its source", is_within_source)
+
+    is_supported = weakened_entitlements(before, after).all(entitlement => {
+      revocation.unsupported(after, entitlement, last_change_at).is_empty()
+    })
+
+    tx.guard_rule("no grant outlasts the loss of its source", is_supported)
   }
+}
+
+// The entitlements that a change may have taken a source from.
+fn weakened_entitlements(before: State, after: State) -> Set<Text> {
+  var weakened = Set<Text>()
+  _ = after.grants.all_changes(before.grants, (_, was, _) => {
+    if was is some(grant) and grant.may_delegate { weakened.add(grant.entitlement) }
+    true
+  })
+
+  _ = after.ownerships.all_changes(before.ownerships, ((_, entitlement, _), was, _) => {
+    if was is not none { weakened.add(entitlement) }
+    true
+  })
+
+  _ = after.memberships.all_changes(before.memberships, ((_, group, _), was, _) => {
+    if was is not none {
+      weakened.add_all(revocation.delegated_through(before, group, after.last_change_at))
+    }
+
+    true
+  })
+
+  weakened
 }

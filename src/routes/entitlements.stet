@@ -5,6 +5,7 @@ import server/http { Request, Response }
 import server/verbs { Verbs }
 import ../access { Administrator, Caller }
 import ../history
+import ../revocation
 import ../state { database, Description, Entitlement, Name, State }
 import ./paging { Listing, Wanted }
 
@@ -67,10 +68,6 @@ fn remove_owner(
   database.write(request, caller, (state, tx) => {
     tx.allow_when_full()
     stamp = state.begin_change(tx)
-    if not history.end_tenure(edit state.ownerships, person, entitlement, stamp) {
-      fail error.not_found("that isn't an owner of the entitlement")
-    }
-
-    http.empty(204)
+    http.json_of(200, revocation.remove_owner(edit state, person, entitlement, stamp))
   })
 }

@@ -11,7 +11,7 @@ test "only an administrator names an entitlement's owners" {
     expect olga.put("/entitlements/pay/owners/bo", "").status() == 403
 
     expect administrator().put("/entitlements/pay/owners/bo", "").status() == 204
-    expect administrator().delete("/entitlements/pay/owners/olga").status() == 204
+    expect administrator().delete("/entitlements/pay/owners/olga").status() == 200
     expect administrator().delete("/entitlements/pay/owners/olga").status() == 404
     expect bo.get("/entitlements").json_at("items.0.owners") == `["bo"]`
   })

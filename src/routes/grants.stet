@@ -1,20 +1,49 @@
-// Making grants, and looking them up.
+// Making grants, looking them up and revoking them.
 import json { Json }
 import server/http { Request, Response }
 import server/verbs { Verbs }
 import ../access { Caller }
 import ../grants
-import ../state { database, Grant, Name }
+import ../revocation
+import ../state { Cut, database, Grant, Name }
 import ./paging { Listing, Wanted }
 
 pub fn add_routes(edit router: http.Router<Text>) {
   router.write("POST /grants", add)
   router.read("GET /grants/:id", show)
+  router.write("POST /grants/:id/revoke", revoke)
   router.read("GET /people/:person/grants", list_by_grantor)
   router.read("GET /entitlements/:entitlement/grants", list_by_entitlement)
 }
 
-type Status = active | expired
+type Status = active | expired | revoked | lost_source
+
+fn status(grant: Grant, now: Moment) -> Status {
+  if grant.is_live(now) { return :active }
+  cut = grant.cuts.last() else return :expired
+  if cut.cause is :revoked { :revoked } else { :lost_source }
+}
+
+data CutView is Json {
+  at: Moment,
+  by: Text,
+  ends_at: Moment,
+  cause: Text,
+  grant: Text? = none,
+  member: Text? = none,
+  group: Text? = none,
+  owner: Text? = none,
+}
+
+fn cut_view(cut: Cut) -> CutView {
+  revoked = CutView { at: cut.made.at, by: cut.made.by, ends_at: cut.ends_at, cause: "revoked" }
+  match cut.cause {
+    :revoked => revoked
+    :source_revoked(grant) => CutView { ..revoked, cause: "source_revoked", grant }
+    :member_removed(member, group) => CutView { ..revoked, cause: "member_removed", member, group }
+    :owner_removed(owner) => CutView { ..revoked, cause: "owner_removed", owner }
+  }
+}
 
 data GrantView is Json {
   id: Text,
@@ -24,7 +53,9 @@ data GrantView is Json {
   may_delegate: Bool,
   granted_at: Moment,
   expires_at: Moment,
+  ends_at: Moment,
   status: Status,
+  cuts: List<CutView>,
 }
 
 fn view(id: Str, grant: Grant, now: Moment) -> GrantView {
@@ -36,7 +67,9 @@ fn view(id: Str, grant: Grant, now: Moment) -> GrantView {
     may_delegate: grant.may_delegate,
     granted_at: grant.made.at,
     expires_at: grant.expires_at,
-    status: if grant.is_live(now) { :active } else { :expired },
+    ends_at: grant.ends_at(),
+    status: status(grant, now),
+    cuts: grant.cuts.map(cut_view),
   }
 }
 
@@ -68,6 +101,15 @@ fn show(caller: Caller, request: Request, id: Str) -> GrantView {
   database.read(request, state => {
     now = state.now(clock)
     view(id, access.visible_grant(state, caller, id, now), now)
+  })
+}
+
+fn revoke(caller: Caller, request: Request, id: Str) -> Response {
+  database.write(request, caller, (state, tx) => {
+    tx.allow_when_full()
+    stamp = state.begin_change(tx)
+    access.permit_revoking(state, caller, id, stamp.at)
+    http.json_of(200, revocation.revoke(edit state, id, stamp))
   })
 }
 

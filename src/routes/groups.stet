@@ -4,6 +4,7 @@ import server/http { Request, Response }
 import server/verbs { Verbs }
 import ../access { Administrator, Auditor, Caller }
 import ../groups
+import ../revocation
 import ../state { database, Group, Name }
 import ./paging { Listing, Wanted }
 
@@ -59,7 +60,6 @@ fn remove_member(caller: Administrator, request: Request, group: Name, member: N
   database.write(request, caller, (state, tx) => {
     tx.allow_when_full()
     stamp = state.begin_change(tx)
-    groups.leave(edit state, member, group, stamp)
-    http.empty(204)
+    http.json_of(200, revocation.remove_member(edit state, member, group, stamp))
   })
 }

@@ -14,7 +14,7 @@ test "a group holds people and groups, who can leave and come back" {
     expect ann.get("/groups/finance/members").status() == 403
     expect ann.get("/groups").int_at("items.size") == 2
 
-    expect leave("ann", "finance").status() == 204 and leave("ann", "finance").status() == 404
+    expect leave("ann", "finance").status() == 200 and leave("ann", "finance").status() == 404
     expect ida.get("/groups/finance/members").int_at("items.size") == 1
     expect join("ann", "finance").status() == 204
     expect ida.get("/groups/finance/members").int_at("items.size") == 2
