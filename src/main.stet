@@ -7,6 +7,7 @@ import server/config
 import server/http
 import server/saved_state
 import ./access
+import ./routes/audit
 import ./routes/entitlements
 import ./routes/grants
 import ./routes/groups
@@ -18,6 +19,7 @@ fn add_routes(edit router: http.Router<Text>) {
   groups.add_routes(edit router)
   entitlements.add_routes(edit router)
   grants.add_routes(edit router)
+  audit.add_routes(edit router)
   router.health("/healthz", () => true)
 }
 

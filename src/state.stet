@@ -55,6 +55,12 @@ pub data Grant {
 }
 
 pub fn Grant.ends_at(self) -> Moment { @cuts.last()?.ends_at else @expires_at }
+
+// When the grant was due to end, before any cuts that came after `at`.
+pub fn Grant.planned_end(self, at: Moment) -> Moment {
+  @cuts.last_where(cut => cut.made.at <= at)?.ends_at else @expires_at
+}
+
 pub fn Grant.is_live(self, at: Moment) -> Bool { @made.at <= at < @ends_at() }
 
 // Whether a change made with `stamp` may edit a grant like this. It may make one, or bring its end
