@@ -69,3 +69,7 @@ pub fn give(
 pub fn revoke(by: TestClient, id: Str) -> Reply { by.post("/grants/{id}/revoke", "") }
 
 pub fn status_of(id: Str) -> Text { administrator().get("/grants/{id}").text_at("status") }
+
+pub fn separate(one: Str, other: Str) -> Reply {
+  administrator().put("/conflicts/{one}/{other}", "")
+}

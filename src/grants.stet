@@ -3,6 +3,7 @@
 // Every live grant has a chain of sources back to an owner, and none of them ends before it does.
 // So access expires with no work to do, and a grant that's live needs no further test.
 import error
+import ./conflicts
 import ./groups
 import ./history
 import ./state { Grant, State }
@@ -28,7 +29,7 @@ pub fn is_owner(state: State, person: Str, entitlement: Str, at: Moment) -> Bool
 }
 
 // How long these grants let their holder delegate the entitlement, if they do at all.
-pub fn may_delegate_until(held: [(Text, Grant)], entitlement: Str) -> Moment? {
+fn may_delegate_until(held: [(Text, Grant)], entitlement: Str) -> Moment? {
   sources = held.filter(((_, grant)) => grant.may_delegate and grant.entitlement == entitlement)
   sources.map(((_, grant)) => grant.ends_at()).max()
 }
@@ -56,4 +57,6 @@ pub fn give(edit state: State, id: Str, grant: Grant) {
 
   check_source(state, grant)
   state.grants.insert(id, grant)
+  offenders = conflicts.offenders(state, [grant.holder], [grant.entitlement], grant.made.at)
+  conflicts.refuse_if_any(state, offenders, grant.made.at)
 }

@@ -5,7 +5,7 @@ import server/store
 // Who made a change, and when.
 pub data Stamp { by: Text, at: Moment }
 
-// One unbroken spell as a member or an owner.
+// One unbroken spell as a member, an owner or a conflict rule.
 pub data Tenure { start: Stamp, end: Stamp? = none }
 
 pub fn Tenure.covers(self, at: Moment) -> Bool {
@@ -13,7 +13,7 @@ pub fn Tenure.covers(self, at: Moment) -> Bool {
 }
 
 // Who has a seat, where, and how many spells they'd had there before. A seat is a membership of a
-// group, or the ownership of an entitlement.
+// group, or the ownership of an entitlement. A conflict rule uses the same key for its two duties.
 pub type TenureKey = (Text, Text, Int)
 
 pub data TenureIndexes { place: store.Index<Text> }

@@ -8,6 +8,7 @@ import server/http
 import server/saved_state
 import ./access
 import ./routes/audit
+import ./routes/conflicts
 import ./routes/entitlements
 import ./routes/grants
 import ./routes/groups
@@ -19,6 +20,7 @@ fn add_routes(edit router: http.Router<Text>) {
   groups.add_routes(edit router)
   entitlements.add_routes(edit router)
   grants.add_routes(edit router)
+  conflicts.add_routes(edit router)
   audit.add_routes(edit router)
   router.health("/healthz", () => true)
 }

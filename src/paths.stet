@@ -8,10 +8,9 @@ import ./state { Grant, State }
 
 pub data Membership { member: Text, group: Text, since: Moment, added_by: Text }
 
-// A grant, and the memberships that carry it from its holder down to one person. `grant` is none
-// for one that's being refused, which has no id.
+// A grant, and the memberships that carry it from its holder down to one person.
 pub data Hop is Json {
-  grant: Text?,
+  grant: Text,
   from: Text,
   to: Text,
   through: List<Membership>,

@@ -4,6 +4,7 @@ import error
 import server/saved_state { Tx }
 import server/store
 import ./access
+import ./conflicts as duties
 import ./grants as granting
 import ./history { Stamp, Tenures }
 import ./revocation
@@ -108,6 +109,7 @@ pub type State {
   pub memberships: Tenures = store.Table(),  // by member and group
   pub entitlements: store.Table<Text, Entitlement> = store.Table(),
   pub ownerships: Tenures = store.Table(),  // by person and entitlement
+  pub conflicts: Tenures = store.Table(),   // by the two entitlements, in order
   pub grants: store.Table<Text, Grant, store.InMemory, GrantIndexes> = store.Table(),
 }
 
@@ -158,7 +160,17 @@ pub State is saved_state.Stored {
   // This runs after every change, whichever route made it. If a rule is broken, nothing is saved.
   fn rules(before: State, after: State, edit tx: Tx) {
     // A new table won't compile until it's listed here.
-    State { last_change_at, people, groups, memberships, entitlements, ownerships, grants } = after
+    State {
+      last_change_at,
+      people,
+      groups,
+      memberships,
+      entitlements,
+      ownerships,
+      conflicts,
+      grants,
+    } = after
+
     stamp = Stamp { by: tx.user_id, at: last_change_at }
 
     is_setup_unchanged = people.all_changes(before.people, (_, _, _) => false)
@@ -166,6 +178,7 @@ pub State is saved_state.Stored {
       and memberships.all_changes(before.memberships, (_, _, _) => false)
       and entitlements.all_changes(before.entitlements, (_, _, _) => false)
       and ownerships.all_changes(before.ownerships, (_, _, _) => false)
+      and conflicts.all_changes(before.conflicts, (_, _, _) => false)
     tx.guard_rule(
       "only an administrator changes the setup",
       tx.role == access.administrator_role or is_setup_unchanged,
@@ -177,6 +190,9 @@ pub State is saved_state.Stored {
         is_later and history.is_tenure_step(was, now, stamp)
       })
       and ownerships.all_changes(before.ownerships, (_, was, now) => {
+        is_later and history.is_tenure_step(was, now, stamp)
+      })
+      and conflicts.all_changes(before.conflicts, (_, was, now) => {
         is_later and history.is_tenure_step(was, now, stamp)
       })
       and grants.all_changes(before.grants, (_, was, now) => {
@@ -196,6 +212,8 @@ pub State is saved_state.Stored {
     })
 
     tx.guard_rule("no grant outlasts the loss of its source", is_supported)
+
+    tx.guard_rule("nobody holds conflicting duties", causes_no_conflict(before, after))
   }
 }
 
@@ -221,4 +239,18 @@ fn weakened_entitlements(before: State, after: State) -> Set<Text> {
   })
 
   weakened
+}
+
+fn causes_no_conflict(before: State, after: State) -> Bool {
+  now = after.last_change_at
+  after.grants.all_changes(before.grants, (_, was, new) => {
+    (none, some(grant)) = (was, new) else return true
+    duties.offenders(after, [grant.holder], [grant.entitlement], now).is_empty()
+  })
+    and after.memberships.all_changes(before.memberships, ((member, group, _), was, _) => {
+      was is not none or duties.offenders_by_joining(after, member, group, now).is_empty()
+    })
+    and after.conflicts.all_changes(before.conflicts, ((duty, _, _), was, _) => {
+      was is not none or duties.offenders_holding(after, duty, now).is_empty()
+    })
 }

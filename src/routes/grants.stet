@@ -3,9 +3,11 @@ import json { Json }
 import server/http { Request, Response }
 import server/verbs { Verbs }
 import ../access { Caller }
+import ../conflicts { Refused }
 import ../grants
 import ../revocation
 import ../state { Cut, database, Grant, Name }
+import ./conflicts as conflict_routes { refusal }
 import ./paging { Listing, Wanted }
 
 pub fn add_routes(edit router: http.Router<Text>) {
@@ -91,7 +93,7 @@ fn add(caller: Caller, request: Request, new: NewGrant) -> Response {
       expires_at: new.expires_at,
     }
 
-    grants.give(edit state, id, grant)
+    grants.give(edit state, id, grant) catch Refused(why) { return refusal(why) }
     http.json_of(201, view(id, grant, grant.made.at))
   })
 }

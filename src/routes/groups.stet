@@ -3,9 +3,11 @@ import json { Json }
 import server/http { Request, Response }
 import server/verbs { Verbs }
 import ../access { Administrator, Auditor, Caller }
+import ../conflicts { Refused }
 import ../groups
 import ../revocation
 import ../state { database, Group, Name }
+import ./conflicts as conflict_routes { refusal }
 import ./paging { Listing, Wanted }
 
 pub fn add_routes(edit router: http.Router<Text>) {
@@ -51,7 +53,7 @@ fn list_members(_: Auditor, request: Request, group: Name, wanted: Wanted) -> Li
 fn add_member(caller: Administrator, request: Request, group: Name, member: Name) -> Response {
   database.write(request, caller, (state, tx) => {
     stamp = state.begin_change(tx)
-    groups.join(edit state, member, group, stamp)
+    groups.join(edit state, member, group, stamp) catch Refused(why) { return refusal(why) }
     http.empty(204)
   })
 }
