@@ -8,10 +8,13 @@ import ./groups
 import ./history
 import ./state { Grant, State }
 
-// The live grants that were made to this party itself, by id.
+pub fn ending_after(state: State, holder: Str, at: Moment) -> List<(Text, Grant)> {
+  state.grants.all_by(it => it.holder_and_end).under(holder).after((holder, at)).to_list()
+}
+
+// The live grants that were made to this party itself, each with its id.
 pub fn made_to(state: State, party: Str, at: Moment) -> List<(Text, Grant)> {
-  rows = state.grants.all_by(it => it.holder_and_end).under(party).after((party, at))
-  rows.to_list().filter(((_, grant)) => grant.is_live(at))
+  ending_after(state, party, at).filter(((_, grant)) => grant.is_live(at))
 }
 
 // The live grants that reach a party, directly or through its groups.

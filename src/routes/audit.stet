@@ -1,15 +1,19 @@
-// What someone holds, now or in the past.
+// What someone holds and why, now or in the past.
 import error
 import json { Json }
+import time
 import server/http { Request }
 import server/verbs { Verbs }
-import ../access { Caller }
+import ../access { Auditor, Caller }
 import ../paths { Holding }
+import ../reasons { Period, Reason }
 import ../state { database, Name }
+import ./paging { PageSize }
 
 pub fn add_routes(edit router: http.Router<Text>) {
   router.read("GET /me/access", show_own_access)
   router.read("GET /people/:person/access", show_access)
+  router.read("GET /people/:person/why/:entitlement", explain)
 }
 
 // An empty value is refused, so that it can't pass for a question about the present.
@@ -40,5 +44,48 @@ fn read_access(caller: Caller, request: Request, person: Str, when: When) -> Acc
     at = when.at else state.now(clock)
     check_is_past(at, state.now(clock))
     AccessView { person, at, holds: paths.holdings(state, person, at) }
+  })
+}
+
+// `on` asks about a whole day in UTC, and `at` about one moment.
+data Question { at: Moment?, on: time.Date?, from: Text = "", limit: PageSize = 50 }
+Question is http.Query { null_is_none = false }
+
+fn Question.period(self, now: Moment) -> Period {
+  if @on is some(date) {
+    if @at is not none { fail error.bad_request("send either at or on, and not both") }
+    first = date.start_of_day()
+    check_is_past(first, now)
+    return Period { first, last: min(first + 24h - 1us, now) }
+  }
+
+  at = @at else now
+  check_is_past(at, now)
+  Period { first: at, last: at }
+}
+
+data Answer { person: Text, entitlement: Text, held: Bool, reasons: List<Reason>, next: Text? }
+Answer is Json { writes_null = true }
+
+fn explain(
+  _: Auditor,
+  request: Request,
+  person: Name,
+  entitlement: Name,
+  question: Question,
+) -> Answer {
+  clock = Clock.now()
+  database.read(request, state => {
+    state.check_person(person)
+    state.check_entitlement(entitlement)
+    findings = reasons.findings(state, person, entitlement, question.period(state.now(clock)))
+    unsent = findings.filter(finding => finding.id >= question.from)
+    Answer {
+      person,
+      entitlement,
+      held: not findings.is_empty(),
+      reasons: unsent.first_items(question.limit).map(each => reasons.reason(state, person, each)),
+      next: unsent.get(question.limit)?.id,
+    }
   })
 }

@@ -1,6 +1,6 @@
 import server/scenarios { day, move_clock }
 import ../company {
-  add_entitlement, add_group, april, give, hire, june, leave, may, revoke, with_server,
+  add_entitlement, add_group, april, give, hire, join, june, leave, may, revoke, with_server,
 }
 
 with scenarios
@@ -51,5 +51,72 @@ test "past access is shown as it stood then" {
     expect bo.get("/me/access?at=2027-03-01T00:00:00Z").int_at("holds.size") == 0
     expect bo.get("/me/access?at={april}").text_at("error") == "in_the_future"
     expect bo.get("/me/access?at=").status() == 400
+  })
+}
+
+test "an auditor is shown the chain from an owner, even past a circle" {
+  with_server(() => {
+    (olga, ann, bo, ida) = (hire("olga"), hire("ann"), hire("bo"), hire("ida", is_auditor: true))
+    add_entitlement("pay", ["olga"])
+    add_group("managers", ["ann"])
+
+    // This is too short to explain the rest.
+    _ = give(olga, "pay", "bo", april, may_delegate: true)
+    root = give(olga, "pay", "managers", june, may_delegate: true)
+    to_bo = give(ann, "pay", "bo", june, may_delegate: true)
+    back = give(bo, "pay", "ann", may, may_delegate: true)
+
+    why = ida.get("/people/ann/why/pay")
+    expect why.json_at("held") == "true" and why.int_at("reasons.size") == 2
+    expect why.text_at("reasons.1.owner.person") == "olga"
+    expect why.int_at("reasons.0.chain.size") == 1 and why.int_at("reasons.1.chain.size") == 3
+    for at, id in [root, to_bo, back] { expect why.text_at("reasons.1.chain.{at}.grant") == id }
+    expect why.text_at("reasons.1.chain.0.through.0.added_by") == "admin:root"
+
+    next = ida.get("/people/ann/why/pay?limit=1").text_at("next")
+    rest = ida.get("/people/ann/why/pay?limit=1&from={next}")
+    expect rest.json_at("reasons.0.chain") == why.json_at("reasons.1.chain")
+    expect rest.json_at("next") == "null"
+    expect ida.get("/people/olga/why/pay").json_at("held") == "false"
+    expect ann.get("/people/ann/why/pay").status() == 403
+  })
+}
+
+test "a question about a date finds access that lasted only a minute of it" {
+  with_server(() => {
+    (olga, _, ida) = (hire("olga"), hire("ann"), hire("ida", is_auditor: true))
+    add_entitlement("pay", ["olga"])
+    add_group("payables")
+    id = give(olga, "pay", "payables", june)
+    move_clock(day)
+    _ = join("ann", "payables")
+    move_clock(1m)
+    _ = leave("ann", "payables")
+    move_clock(day)
+    _ = revoke(olga, id)
+    _ = join("ann", "payables")
+
+    why = ida.get("/people/ann/why/pay?on=2027-03-02")
+    expect why.text_at("reasons.0.chain.0.grant") == id
+    expect why.text_at("reasons.0.at").starts_with("2027-03-02T09:00")
+    expect ida.get("/people/ann/why/pay?at={why.text_at("reasons.0.at")}").body == why.body
+    for query in ["on=2027-03-01", "on=2027-03-03", "at=2027-03-02T09:02:00Z", "on=0001-01-01"] {
+      expect ida.get("/people/ann/why/pay?{query}").json_at("held") == "false"
+    }
+
+    expect ida.get("/people/ann/why/pay?on=2027-03-04").text_at("error") == "in_the_future"
+    expect ida.get("/people/ann/why/pay?on=2027-03-02&at=2027-03-02T00:00:00Z").status() == 400
+    expect ida.get("/people/ann/why/pay?on=2027-02-30").status() == 400
+  })
+}
+
+test "access that ends at midnight isn't held on the next day" {
+  with_server(() => {
+    (olga, _, ida) = (hire("olga"), hire("ann"), hire("ida", is_auditor: true))
+    add_entitlement("pay", ["olga"])
+    _ = give(olga, "pay", "ann", april)
+    move_clock(day * 40)
+    expect ida.get("/people/ann/why/pay?on=2027-03-31").json_at("held") == "true"
+    expect ida.get("/people/ann/why/pay?on=2027-04-01").json_at("held") == "false"
   })
 }

@@ -1,0 +1,106 @@
+// Why someone holds an entitlement, or held it in the past.
+import graph
+import json { Json }
+import ./grants
+import ./groups
+import ./history
+import ./paths { Hop, WaysDown }
+import ./state { Grant, State }
+
+// Both moments are included, and they may be the same.
+pub data Period { first: Moment, last: Moment } where first <= last
+
+// A grant that reached the person, and the first moment of the period at which it did.
+pub data Finding { id: Text, grant: Grant, at: Moment }
+
+pub data Ownership { person: Text, since: Moment, added_by: Text }
+
+// The chain starts with the owner's grant, and ends with the one that reached the person.
+pub data Reason is Json { at: Moment, owner: Ownership, chain: List<Hop> }
+
+// Each grant of the entitlement that reached the person at some moment of the period, oldest first.
+pub fn findings(state: State, person: Str, entitlement: Str, period: Period) -> List<Finding> {
+  holders = graph.reachable<Text>([person], member => {
+    spells(state, member, period).map(((group, _)) => group)
+  })
+
+  joins =
+    holders.keys().flat_map(member => spells(state, member, period)).map(((_, at)) => at).sorted()
+
+  var found = List<Finding>()
+  for holder in holders {
+    for (id, grant) in grants.ending_after(state, holder, period.first) {
+      if grant.entitlement != entitlement or grant.made.at > period.last { continue }
+
+      // A grant can only begin to reach someone when it's made, or when a membership begins.
+      start = max(period.first, grant.made.at)
+      moments = joins.filter(at => at > start)
+      at = ([start] + moments).first_where(moment => {
+        grant.is_live(moment) and groups.above(state, [person], moment).has(holder)
+      }) else continue
+
+      found.push(Finding { id, grant, at })
+    }
+  }
+
+  found.sorted_by(finding => finding.id[..])
+}
+
+// The groups that a party was directly in during the period, each with when it joined.
+fn spells(state: State, member: Str, period: Period) -> List<(Text, Moment)> {
+  state.memberships.all().under(member).to_list().filter_map((((_, group, _), tenure)) => {
+    overlaps = tenure.start.at <= period.last and tenure.covers(max(tenure.start.at, period.first))
+    if overlaps { (group, tenure.start.at) } else { none }
+  })
+}
+
+// A grant, and the person whom the search came to it from.
+data Handover { id: Text, grant: Grant, recipient: Text }
+
+// Searches back from the grant to an owner, through grants that last at least as long as it does.
+pub fn reason(state: State, person: Str, finding: Finding) -> Reason {
+  Finding { id, grant, at } = finding
+  var handed_on = Map<Text, Handover>(), seen = Set<Text>(), waiting = Deque<Text>()
+  handed_on[grant.made.by] = Handover { id, grant, recipient: person }
+  waiting.push_back(grant.made.by)
+
+  while waiting.pop_front() is some(grantor) {
+    if history.tenure_at(state.ownerships, grantor, grant.entitlement, at) is some(tenure) {
+      owner = Ownership { person: grantor, since: tenure.start.at, added_by: tenure.start.by }
+      return Reason { at, owner, chain: chain_from(state, grantor, handed_on, finding) }
+    }
+
+    for holder in groups.above(state, [grantor], at) {
+      if not seen.add(holder) { continue }
+      for (source_id, source) in grants.made_to(state, holder, at) {
+        if handed_on.has(source.made.by) or not can_support(source, grant, at) { continue }
+        handed_on[source.made.by] = Handover { id: source_id, grant: source, recipient: grantor }
+        waiting.push_back(source.made.by)
+      }
+    }
+  }
+
+  panic("every live grant has a chain back to an owner")
+}
+
+fn can_support(source: Grant, grant: Grant, at: Moment) -> Bool {
+  source.entitlement == grant.entitlement
+    and source.may_delegate
+    and source.planned_end(at) >= grant.planned_end(at)
+}
+
+fn chain_from(
+  state: State,
+  owner: Str,
+  handed_on: Map<Text, Handover>,
+  finding: Finding,
+) -> List<Hop> {
+  var chain = List<Hop>(), grantor: Text = owner
+  loop {
+    Handover { id, grant, recipient } =
+      handed_on.get(grantor) else panic("the search came this way")
+    chain.push(WaysDown(state, recipient, finding.at).hop(id, grant))
+    if id == finding.id { return chain }
+    grantor = recipient
+  }
+}
