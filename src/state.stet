@@ -115,6 +115,8 @@ pub type State {
 
 pub State is store.Tables
 
+pub fn State.new() -> State { State {} }
+
 pub const database = saved_state.Database<State>.new()
 
 // Each change is dated later than the one before, even if the clock stands still or is set back.

@@ -1,0 +1,174 @@
+// Takes random steps in both the service and the model, and compares all of their answers.
+import random { Rng }
+import server/saved_state { Tx }
+import ./conflicts { Refused }
+import ./grants
+import ./groups
+import ./history { Stamp }
+import ./model { duties, Given, Model, Outcome, people, Step, teams }
+import ./access
+import ./paths
+import ./reasons { Period, Reason }
+import ./revocation
+import ./state { Entitlement, Grant, Group, Person, State }
+
+fn moment(hour: Int) -> Moment { Moment.from_seconds(1_800_000_000) + 1h * hour }
+
+fn new_company() -> State {
+  var state = State()
+  created = Stamp { by: "admin:root", at: Moment.epoch() }
+  for name in people {
+    state.people.insert(name, Person { is_auditor: false, token_hash: none })
+  }
+
+  for name in teams { state.groups.insert(name, Group { created }) }
+  for name in duties {
+    state.entitlements.insert(name, Entitlement { description: "", created })
+  }
+
+  state
+}
+
+fn pick(edit rng: Rng, names: [Text]) -> Text { names[rng.below(names.size)] }
+
+// Most grants are of one duty and may be delegated, so that chains and circles are common.
+fn random_step(edit rng: Rng, model: Model, id: Str) -> Step {
+  duty: Text = if rng.below(2) == 0 { "pay" } else { pick(edit rng, duties) }
+  (person, party) = (pick(edit rng, people), pick(edit rng, people + teams))
+  match rng.below(24) {
+    0..=11 => {
+      (may_delegate, end) = (rng.below(4) > 0, model.hour + rng.below(7))
+      :give(Given { id, duty, from: person, to: party, may_delegate, end })
+    }
+    12..=14 => :revoke(rng.choice(model.given)?.id else "missing")
+    15..=17 => :join(party, pick(edit rng, teams))
+    18 | 19 => {
+      (member, team) = rng.choice(model.members.keys()) else (party, teams[0])
+      :leave(member, team)
+    }
+    20 => :add_owner(person, duty)
+    21 => if model.owners.size > 2 { :remove_owner(person, duty) } else { :add_owner(person, duty) }
+    22 => :separate(duty, pick(edit rng, duties))
+    else => :allow(duty, pick(edit rng, duties))
+  }
+}
+
+fn edit_for(edit state: State, step: Step, stamp: Stamp) {
+  match step {
+    :give(Given { id, duty, to, may_delegate, end, .. }) => {
+      grant = Grant {
+        entitlement: duty,
+        holder: to,
+        may_delegate,
+        made: stamp,
+        expires_at: moment(end),
+      }
+
+      grants.give(edit state, id, grant)
+    }
+    :revoke(id) => _ = revocation.revoke(edit state, id, stamp)
+    :join(member, team) => groups.join(edit state, member, team, stamp)
+    :leave(member, team) => _ = revocation.remove_member(edit state, member, team, stamp)
+    :add_owner(person, duty) => history.begin_tenure(edit state.ownerships, person, duty, stamp)
+    :remove_owner(person, duty) => _ = revocation.remove_owner(edit state, person, duty, stamp)
+    :separate(one, other) => conflicts.declare(edit state, one, other, stamp)
+    :allow(one, other) => conflicts.withdraw(edit state, one, other, stamp)
+  }
+}
+
+// As in the store, a step that fails is undone, and one that doesn't has to pass the rules.
+fn apply(edit state: State, step: Step, hour: Int) -> Outcome {
+  var after = copy state
+  var tx = if step is :give(given) {
+    saved_state.fake_tx(given.from, moment(hour))
+  } else {
+    saved_state.fake_tx("admin:root", moment(hour), access.administrator_role)
+  }
+
+  stamp = after.begin_change(tx)
+  edit_for(edit after, step, stamp) catch e {
+    return match e {
+      Refused(why) => :conflict(why.clashes.map(clash => clash.person))
+      else => :refused
+    }
+  }
+
+  saved_state.run_rules(state, after, edit tx)
+  expect tx.broken_rule is none
+  state = after
+  :done
+}
+
+// The chain has to be one that the model has too: unbroken, from an owner to the person.
+fn check_reason(reason: Reason, model: Model, person: Text, duty: Text) {
+  expect model.owners.has((reason.owner.person, duty))
+  var party = reason.owner.person
+  for at, hop in reason.chain {
+    given = model.given.first_where(each => each.id == hop.grant) else panic("it isn't in force")
+    expect (given.duty, given.from, given.to) == (duty, party, hop.to)
+    expect given.may_delegate or at == reason.chain.size - 1
+    expect hop.ends_at == moment(given.end)
+      and hop.ends_at >= reason.chain[reason.chain.size - 1].ends_at
+    party = hop.to
+    for membership in hop.through {
+      expect membership.group == party and model.members.has((membership.member, party))
+      party = membership.member
+    }
+  }
+
+  expect party == person
+}
+
+fn check_moment(state: State, model: Model, at: Moment) {
+  for person in people {
+    holdings = paths.holdings(state, person, at)
+    for duty in duties {
+      expected = model.reaching(person, duty)
+      until = holdings.first_where(holding => holding.entitlement == duty)?.until
+      expect until == expected.map(each => moment(each.end)).max()
+
+      findings = reasons.findings(state, person, duty, Period { first: at, last: at })
+      expect findings.map(each => each.id) == expected.map(each => each.id)
+      for each in findings {
+        check_reason(reasons.reason(state, person, each), model, person, duty)
+      }
+    }
+  }
+}
+
+fn check_period(state: State, past: [(Moment, Model)]) {
+  period = Period { first: past[0].0, last: past[past.size - 1].0 }
+  for person in people {
+    for duty in duties {
+      var first_held = Map<Text, Moment>()
+      for (at, model) in past {
+        for each in model.reaching(person, duty) { _ = first_held.get_or_insert(each.id, at) }
+      }
+
+      findings = reasons.findings(state, person, duty, period)
+      expect Map.of(findings, each => (each.id, each.at)) == first_held
+    }
+  }
+}
+
+test "the service agrees with the model, now and about every past moment" (seed: u64) {
+  set_time_limit(120s)
+  var rng = random.new(seed), state = new_company(), model = Model {}
+  var past = List<(Moment, Model)>()
+  for number in 0..100 {
+    if number > 0 and rng.below(15) == 0 { model.pass_an_hour() }
+    step: Step = if number < duties.size {
+      :add_owner(people[number], duties[number])
+    } else {
+      random_step(edit rng, model, number.zero_pad(3))
+    }
+
+    outcome = model.apply(step)
+    expect apply(edit state, step, model.hour) == outcome
+    if outcome is :done { past.push((state.last_change_at, model)) }
+    if outcome is :done and number % 10 == 0 { check_moment(state, model, state.last_change_at) }
+  }
+
+  for (at, then) in past { check_moment(state, then, at) }
+  for period in past.chunks(25) { check_period(state, period) }
+}
