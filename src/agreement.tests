@@ -31,14 +31,26 @@ fn new_company() -> State {
 
 fn pick(edit rng: Rng, names: [Text]) -> Text { names[rng.below(names.size)] }
 
+// Each run starts with owners, nested teams and a rule, since chance is slow to set those up.
+const opening: List<Step> = [
+  :add_owner("ann", "pay"),
+  :add_owner("ann", "order"),
+  :add_owner("bo", "audit"),
+  :join("red", "green"),
+  :join("blue", "red"),
+  :separate("order", "audit"),
+]
+
 // Most grants are of one duty and may be delegated, so that chains and circles are common.
 fn random_step(edit rng: Rng, model: Model, id: Str) -> Step {
   duty: Text = if rng.below(2) == 0 { "pay" } else { pick(edit rng, duties) }
   (person, party) = (pick(edit rng, people), pick(edit rng, people + teams))
-  match rng.below(24) {
+  match rng.below(28) {
     0..=11 => {
-      (may_delegate, end) = (rng.below(4) > 0, model.hour + rng.below(7))
-      :give(Given { id, duty, from: person, to: party, may_delegate, end })
+      (may_delegate, end) = (rng.below(4) > 0, model.hour + rng.below(9))
+      able = people.filter(each => model.may_delegate(each, duty, model.hour))
+      from = if rng.below(8) == 0 { person } else { rng.choice(able) else person }
+      :give(Given { id, duty, from, to: party, may_delegate, end })
     }
     12..=14 => :revoke(rng.choice(model.given)?.id else "missing")
     15..=17 => :join(party, pick(edit rng, teams))
@@ -49,6 +61,7 @@ fn random_step(edit rng: Rng, model: Model, id: Str) -> Step {
     20 => :add_owner(person, duty)
     21 => if model.owners.size > 2 { :remove_owner(person, duty) } else { :add_owner(person, duty) }
     22 => :separate(duty, pick(edit rng, duties))
+    23..=26 => :join(person, pick(edit rng, teams))
     else => :allow(duty, pick(edit rng, duties))
   }
 }
@@ -157,11 +170,7 @@ test "the service agrees with the model, now and about every past moment" (seed:
   var past = List<(Moment, Model)>()
   for number in 0..100 {
     if number > 0 and rng.below(15) == 0 { model.pass_an_hour() }
-    step: Step = if number < duties.size {
-      :add_owner(people[number], duties[number])
-    } else {
-      random_step(edit rng, model, number.zero_pad(3))
-    }
+    step = opening.get(number) else random_step(edit rng, model, number.zero_pad(3))
 
     outcome = model.apply(step)
     expect apply(edit state, step, model.hour) == outcome

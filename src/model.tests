@@ -38,7 +38,7 @@ pub fn Model.reaching(self, person: Text, duty: Text) -> List<Given> {
 fn Model.holds(self, person: Text, duty: Text) -> Bool { not @reaching(person, duty).is_empty() }
 
 // Whether a chain that starts at an owner will still let the person delegate during that hour.
-fn Model.may_delegate(self, person: Text, duty: Text, hour: Int) -> Bool {
+pub fn Model.may_delegate(self, person: Text, duty: Text, hour: Int) -> Bool {
   var able = people.filter(each => @owners.has((each, duty)))
   for _ in people {
     for each in people {
