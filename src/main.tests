@@ -1,0 +1,157 @@
+// Tests of the whole server: callers who race, disks that fail, and requests that are generated.
+import tasks
+import server/access_test { Customer }
+import server/request_search
+import server/scenarios { as_user, day, move_clock, power_loss, start }
+import ./company {
+  add_entitlement, add_group, administrator, give, hire, join, june, leave, may, offer, revoke,
+  separate, status_of, with_server,
+}
+
+test "of three changes that together would cause a conflict, exactly one is refused"
+    with scenarios {
+  with_server(() => {
+    (olga, _) = (hire("olga"), hire("ann"))
+    for duty in ["order", "pay"] { add_entitlement(duty, ["olga"]) }
+    add_group("buyers")
+    _ = give(olga, "order", "buyers", june)
+    statuses = simulate(only: [], () => tasks.map_index(3, number => match number {
+      0 => offer(olga, "pay", "ann", june).status()
+      1 => join("ann", "buyers").status()
+      else => separate("order", "pay").status()
+    }))
+
+    expect statuses.count(status => status == 409) == 1
+    expect statuses.count(status => status is 201 | 204) == 2
+  })
+}
+
+test "a delegation that races with the revocation of its source doesn't survive" with scenarios {
+  with_server(() => {
+    (olga, ann, bo) = (hire("olga"), hire("ann"), hire("bo"))
+    add_entitlement("pay", ["olga"])
+    root = give(olga, "pay", "ann", june, may_delegate: true)
+    replies = simulate(only: [], () => tasks.map_index(2, number => {
+      if number == 0 { revoke(olga, root) } else { offer(ann, "pay", "bo", may) }
+    }))
+
+    expect replies[0].status() == 200 and replies[1].status() is 201 | 403
+    expect bo.get("/me/access").int_at("holds.size") == 0
+  })
+}
+
+test "whatever fails, a revocation is all or nothing, and is kept once acknowledged"
+    with scenarios {
+  with_server(() => {
+    (olga, ann, bo) = (hire("olga"), hire("ann"), hire("bo"))
+    add_entitlement("pay", ["olga"])
+    root = give(olga, "pay", "ann", june, may_delegate: true)
+    circle = [give(ann, "pay", "bo", may, may_delegate: true), give(bo, "pay", "ann", may)]
+    reply = simulate(() => revoke(olga, root))
+
+    is_revoked = status_of(root) == "revoked"
+    expect is_revoked or reply.end is not :status(200)
+    for id in circle {
+      expect status_of(id) == if is_revoked { "lost_source" } else { "active" }
+    }
+  })
+}
+
+test "whatever fails, a grant that's retried with its key is made once" with scenarios {
+  with_server(() => {
+    olga = hire("olga").with_header("idempotency-key", "first")
+    add_entitlement("pay", ["olga"])
+    first = simulate(() => offer(olga, "pay", "olga", june))
+    id = give(olga, "pay", "olga", june)
+    if first.end is :status(201) { expect first.text_at("id") == id }
+    expect olga.get("/people/olga/grants").int_at("items.size") == 1
+  })
+}
+
+test "the past is the same after a power failure" with scenarios {
+  with_server(() => {
+    (olga, _, ida) = (hire("olga"), hire("ann"), hire("ida", is_auditor: true))
+    add_entitlement("pay", ["olga"])
+    add_group("payables", ["ann"])
+    id = give(olga, "pay", "payables", june)
+    move_clock(day)
+    answer = ida.get("/people/ann/why/pay?on=2027-03-01")
+    expect answer.json_at("held") == "true"
+
+    _ = (revoke(olga, id), leave("ann", "payables"))
+    power_loss()
+    start([])
+    expect ida.get("/people/ann/why/pay?on=2027-03-01").body == answer.body
+    expect ida.get("/people/ann/why/pay").json_at("held") == "false"
+  })
+}
+
+// The generated tests find each route by themselves, and copy the requests that are made here.
+fn set_up_department(name: Str) -> Customer {
+  (owner, clerk, team) = ("{name}-owner", "{name}-clerk", "{name}-team")
+  (order, pay) = ("{name}-order", "{name}-pay")
+  (owning, clerking) = (hire(owner), hire(clerk))
+  add_group(team, [clerk])
+  for duty in [order, pay] { add_entitlement(duty, [owner]) }
+  _ = separate(order, pay)
+  _ = give(owning, pay, team, june, may_delegate: true)
+  _ = revoke(clerking, give(clerking, pay, owner, may))
+  _ = give(clerking, pay, clerk, may, may_delegate: true)
+  _ = give(owning, order, owner, june)
+  auditor = hire("{name}-auditor", is_auditor: true)
+  _ = auditor.get("/people/{clerk}/why/{pay}")
+  Customer {
+    people: [owning, clerking],
+    staff: [administrator(), auditor],
+    staff_only: [
+      "POST /people", "/people/:person/role", "/people/:person/token", "/people/:person/why/*",
+      "POST /groups", "/groups/:group/*", "POST /entitlements",
+      "/entitlements/:entitlement/owners/*", "/conflicts/:one/:other",
+    ],
+  }
+}
+
+test "no sequence of requests breaks a rule or gets a 500" (seed: request_search.Seed)
+    with scenarios {
+  request_search.run(with_server, seed, set_up_department)
+}
+
+const administrators_routes = [
+  ("POST", "/people"),
+  ("PUT", "/people/ann/role"),
+  ("POST", "/people/ann/token"),
+  ("DELETE", "/people/ann/token"),
+  ("POST", "/groups"),
+  ("PUT", "/groups/team/members/ann"),
+  ("DELETE", "/groups/team/members/ann"),
+  ("POST", "/entitlements"),
+  ("PUT", "/entitlements/pay/owners/ann"),
+  ("DELETE", "/entitlements/pay/owners/ann"),
+  ("PUT", "/conflicts/order/pay"),
+  ("DELETE", "/conflicts/order/pay"),
+]
+
+test "neither an owner nor an auditor can do an administrator's work" with scenarios {
+  with_server(() => {
+    (ann, ida) = (hire("ann"), hire("ida", is_auditor: true))
+    add_group("team", ["ann"])
+    for duty in ["order", "pay"] { add_entitlement(duty, ["ann"]) }
+    forger = as_user("forger").with_header("authorization", "Bearer [REDACTED]")
+    for (method, path) in administrators_routes {
+      expect forger.call(method, path, "").status() == 401
+      for client in [ann, ida] { expect client.call(method, path, "").status() == 403 }
+    }
+  })
+}
+
+test "no route shows one department's access to another" with scenarios {
+  set_time_limit(5m)
+  access_test.run(with_server, set_up_department, [
+    // Everyone sees the directory, and anyone in it can be given a grant.
+    :shared("GET /people"),
+    :shared("GET /groups"),
+    :shared("GET /entitlements"),
+    :shared("GET /conflicts"),
+    :shared_input("POST /grants", "to"),
+  ])
+}
