@@ -31,9 +31,9 @@ pub data Holding is Json {
 const max_paths_shown = 10
 
 // For each group that a person is in, the membership on a shortest way down to them.
-pub type WaysDown { person: Text, at: Moment, next: Map<Text, Membership> }
+type WaysDown { person: Text, at: Moment, next: Map<Text, Membership> }
 
-pub fn WaysDown.new(state: State, person: Str, at: Moment) -> WaysDown {
+fn WaysDown.new(state: State, person: Str, at: Moment) -> WaysDown {
   var next = Map<Text, Membership>()
   for member in groups.above(state, [person], at) {
     for group in history.places_of(state.memberships, member, at) {
@@ -46,8 +46,7 @@ pub fn WaysDown.new(state: State, person: Str, at: Moment) -> WaysDown {
   WaysDown { person, at, next }
 }
 
-// The grant has to reach the person.
-pub fn WaysDown.hop(self, id: Str, grant: Grant) -> Hop {
+fn WaysDown.hop(self, id: Str, grant: Grant) -> Hop {
   var through = List<Membership>(), party = grant.holder
   while party != @person {
     membership = @next.get(party) else panic("the grant doesn't reach this person")
@@ -64,6 +63,13 @@ pub fn WaysDown.hop(self, id: Str, grant: Grant) -> Hop {
     granted_at: grant.made.at,
     ends_at: grant.planned_end(@at),
   }
+}
+
+// The grant has to reach the person.
+pub fn hop(state: State, person: Str, id: Str, grant: Grant, at: Moment) -> Hop {
+  is_direct = grant.holder == person
+  ways = if is_direct { WaysDown { person, at, next: Map() } } else { WaysDown(state, person, at) }
+  ways.hop(id, grant)
 }
 
 // All that a person holds, in the order of the entitlements' names.

@@ -3,8 +3,8 @@ import graph
 import json { Json }
 import ./grants
 import ./groups
-import ./history
-import ./paths { Hop, WaysDown }
+import ./history { Tenure }
+import ./paths { Hop }
 import ./state { Grant, State }
 
 // Both moments are included, and they may be the same.
@@ -24,33 +24,44 @@ pub fn findings(state: State, person: Str, entitlement: Str, period: Period) -> 
     spells(state, member, period).map(((group, _)) => group)
   })
 
-  joins =
-    holders.keys().flat_map(member => spells(state, member, period)).map(((_, at)) => at).sorted()
+  candidates = holders.keys()
+    .flat_map(holder => grants.ending_after(state, holder, period.first))
+    .filter(((_, grant)) => grant.entitlement == entitlement)
 
-  var found = List<Finding>()
-  for holder in holders {
-    for (id, grant) in grants.ending_after(state, holder, period.first) {
-      if grant.entitlement != entitlement or grant.made.at > period.last { continue }
-
-      // A grant can only begin to reach someone when it's made, or when a membership begins.
-      start = max(period.first, grant.made.at)
-      moments = joins.filter(at => at > start)
-      at = ([start] + moments).first_where(moment => {
-        grant.is_live(moment) and groups.above(state, [person], moment).has(holder)
-      }) else continue
-
-      found.push(Finding { id, grant, at })
+  var found = Map<Text, Finding>()
+  for part in steady_parts(state, holders.keys(), period) {
+    within = groups.above(state, [person], part.first)
+    for (id, grant) in candidates {
+      at = max(part.first, grant.made.at)
+      if at <= part.last and grant.is_live(at) and within.has(grant.holder) and not found.has(id) {
+        found[id] = Finding { id, grant, at }
+      }
     }
   }
 
-  found.sorted_by(finding => finding.id[..])
+  found.values().sorted_by(finding => finding.id[..])
 }
 
-// The groups that a party was directly in during the period, each with when it joined.
-fn spells(state: State, member: Str, period: Period) -> List<(Text, Moment)> {
+// The groups that a party was directly in at some moment of the period.
+fn spells(state: State, member: Str, period: Period) -> List<(Text, Tenure)> {
   state.memberships.all().under(member).to_list().filter_map((((_, group, _), tenure)) => {
     overlaps = tenure.start.at <= period.last and tenure.covers(max(tenure.start.at, period.first))
-    if overlaps { (group, tenure.start.at) } else { none }
+    if overlaps { (group, tenure) } else { none }
+  })
+}
+
+// Splits the period wherever one of the parties joined or left a group.
+fn steady_parts(state: State, parties: [Text], period: Period) -> List<Period> {
+  var starts = Set.of([period.first])
+  for (_, tenure) in parties.flat_map(party => spells(state, party, period)) {
+    if tenure.start.at > period.first { starts.add(tenure.start.at) }
+    if tenure.end is some(end) and end.at <= period.last { starts.add(end.at) }
+  }
+
+  in_order = starts.keys().sorted()
+  List.filled_by(in_order.size, index => Period {
+    first: in_order[index],
+    last: in_order.get(index + 1).map(next => next - 1us) else period.last,
   })
 }
 
@@ -70,7 +81,12 @@ pub fn reason(state: State, person: Str, finding: Finding) -> Reason {
       return Reason { at, owner, chain: chain_from(state, grantor, handed_on, finding) }
     }
 
-    for holder in groups.above(state, [grantor], at) {
+    // Grantors tend to share their groups, so don't climb past one that has been searched.
+    holders = graph.reachable([grantor], party => {
+      if seen.has(party) { [] } else { history.places_of(state.memberships, party, at) }
+    })
+
+    for holder in holders {
       if not seen.add(holder) { continue }
       for (source_id, source) in grants.made_to(state, holder, at) {
         if handed_on.has(source.made.by) or not can_support(source, grant, at) { continue }
@@ -99,7 +115,7 @@ fn chain_from(
   loop {
     Handover { id, grant, recipient } =
       handed_on.get(grantor) else panic("the search came this way")
-    chain.push(WaysDown(state, recipient, finding.at).hop(id, grant))
+    chain.push(paths.hop(state, recipient, id, grant, finding.at))
     if id == finding.id { return chain }
     grantor = recipient
   }
