@@ -8,6 +8,10 @@ import ./groups
 import ./history
 import ./state { Grant, State }
 
+// A revocation ends all that depends on it in one change, so nobody may build more on a grant than
+// one change can take down.
+const max_live_grants = 50_000
+
 pub fn ending_after(state: State, holder: Str, at: Moment) -> List<(Text, Grant)> {
   state.grants.all_by(it => it.holder_and_end).under(holder).after((holder, at)).to_list()
 }
@@ -51,6 +55,16 @@ pub fn is_within_source(state: State, grant: Grant) -> Bool {
   true
 }
 
+fn check_room(state: State, grant: Grant) {
+  rows = state.grants.all_by(it => it.entitlement_and_end).under(grant.entitlement)
+  if rows.after((grant.entitlement, grant.made.at)).count() >= max_live_grants {
+    fail error.conflict(
+      "an entitlement can have {max_live_grants} grants in force",
+      code: "too_many_grants",
+    )
+  }
+}
+
 pub fn give(edit state: State, id: Str, grant: Grant) {
   state.check_entitlement(grant.entitlement)
   state.check_party(grant.holder)
@@ -59,6 +73,7 @@ pub fn give(edit state: State, id: Str, grant: Grant) {
   }
 
   check_source(state, grant)
+  check_room(state, grant)
   state.grants.insert(id, grant)
   offenders = conflicts.offenders(state, [grant.holder], [grant.entitlement], grant.made.at)
   conflicts.refuse_if_any(state, offenders, grant.made.at)

@@ -16,12 +16,16 @@ import ./routes/people
 import ./state { database }
 
 fn add_routes(edit router: http.Router<Text>) {
-  people.add_routes(edit router)
-  groups.add_routes(edit router)
-  entitlements.add_routes(edit router)
-  grants.add_routes(edit router)
-  conflicts.add_routes(edit router)
-  audit.add_routes(edit router)
+  // One removal can end tens of thousands of grants, and mustn't be refused for its size.
+  router.with(http.Options { cpu: 20s, memory: system.no_limit }, group => {
+    people.add_routes(edit group)
+    groups.add_routes(edit group)
+    entitlements.add_routes(edit group)
+    grants.add_routes(edit group)
+    conflicts.add_routes(edit group)
+    audit.add_routes(edit group)
+  })
+
   router.health("/healthz", () => true)
 }
 
@@ -34,7 +38,8 @@ fn main() {
 
   // Check the settings first, since opening the data may upgrade it, and that can't be undone.
   http_config.validate(host)
-  with saved_state.Store = database.open() {
+  with saved_state.Store =
+      database.open(saved_state.Options { max_change_bytes: system.no_limit }) {
     cores.each(config.core_count(port), _ => {
       http.serve(
         host,
