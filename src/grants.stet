@@ -12,12 +12,24 @@ import ./state { Grant, State }
 // one change can take down.
 const max_live_grants = 50_000
 
-pub fn ending_after(state: State, holder: Str, at: Moment) -> List<(Text, Grant)> {
+pub fn ending_after(state: State, holder: Text, at: Moment) -> List<(Text, Grant)> {
+  claim every id: Text {
+    if state.grants.row(id) is some(grant) and grant.holder == holder and grant.ends_at() > at {
+      result.has((id, grant))
+    }
+  }
+
   state.grants.all_by(it => it.holder_and_end).under(holder).after((holder, at)).to_list()
 }
 
 // The live grants that were made to this party itself, each with its id.
-pub fn made_to(state: State, party: Str, at: Moment) -> List<(Text, Grant)> {
+pub fn made_to(state: State, party: Text, at: Moment) -> List<(Text, Grant)> {
+  claim every id: Text {
+    if state.grants.row(id) is some(grant) and grant.holder == party and grant.is_live(at) {
+      result.has((id, grant))
+    }
+  }
+
   ending_after(state, party, at).filter(((_, grant)) => grant.is_live(at))
 }
 

@@ -24,22 +24,44 @@ pub TenureIndexes is store.Indexes<TenureKey, Tenure> {
 
 pub type Tenures = store.Table<TenureKey, Tenure, store.InMemory, TenureIndexes>
 
-pub fn places_of(tenures: Tenures, who: Str, at: Moment) -> List<Text> {
-  var places = List<Text>()
-  for (key, tenure) in tenures.all().under(who).to_list() {
-    if tenure.covers(at) { places.push(key.1) }
-  }
-
-  places
+pub spec fn is_in_force(tenures: Tenures, key: TenureKey, at: Moment) -> Bool {
+  tenures.row(key) is some(tenure)
+    and tenure.start.at <= at
+    and (tenure.end is none or (tenure.end is some(end) and at < end.at))
 }
 
-pub fn seated_in(tenures: Tenures, place: Str, at: Moment) -> List<Text> {
-  var seated = List<Text>()
-  for (key, tenure) in tenures.all_with_key(it => it.place, place).to_list() {
-    if tenure.covers(at) { seated.push(key.0) }
+pub fn places_of(tenures: Tenures, who: Text, at: Moment) -> List<Text> {
+  claim every key: TenureKey {
+    if key.0 == who and is_in_force(tenures, key, at) { result.has(key.1) }
   }
 
-  seated
+  rows = tenures.all().under(who).to_list()
+  prove every key: TenureKey {
+    if key.0 == who and tenures.row(key) is some(tenure) { rows.has((key, tenure)) }
+  }
+
+  covering(rows, at).map(key => key.1)
+}
+
+pub fn seated_in(tenures: Tenures, place: Text, at: Moment) -> List<Text> {
+  claim every key: TenureKey {
+    if key.1 == place and is_in_force(tenures, key, at) { result.has(key.0) }
+  }
+
+  rows = tenures.all_with_key(it => it.place, place).to_list()
+  prove every key: TenureKey {
+    if key.1 == place and tenures.row(key) is some(tenure) { rows.has((key, tenure)) }
+  }
+
+  covering(rows, at).map(key => key.0)
+}
+
+fn covering(rows: [(TenureKey, Tenure)], at: Moment) -> List<TenureKey> {
+  claim every (key, tenure) in rows {
+    if tenure.covers(at) { result.has(key) }
+  }
+
+  rows.filter(((_, tenure)) => tenure.covers(at)).map(((key, _)) => key)
 }
 
 pub fn tenure_at(tenures: Tenures, who: Str, place: Str, at: Moment) -> Tenure? {
