@@ -12,6 +12,16 @@ import ./state { Grant, State }
 // one change can take down.
 const max_live_grants = 50_000
 
+// Whether a live grant of the entitlement reaches the party, by any path.
+pub spec fn holds(state: State, party: Text, entitlement: Text, at: Moment) -> Bool {
+  any id: Text {
+    state.grants.row(id) is some(grant)
+      and grant.entitlement == entitlement
+      and grant.is_live(at)
+      and groups.is_inside(state, party, grant.holder, at)
+  }
+}
+
 pub fn ending_after(state: State, holder: Text, at: Moment) -> List<(Text, Grant)> {
   claim every id: Text {
     if state.grants.row(id) is some(grant) and grant.holder == holder and grant.ends_at() > at {
@@ -34,13 +44,66 @@ pub fn made_to(state: State, party: Text, at: Moment) -> List<(Text, Grant)> {
 }
 
 // The live grants that reach a party, directly or through its groups.
-pub fn reaching(state: State, party: Str, at: Moment) -> List<(Text, Grant)> {
-  groups.above(state, [party], at).keys().flat_map(holder => made_to(state, holder, at))
+pub fn reaching(state: State, party: Text, at: Moment) -> List<(Text, Grant)> {
+  claim every id: Text {
+    if state.grants.row(id) is some(grant)
+        and grant.is_live(at)
+        and groups.is_inside(state, party, grant.holder, at) {
+      result.has((id, grant))
+    }
+  }
+
+  holders = groups.above(state, [party], at).keys()
+  prove every holder: Text {
+    if groups.is_inside(state, party, holder, at) { holders.has(holder) }
+  }
+
+  made_to_any(state, holders, at)
 }
 
-pub fn of_entitlement(state: State, entitlement: Str, at: Moment) -> List<(Text, Grant)> {
-  rows = state.grants.all_by(it => it.entitlement_and_end).under(entitlement)
-  rows.after((entitlement, at)).to_list().filter(((_, grant)) => grant.is_live(at))
+pub fn made_to_any(state: State, holders: [Text], at: Moment) -> List<(Text, Grant)> {
+  claim every id: Text {
+    if state.grants.row(id) is some(grant) and holders.has(grant.holder) and grant.is_live(at) {
+      result.has((id, grant))
+    }
+  }
+
+  var found = List<(Text, Grant)>()
+  for done, holder in holders {
+    invariant every id: Text {
+      if state.grants.row(id) is some(grant)
+          and holders[..done].has(grant.holder)
+          and grant.is_live(at) {
+        found.has((id, grant))
+      }
+    }
+
+    found.append(made_to(state, holder, at))
+  }
+
+  found
+}
+
+pub fn of_entitlement(state: State, entitlement: Text, at: Moment) -> List<(Text, Grant)> {
+  claim every id: Text {
+    if state.grants.row(id) is some(grant)
+        and grant.entitlement == entitlement
+        and grant.is_live(at) {
+      result.has((id, grant))
+    }
+  }
+
+  all = state.grants.all_by(it => it.entitlement_and_end).under(entitlement)
+  rows = all.after((entitlement, at)).to_list()
+  prove every id: Text {
+    if state.grants.row(id) is some(grant)
+        and grant.entitlement == entitlement
+        and grant.ends_at() > at {
+      rows.has((id, grant))
+    }
+  }
+
+  rows.filter(((_, grant)) => grant.is_live(at))
 }
 
 pub fn is_owner(state: State, person: Str, entitlement: Str, at: Moment) -> Bool {
@@ -78,6 +141,14 @@ fn check_room(state: State, grant: Grant) {
 }
 
 pub fn give(edit state: State, id: Str, grant: Grant) {
+  // Nobody whom the grant reaches holds a duty that conflicts with it.
+  claim if succeeds {
+    every person: Text {
+      not (groups.is_inside(state, person, grant.holder, grant.made.at)
+        and conflicts.is_barred(state, person, grant.entitlement, grant.made.at))
+    }
+  }
+
   state.check_entitlement(grant.entitlement)
   state.check_party(grant.holder)
   if grant.expires_at <= grant.made.at {

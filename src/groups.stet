@@ -1,22 +1,173 @@
 // Nested groups. A *party* is a person or a group, and either can be a member of a group.
 import error
-import graph
 import ./conflicts
-import ./history { Stamp }
+import ./grants
+import ./history { is_in_force, Stamp, TenureKey }
 import ./state { State }
+
+// Whether these memberships are all in force, and lead from the one party up to the other.
+pub spec fn leads(state: State, path: [TenureKey], inner: Text, outer: Text, at: Moment) -> Bool {
+  if path.size == 0 { return inner == outer }
+  path[0].0 == inner
+    and is_in_force(state.memberships, path[0], at)
+    and leads(state, path[1..], path[0].1, outer, at)
+}
+
+// Whether a party is the other one, or is in it at any depth.
+pub spec fn is_inside(state: State, inner: Text, outer: Text, at: Moment) -> Bool {
+  any path: List<TenureKey> { leads(state, path, inner, outer, at) }
+}
+
+type Direction = up | down
+
+spec fn near(key: TenureKey, direction: Direction) -> Text {
+  if direction is :up { key.0 } else { key.1 }
+}
+
+spec fn far(key: TenureKey, direction: Direction) -> Text {
+  if direction is :up { key.1 } else { key.0 }
+}
+
+// Whether no membership leads out of these parties in that direction.
+spec fn is_closed(state: State, parties: Set<Text>, direction: Direction, at: Moment) -> Bool {
+  every key: TenureKey {
+    if is_in_force(state.memberships, key, at) and parties.has(near(key, direction)) {
+      parties.has(far(key, direction))
+    }
+  }
+}
+
+spec fn carries(parties: Set<Text>, direction: Direction, inner: Text, outer: Text) -> Bool {
+  if direction is :up {
+    not parties.has(inner) or parties.has(outer)
+  } else {
+    not parties.has(outer) or parties.has(inner)
+  }
+}
+
+proof fn no_path_leaves(
+  state: State,
+  parties: Set<Text>,
+  direction: Direction,
+  path: [TenureKey],
+  inner: Text,
+  outer: Text,
+  at: Moment,
+) {
+  require is_closed(state, parties, direction, at), leads(state, path, inner, outer, at)
+  claim carries(parties, direction, inner, outer)
+
+  if path.size > 0 {
+    no_path_leaves(state, parties, direction, path[1..], path[0].1, outer, at)
+  }
+}
+
+fn neighbors(state: State, party: Text, direction: Direction, at: Moment) -> List<Text> {
+  claim every key: TenureKey {
+    if is_in_force(state.memberships, key, at) and near(key, direction) == party {
+      result.has(far(key, direction))
+    }
+  }
+
+  match direction {
+    :up => history.places_of(state.memberships, party, at)
+    :down => history.seated_in(state.memberships, party, at)
+  }
+}
+
+// This isn't graph.reachable, whose claims say nothing about a search that reads the store.
+fn search(state: State, parties: [Text], direction: Direction, at: Moment) -> Set<Text> {
+  claim every party in parties { result.has(party) }
+  claim every inner: Text {
+    every outer: Text {
+      if is_inside(state, inner, outer, at) { carries(result, direction, inner, outer) }
+    }
+  }
+
+  var found = Set.of(parties), newest = found.keys()
+  while not newest.is_empty() {
+    invariant every party in parties { found.has(party) }
+    invariant every key: TenureKey {
+      if is_in_force(state.memberships, key, at) and found.has(near(key, direction)) {
+        found.has(far(key, direction)) or newest.has(near(key, direction))
+      }
+    }
+
+    next = newest.flat_map(party => neighbors(state, party, direction, at))
+    prove every key: TenureKey {
+      if is_in_force(state.memberships, key, at) and newest.has(near(key, direction)) {
+        next.has(far(key, direction))
+      }
+    }
+
+    newest = add_new(edit found, next)
+  }
+
+  prove is_closed(state, found, direction, at)
+  prove every inner: Text {
+    every outer: Text {
+      every path: List<TenureKey> {
+        if leads(state, path, inner, outer, at) { carries(found, direction, inner, outer) }
+      }
+    }
+  } by {
+    no_path_leaves(state, found, direction, path, inner, outer, at)
+  }
+
+  found
+}
+
+// Returns those that weren't there before.
+fn add_new(edit found: Set<Text>, parties: [Text]) -> List<Text> {
+  claim every party: Text {
+    found.has(party) == ((old found).has(party) or parties.has(party))
+  }
+
+  claim every party in parties { (old found).has(party) or result.has(party) }
+
+  var added = List<Text>()
+  for party in parties {
+    if found.add(party) { added.push(party) }
+  }
+
+  added
+}
 
 // The parties, and every group that one of them is in at any depth, nearest first.
 pub fn above(state: State, parties: [Text], at: Moment) -> Set<Text> {
-  graph.reachable(parties, party => history.places_of(state.memberships, party, at))
+  claim every party in parties {
+    every group: Text {
+      if is_inside(state, party, group, at) { result.has(group) }
+    }
+  }
+
+  search(state, parties, :up, at)
 }
 
 // The parties, and everyone and every group that's in one of them at any depth.
 pub fn below(state: State, parties: [Text], at: Moment) -> Set<Text> {
-  graph.reachable(parties, party => history.seated_in(state.memberships, party, at))
+  claim every party in parties {
+    every member: Text {
+      if is_inside(state, member, party, at) { result.has(member) }
+    }
+  }
+
+  search(state, parties, :down, at)
 }
 
 // Does nothing if the party is a member already.
-pub fn join(edit state: State, member: Str, group: Str, stamp: Stamp) {
+pub fn join(edit state: State, member: Text, group: Text, stamp: Stamp) {
+  // Nobody who comes in with the member holds a duty that conflicts with one of the group's.
+  claim if succeeds {
+    every person: Text {
+      every entitlement: Text {
+        not (is_inside(state, person, member, stamp.at)
+          and grants.holds(state, group, entitlement, stamp.at)
+          and conflicts.is_barred(state, person, entitlement, stamp.at))
+      }
+    }
+  }
+
   state.check_group(group)
   state.check_party(member)
   if above(state, [group], stamp.at).has(member) {

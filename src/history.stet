@@ -30,6 +30,12 @@ pub spec fn is_in_force(tenures: Tenures, key: TenureKey, at: Moment) -> Bool {
     and (tenure.end is none or (tenure.end is some(end) and at < end.at))
 }
 
+pub spec fn is_seated(tenures: Tenures, who: Text, place: Text, at: Moment) -> Bool {
+  any key: TenureKey {
+    key.0 == who and key.1 == place and is_in_force(tenures, key, at)
+  }
+}
+
 pub fn places_of(tenures: Tenures, who: Text, at: Moment) -> List<Text> {
   claim every key: TenureKey {
     if key.0 == who and is_in_force(tenures, key, at) { result.has(key.1) }
@@ -64,14 +70,23 @@ fn covering(rows: [(TenureKey, Tenure)], at: Moment) -> List<TenureKey> {
   rows.filter(((_, tenure)) => tenure.covers(at)).map(((key, _)) => key)
 }
 
-pub fn tenure_at(tenures: Tenures, who: Str, place: Str, at: Moment) -> Tenure? {
-  tenures.all().under((who, place)).values().first_where(tenure => tenure.covers(at))
+pub fn tenure_at(tenures: Tenures, who: Text, place: Text, at: Moment) -> Tenure? {
+  claim if result is not none { is_seated(tenures, who, place, at) }
+
+  rows = tenures.all().under((who, place)).to_list()
+  (key, tenure) = try rows.first_where(((_, each)) => each.covers(at))
+  prove key.0 == who and key.1 == place and is_in_force(tenures, key, at)
+  tenure
 }
 
 // Does nothing if they have the seat already.
-pub fn begin_tenure(edit tenures: Tenures, who: Str, place: Str, stamp: Stamp) {
+pub fn begin_tenure(edit tenures: Tenures, who: Text, place: Text, stamp: Stamp) {
+  claim is_seated(tenures, who, place, stamp.at)
+
   if tenure_at(tenures, who, place, stamp.at) is not none { return }
-  tenures.insert((who, place, tenures.count_under((who, place))), Tenure { start: stamp })
+  key: TenureKey = (who, place, tenures.count_under((who, place)))
+  tenures.insert(key, Tenure { start: stamp })
+  prove is_in_force(tenures, key, stamp.at)
 }
 
 // Returns false if they don't have the seat.
