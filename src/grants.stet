@@ -23,6 +23,7 @@ pub spec fn holds(state: State, party: Text, entitlement: Text, at: Moment) -> B
 }
 
 pub fn ending_after(state: State, holder: Text, at: Moment) -> List<(Text, Grant)> {
+  claim every (id, grant) in result { state.grants.row(id) == grant and grant.holder == holder }
   claim every id: Text {
     if state.grants.row(id) is some(grant) and grant.holder == holder and grant.ends_at() > at {
       result.has((id, grant))
@@ -34,6 +35,10 @@ pub fn ending_after(state: State, holder: Text, at: Moment) -> List<(Text, Grant
 
 // The live grants that were made to this party itself, each with its id.
 pub fn made_to(state: State, party: Text, at: Moment) -> List<(Text, Grant)> {
+  claim every (id, grant) in result {
+    state.grants.row(id) == grant and grant.holder == party and grant.is_live(at)
+  }
+
   claim every id: Text {
     if state.grants.row(id) is some(grant) and grant.holder == party and grant.is_live(at) {
       result.has((id, grant))
@@ -45,6 +50,12 @@ pub fn made_to(state: State, party: Text, at: Moment) -> List<(Text, Grant)> {
 
 // The live grants that reach a party, directly or through its groups.
 pub fn reaching(state: State, party: Text, at: Moment) -> List<(Text, Grant)> {
+  claim every (id, grant) in result {
+    state.grants.row(id) == grant
+      and grant.is_live(at)
+      and groups.is_inside(state, party, grant.holder, at)
+  }
+
   claim every id: Text {
     if state.grants.row(id) is some(grant)
         and grant.is_live(at)
@@ -58,10 +69,15 @@ pub fn reaching(state: State, party: Text, at: Moment) -> List<(Text, Grant)> {
     if groups.is_inside(state, party, holder, at) { holders.has(holder) }
   }
 
+  prove every holder in holders { groups.is_inside(state, party, holder, at) }
   made_to_any(state, holders, at)
 }
 
 pub fn made_to_any(state: State, holders: [Text], at: Moment) -> List<(Text, Grant)> {
+  claim every (id, grant) in result {
+    state.grants.row(id) == grant and holders.has(grant.holder) and grant.is_live(at)
+  }
+
   claim every id: Text {
     if state.grants.row(id) is some(grant) and holders.has(grant.holder) and grant.is_live(at) {
       result.has((id, grant))
@@ -70,6 +86,10 @@ pub fn made_to_any(state: State, holders: [Text], at: Moment) -> List<(Text, Gra
 
   var found = List<(Text, Grant)>()
   for done, holder in holders {
+    invariant every (id, grant) in found {
+      state.grants.row(id) == grant and holders.has(grant.holder) and grant.is_live(at)
+    }
+
     invariant every id: Text {
       if state.grants.row(id) is some(grant)
           and holders[..done].has(grant.holder)
@@ -106,17 +126,38 @@ pub fn of_entitlement(state: State, entitlement: Text, at: Moment) -> List<(Text
   rows.filter(((_, grant)) => grant.is_live(at))
 }
 
-pub fn is_owner(state: State, person: Str, entitlement: Str, at: Moment) -> Bool {
+pub fn is_owner(state: State, person: Text, entitlement: Text, at: Moment) -> Bool {
   history.tenure_at(state.ownerships, person, entitlement, at) is not none
 }
 
 // How long these grants let their holder delegate the entitlement, if they do at all.
-fn may_delegate_until(held: [(Text, Grant)], entitlement: Str) -> Moment? {
+fn may_delegate_until(held: [(Text, Grant)], entitlement: Text) -> Moment? {
+  claim if result is some(end) {
+    any (_, grant) in held {
+      grant.may_delegate and grant.entitlement == entitlement and grant.ends_at() == end
+    }
+  }
+
   sources = held.filter(((_, grant)) => grant.may_delegate and grant.entitlement == entitlement)
   sources.map(((_, grant)) => grant.ends_at()).max()
 }
 
+// Whether the grantor owns the entitlement, or may delegate it for as long as the grant lasts.
+spec fn has_source(state: State, grant: Grant) -> Bool {
+  history.is_seated(state.ownerships, grant.made.by, grant.entitlement, grant.made.at)
+    or any id: Text {
+      state.grants.row(id) is some(source)
+        and source.entitlement == grant.entitlement
+        and source.may_delegate
+        and source.is_live(grant.made.at)
+        and source.ends_at() >= grant.ends_at()
+        and groups.is_inside(state, grant.made.by, source.holder, grant.made.at)
+    }
+}
+
 fn check_source(state: State, grant: Grant) {
+  claim if succeeds { has_source(state, grant) }
+
   if is_owner(state, grant.made.by, grant.entitlement, grant.made.at) { return }
   limit = may_delegate_until(reaching(state, grant.made.by, grant.made.at), grant.entitlement)
     else fail error.forbidden("you have no right to grant that", code: "no_source")
@@ -141,6 +182,10 @@ fn check_room(state: State, grant: Grant) {
 }
 
 pub fn give(edit state: State, id: Str, grant: Grant) {
+  claim if succeeds {
+    has_source(old state, grant) and state.grants.row(id) == grant
+  }
+
   // Nobody whom the grant reaches holds a duty that conflicts with it.
   claim if succeeds {
     every person: Text {

@@ -5,17 +5,26 @@ import ./grants
 import ./history { is_in_force, Stamp, TenureKey }
 import ./state { State }
 
-// Whether these memberships are all in force, and lead from the one party up to the other.
-pub spec fn leads(state: State, path: [TenureKey], inner: Text, outer: Text, at: Moment) -> Bool {
-  if path.size == 0 { return inner == outer }
-  path[0].0 == inner
-    and is_in_force(state.memberships, path[0], at)
-    and leads(state, path[1..], path[0].1, outer, at)
+// Whether at most `depth` memberships lead from the one party up to the other.
+pub spec fn leads(state: State, inner: Text, outer: Text, depth: Int, at: Moment) -> Bool {
+  decreases depth
+
+  if inner == outer { return true }
+  if depth <= 0 { return false }
+  any key: TenureKey {
+    key.1 == outer
+      and is_in_force(state.memberships, key, at)
+      and leads(state, inner, key.0, depth - 1, at)
+  }
 }
+
+pub spec data Depth { count: Int }  // Unlike a plain Int, this has no limit.
 
 // Whether a party is the other one, or is in it at any depth.
 pub spec fn is_inside(state: State, inner: Text, outer: Text, at: Moment) -> Bool {
-  any path: List<TenureKey> { leads(state, path, inner, outer, at) }
+  any depth: Depth {
+    depth.count >= 0 and leads(state, inner, outer, depth.count, at)
+  }
 }
 
 type Direction = up | down
@@ -49,20 +58,51 @@ proof fn no_path_leaves(
   state: State,
   parties: Set<Text>,
   direction: Direction,
-  path: [TenureKey],
   inner: Text,
   outer: Text,
+  depth: Int,
   at: Moment,
 ) {
-  require is_closed(state, parties, direction, at), leads(state, path, inner, outer, at)
-  claim carries(parties, direction, inner, outer)
+  require is_closed(state, parties, direction, at)
+  claim if leads(state, inner, outer, depth, at) { carries(parties, direction, inner, outer) }
+  decreases max(depth, 0)
 
-  if path.size > 0 {
-    no_path_leaves(state, parties, direction, path[1..], path[0].1, outer, at)
+  if depth > 0 {
+    prove every key: TenureKey {
+      if leads(state, inner, key.0, depth - 1, at) { carries(parties, direction, inner, key.0) }
+    } by {
+      no_path_leaves(state, parties, direction, inner, key.0, depth - 1, at)
+    }
+  }
+}
+
+pub spec fn is_over_any(state: State, group: Text, parties: [Text], at: Moment) -> Bool {
+  any party in parties { is_inside(state, party, group, at) }
+}
+
+proof fn depth_shows_inside(state: State, inner: Text, outer: Text, depth: Depth, at: Moment) {
+  require depth.count >= 0, leads(state, inner, outer, depth.count, at)
+  claim is_inside(state, inner, outer, at)
+}
+
+proof fn one_group_further(state: State, inner: Text, member: Text, group: Text, at: Moment) {
+  require history.is_seated(state.memberships, member, group, at)
+  claim if is_inside(state, inner, member, at) { is_inside(state, inner, group, at) }
+
+  prove every depth: Depth {
+    if depth.count >= 0 and leads(state, inner, member, depth.count, at) {
+      is_inside(state, inner, group, at)
+    }
+  } by {
+    depth_shows_inside(state, inner, group, Depth { count: depth.count + 1 }, at)
   }
 }
 
 fn neighbors(state: State, party: Text, direction: Direction, at: Moment) -> List<Text> {
+  claim if direction is :up {
+    every group in result { history.is_seated(state.memberships, party, group, at) }
+  }
+
   claim every key: TenureKey {
     if is_in_force(state.memberships, key, at) and near(key, direction) == party {
       result.has(far(key, direction))
@@ -77,6 +117,10 @@ fn neighbors(state: State, party: Text, direction: Direction, at: Moment) -> Lis
 
 // This isn't graph.reachable, whose claims say nothing about a search that reads the store.
 fn search(state: State, parties: [Text], direction: Direction, at: Moment) -> Set<Text> {
+  claim if direction is :up {
+    every group in result { is_over_any(state, group, parties, at) }
+  }
+
   claim every party in parties { result.has(party) }
   claim every inner: Text {
     every outer: Text {
@@ -84,9 +128,18 @@ fn search(state: State, parties: [Text], direction: Direction, at: Moment) -> Se
     }
   }
 
+  prove every party in parties { is_inside(state, party, party, at) } by {
+    depth_shows_inside(state, party, party, Depth { count: 0 }, at)
+  }
+
   var found = Set.of(parties), newest = found.keys()
   while not newest.is_empty() {
     invariant every party in parties { found.has(party) }
+    invariant every party in newest { found.has(party) }
+    invariant if direction is :up {
+      every group in found { is_over_any(state, group, parties, at) }
+    }
+
     invariant every key: TenureKey {
       if is_in_force(state.memberships, key, at) and found.has(near(key, direction)) {
         found.has(far(key, direction)) or newest.has(near(key, direction))
@@ -100,18 +153,37 @@ fn search(state: State, parties: [Text], direction: Direction, at: Moment) -> Se
       }
     }
 
+    prove if direction is :up {
+      every group in next {
+        any member in newest { history.is_seated(state.memberships, member, group, at) }
+      }
+    }
+
+    prove every inner in parties {
+      every member in newest {
+        every group in next {
+          if is_inside(state, inner, member, at)
+              and history.is_seated(state.memberships, member, group, at) {
+            is_inside(state, inner, group, at)
+          }
+        }
+      }
+    } by {
+      one_group_further(state, inner, member, group, at)
+    }
+
     newest = add_new(edit found, next)
   }
 
   prove is_closed(state, found, direction, at)
   prove every inner: Text {
     every outer: Text {
-      every path: List<TenureKey> {
-        if leads(state, path, inner, outer, at) { carries(found, direction, inner, outer) }
+      every depth: Depth {
+        if leads(state, inner, outer, depth.count, at) { carries(found, direction, inner, outer) }
       }
     }
   } by {
-    no_path_leaves(state, found, direction, path, inner, outer, at)
+    no_path_leaves(state, found, direction, inner, outer, depth.count, at)
   }
 
   found
@@ -119,6 +191,7 @@ fn search(state: State, parties: [Text], direction: Direction, at: Moment) -> Se
 
 // Returns those that weren't there before.
 fn add_new(edit found: Set<Text>, parties: [Text]) -> List<Text> {
+  claim every party in result { parties.has(party) }
   claim every party: Text {
     found.has(party) == ((old found).has(party) or parties.has(party))
   }
@@ -135,6 +208,7 @@ fn add_new(edit found: Set<Text>, parties: [Text]) -> List<Text> {
 
 // The parties, and every group that one of them is in at any depth, nearest first.
 pub fn above(state: State, parties: [Text], at: Moment) -> Set<Text> {
+  claim every group in result { is_over_any(state, group, parties, at) }
   claim every party in parties {
     every group: Text {
       if is_inside(state, party, group, at) { result.has(group) }

@@ -37,6 +37,7 @@ pub spec fn is_seated(tenures: Tenures, who: Text, place: Text, at: Moment) -> B
 }
 
 pub fn places_of(tenures: Tenures, who: Text, at: Moment) -> List<Text> {
+  claim every place in result { is_seated(tenures, who, place, at) }
   claim every key: TenureKey {
     if key.0 == who and is_in_force(tenures, key, at) { result.has(key.1) }
   }
@@ -46,7 +47,9 @@ pub fn places_of(tenures: Tenures, who: Text, at: Moment) -> List<Text> {
     if key.0 == who and tenures.row(key) is some(tenure) { rows.has((key, tenure)) }
   }
 
-  covering(rows, at).map(key => key.1)
+  keys = covering(rows, at)
+  prove every key in keys { key.0 == who and is_in_force(tenures, key, at) }
+  keys.map(key => key.1)
 }
 
 pub fn seated_in(tenures: Tenures, place: Text, at: Moment) -> List<Text> {
@@ -63,6 +66,10 @@ pub fn seated_in(tenures: Tenures, place: Text, at: Moment) -> List<Text> {
 }
 
 fn covering(rows: [(TenureKey, Tenure)], at: Moment) -> List<TenureKey> {
+  claim every key in result {
+    any row in rows { row.0 == key and row.1.covers(at) }
+  }
+
   claim every (key, tenure) in rows {
     if tenure.covers(at) { result.has(key) }
   }
