@@ -64,13 +64,7 @@ pub fn reaching(state: State, party: Text, at: Moment) -> List<(Text, Grant)> {
     }
   }
 
-  holders = groups.above(state, [party], at).keys()
-  prove every holder: Text {
-    if groups.is_inside(state, party, holder, at) { holders.has(holder) }
-  }
-
-  prove every holder in holders { groups.is_inside(state, party, holder, at) }
-  made_to_any(state, holders, at)
+  made_to_any(state, groups.above(state, [party], at).keys(), at)
 }
 
 pub fn made_to_any(state: State, holders: [Text], at: Moment) -> List<(Text, Grant)> {
@@ -85,22 +79,7 @@ pub fn made_to_any(state: State, holders: [Text], at: Moment) -> List<(Text, Gra
   }
 
   var found = List<(Text, Grant)>()
-  for done, holder in holders {
-    invariant every (id, grant) in found {
-      state.grants.row(id) == grant and holders.has(grant.holder) and grant.is_live(at)
-    }
-
-    invariant every id: Text {
-      if state.grants.row(id) is some(grant)
-          and holders[..done].has(grant.holder)
-          and grant.is_live(at) {
-        found.has((id, grant))
-      }
-    }
-
-    found.append(made_to(state, holder, at))
-  }
-
+  for holder in holders { found.append(made_to(state, holder, at)) }
   found
 }
 

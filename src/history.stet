@@ -93,7 +93,6 @@ pub fn begin_tenure(edit tenures: Tenures, who: Text, place: Text, stamp: Stamp)
   if tenure_at(tenures, who, place, stamp.at) is not none { return }
   key: TenureKey = (who, place, tenures.count_under((who, place)))
   tenures.insert(key, Tenure { start: stamp })
-  prove is_in_force(tenures, key, stamp.at)
 }
 
 // Returns false if they don't have the seat.

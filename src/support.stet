@@ -80,6 +80,7 @@ pub fn rights(owners: [Text], links: [Link]) -> Map<Text, Moment> {
       }
     }
 
+    // Neither a right nor an offer ever lands in a circle that's cut off.
     invariant every circle: Set<Text> {
       every party, end in found {
         if is_cut_off(circle, end, owners, links) { not circle.has(party) }
