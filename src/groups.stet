@@ -1,4 +1,6 @@
 // Nested groups. A *party* is a person or a group, and either can be a member of a group.
+part group_search
+
 import error
 import ./conflicts
 import ./grants
@@ -27,183 +29,8 @@ pub spec fn is_inside(state: State, inner: Text, outer: Text, at: Moment) -> Boo
   }
 }
 
-type Direction = up | down
-
-spec fn near(key: TenureKey, direction: Direction) -> Text {
-  if direction is :up { key.0 } else { key.1 }
-}
-
-spec fn far(key: TenureKey, direction: Direction) -> Text {
-  if direction is :up { key.1 } else { key.0 }
-}
-
-// Whether no membership leads out of these parties in that direction.
-spec fn is_closed(state: State, parties: Set<Text>, direction: Direction, at: Moment) -> Bool {
-  every key: TenureKey {
-    if is_in_force(state.memberships, key, at) and parties.has(near(key, direction)) {
-      parties.has(far(key, direction))
-    }
-  }
-}
-
-spec fn carries(parties: Set<Text>, direction: Direction, inner: Text, outer: Text) -> Bool {
-  if direction is :up {
-    not parties.has(inner) or parties.has(outer)
-  } else {
-    not parties.has(outer) or parties.has(inner)
-  }
-}
-
-proof fn no_path_leaves(
-  state: State,
-  parties: Set<Text>,
-  direction: Direction,
-  inner: Text,
-  outer: Text,
-  depth: Int,
-  at: Moment,
-) {
-  require is_closed(state, parties, direction, at)
-  claim if leads(state, inner, outer, depth, at) { carries(parties, direction, inner, outer) }
-  decreases max(depth, 0)
-
-  if depth > 0 {
-    prove every key: TenureKey {
-      if leads(state, inner, key.0, depth - 1, at) { carries(parties, direction, inner, key.0) }
-    } by {
-      no_path_leaves(state, parties, direction, inner, key.0, depth - 1, at)
-    }
-  }
-}
-
 pub spec fn is_over_any(state: State, group: Text, parties: [Text], at: Moment) -> Bool {
   any party in parties { is_inside(state, party, group, at) }
-}
-
-proof fn depth_shows_inside(state: State, inner: Text, outer: Text, depth: Depth, at: Moment) {
-  require depth.count >= 0, leads(state, inner, outer, depth.count, at)
-  claim is_inside(state, inner, outer, at)
-}
-
-proof fn one_group_further(state: State, inner: Text, member: Text, group: Text, at: Moment) {
-  require history.is_seated(state.memberships, member, group, at)
-  claim if is_inside(state, inner, member, at) { is_inside(state, inner, group, at) }
-
-  prove every depth: Depth {
-    if depth.count >= 0 and leads(state, inner, member, depth.count, at) {
-      is_inside(state, inner, group, at)
-    }
-  } by {
-    depth_shows_inside(state, inner, group, Depth { count: depth.count + 1 }, at)
-  }
-}
-
-fn neighbors(state: State, party: Text, direction: Direction, at: Moment) -> List<Text> {
-  claim if direction is :up {
-    every group in result { history.is_seated(state.memberships, party, group, at) }
-  }
-
-  claim every key: TenureKey {
-    if is_in_force(state.memberships, key, at) and near(key, direction) == party {
-      result.has(far(key, direction))
-    }
-  }
-
-  match direction {
-    :up => history.places_of(state.memberships, party, at)
-    :down => history.seated_in(state.memberships, party, at)
-  }
-}
-
-// This isn't graph.reachable, whose claims say nothing about a search that reads the store.
-fn search(state: State, parties: [Text], direction: Direction, at: Moment) -> Set<Text> {
-  claim if direction is :up {
-    every group in result { is_over_any(state, group, parties, at) }
-  }
-
-  claim every party in parties { result.has(party) }
-  claim every inner: Text {
-    every outer: Text {
-      if is_inside(state, inner, outer, at) { carries(result, direction, inner, outer) }
-    }
-  }
-
-  prove every party in parties { is_inside(state, party, party, at) } by {
-    depth_shows_inside(state, party, party, Depth { count: 0 }, at)
-  }
-
-  var found = Set.of(parties), newest = found.keys()
-  while not newest.is_empty() {
-    invariant every party in parties { found.has(party) }
-    invariant every party in newest { found.has(party) }
-    invariant if direction is :up {
-      every group in found { is_over_any(state, group, parties, at) }
-    }
-
-    invariant every key: TenureKey {
-      if is_in_force(state.memberships, key, at) and found.has(near(key, direction)) {
-        found.has(far(key, direction)) or newest.has(near(key, direction))
-      }
-    }
-
-    next = newest.flat_map(party => neighbors(state, party, direction, at))
-    prove every key: TenureKey {
-      if is_in_force(state.memberships, key, at) and newest.has(near(key, direction)) {
-        next.has(far(key, direction))
-      }
-    }
-
-    prove if direction is :up {
-      every group in next {
-        any member in newest { history.is_seated(state.memberships, member, group, at) }
-      }
-    }
-
-    prove every inner in parties {
-      every member in newest {
-        every group in next {
-          if is_inside(state, inner, member, at)
-              and history.is_seated(state.memberships, member, group, at) {
-            is_inside(state, inner, group, at)
-          }
-        }
-      }
-    } by {
-      one_group_further(state, inner, member, group, at)
-    }
-
-    newest = add_new(edit found, next)
-  }
-
-  prove is_closed(state, found, direction, at)
-  prove every inner: Text {
-    every outer: Text {
-      every depth: Depth {
-        if leads(state, inner, outer, depth.count, at) { carries(found, direction, inner, outer) }
-      }
-    }
-  } by {
-    no_path_leaves(state, found, direction, inner, outer, depth.count, at)
-  }
-
-  found
-}
-
-// Returns those that weren't there before.
-fn add_new(edit found: Set<Text>, parties: [Text]) -> List<Text> {
-  claim every party in result { parties.has(party) }
-  claim every party: Text {
-    found.has(party) == ((old found).has(party) or parties.has(party))
-  }
-
-  claim every party in parties { (old found).has(party) or result.has(party) }
-
-  var added = List<Text>()
-  for party in parties {
-    if found.add(party) { added.push(party) }
-  }
-
-  added
 }
 
 // The parties, and every group that one of them is in at any depth, nearest first.
