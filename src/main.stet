@@ -34,7 +34,11 @@ fn main() {
   host = settings.host("HOST") else "127.0.0.1"
   port = settings.port("PORT") else 8080
   administrators = config.tokens_from_env("ADMIN_TOKENS")
-  http_config = http.Config { max_body: 65_536, staff_role: access.administrator_role }
+  http_config = http.Config {
+    max_body: 65_536,
+    staff_role: access.administrator_role,
+    logged_params: ["id", "person", "group", "member", "entitlement", "one", "other"],
+  }
 
   // Check the settings first, since opening the data may upgrade it, and that can't be undone.
   http_config.validate(host)

@@ -1,5 +1,8 @@
-import server/scenarios { anonymous, as_user, count_writes_containing, kill, start }
-import ../company { administrator, hire, with_server }
+import tasks
+import server/scenarios {
+  anonymous, as_user, checkpoint, count_writes_containing, kill, set_disk_fault, start, wait,
+}
+import ../company { add_entitlement, administrator, hire, june, offer, with_server }
 
 with scenarios
 
@@ -56,5 +59,33 @@ test "people are listed in pages, with their current roles" {
     expect first.int_at("items.size") == 2
     expect ann.get("/people?from={first.text_at("next")}").body
       == `{"items":[{"name":"cy","is_auditor":true}],"next":null}`
+  })
+}
+
+// Until the slow disk has the withdrawal, the token still signs in, and only the change notices.
+test "a request saves nothing if its token is withdrawn while it waits its turn" {
+  with_server(() => {
+    olga = hire("olga")
+    add_entitlement("pay", ["olga"])
+    set_disk_fault(:slow(2s))
+    (_, reply) = tasks.all(
+      () => administrator().delete("/people/olga/token"),
+      () => {
+        wait(1s)
+        offer(olga, "pay", "olga", june)
+      },
+    )
+
+    expect reply.status() == 401 and reply.text_at("error") == "token_revoked"
+    expect administrator().get("/people/olga/grants").int_at("items.size") == 0
+  })
+}
+
+test "the log says whose token an administrator replaced" {
+  with_server(() => {
+    _ = hire("annabel")
+    since = checkpoint()
+    _ = administrator().post("/people/annabel/token", "")
+    expect since.log_lines().any(line => line.contains("root") and line.contains("annabel"))
   })
 }
