@@ -10,12 +10,30 @@ Each has the answer that the program gives today.
 5. **Who changes groups?** Administrators alone.
 6. **May a group with no people in it have conflicting grants?** Yes, since nobody holds them. Adding a person to it is refused.
 7. **What does "held it on a past date" mean?** At any moment of that day in UTC. An auditor can also ask about one exact moment.
+8. **What happens when someone leaves the company?** There's no single step for it. Withdrawing their token only stops them signing in, so an administrator also removes their memberships and ownerships, and revokes their grants.
+9. **How far are administrators trusted?** Fully. They hold no access themselves, but they issue tokens, so one could act as anybody. The server's log records whose token they replaced.
 
 ## Rules that must always hold
 1. Nobody holds two conflicting duties, by any path. A change that would cause it is refused, and shows the paths.
 2. Nobody hands out access that they have no right to hand out, or for longer than they have that right.
 3. When a source goes, everything that depended solely on it goes too, even if people delegated to each other in a circle.
 4. Access that has independent support stays.
-5. The past never changes: an auditor gets the same answer about it whenever they ask.
-6. An employee can't look up anyone else's access, or do an administrator's work.
+5. The past never changes: an auditor gets the same answer about it whenever they ask, once the changes that were under way have been saved.
+6. An employee can't do an administrator's work, or look up anyone else's access beyond the grants that they made, own or share.
 7. A change that was acknowledged survives a crash, and no change is ever half made.
+
+## Other rules
+- A grant starts at once, and is over at the moment of its expiry. To renew one, make another.
+- A grant that would outlast its source is refused, and not trimmed to fit.
+- If a grant's remaining sources end sooner than it does, it's shortened to the longest of them.
+- A grant that was ended or shortened stays so, even if its grantor gets the right back.
+- A group can't be inside itself, at any depth.
+- People and groups share one set of names. A name is 1 to 64 of a-z, 0-9, `.`, `-` and `_`, and starts with a letter or a digit. A description has up to 1,000 bytes.
+- Nothing is renamed or deleted, and history is kept for good, in memory as well as on disk. Nothing limits how much history one manager can add.
+- An entitlement can have 50,000 grants in force, among all of its grantors, so that one change can always revoke them. A grant to a group counts as one.
+- One change may compute for 20 seconds, which is enough to end about a million grants. If a member's removal would end more, it's refused, and some of their entitlements have to be revoked first.
+- A refusal for a conflict shows one pair of duties for each of the first 20 people by name. The refused grant is among the paths, under an id that's never saved. So a manager can learn that someone holds a rival duty by trying to grant to them.
+- A refusal, or a person's list of access, shows the 10 longest-lasting grants of each entitlement, and says how many there are. An auditor's "why" has them all.
+- A path shows one shortest way through the groups, and "why" shows one chain for each grant, even if there are others.
+- An answer about the past shows each grant's end as it stood then. A question about the future is refused.
+- The service's time never goes back past its latest change. So if a change is made while the clock is wrongly far ahead, grants that were due to expire by then stay expired, and time stands still until the clock catches up.
