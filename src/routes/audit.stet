@@ -9,6 +9,7 @@ import ../paths { Holding }
 import ../reasons { Period, Reason }
 import ../state { database, Name }
 import ./paging { PageSize }
+import ./query
 
 pub fn add_routes(edit router: http.Router<Text>) {
   router.read("GET /me/access", show_own_access)
@@ -37,6 +38,7 @@ fn show_access(caller: Caller, request: Request, person: Name, when: When) -> Ac
 }
 
 fn read_access(caller: Caller, request: Request, person: Str, when: When) -> AccessView {
+  query.allow_only(request, ["at"])
   access.permit_asking_about(caller, person)
   clock = Clock.now()
   database.read(request, state => {
@@ -74,6 +76,7 @@ fn explain(
   entitlement: Name,
   question: Question,
 ) -> Answer {
+  query.allow_only(request, ["at", "on", "from", "limit"])
   clock = Clock.now()
   database.read(request, state => {
     state.check_person(person)

@@ -6,6 +6,7 @@ import ../access { Administrator, Caller }
 import ../conflicts as rules { Clash, Refused }
 import ../state { database, Name }
 import ./paging { Listing, Wanted }
+import ./query
 
 pub fn add_routes(edit router: http.Router<Text>) {
   router.read("GET /conflicts", list)
@@ -35,6 +36,7 @@ pub fn refusal(refused: Refused) -> Response {
 data RuleView is Json { duties: List<Text>, since: Moment, declared_by: Text }
 
 fn list(_: Caller, request: Request, wanted: Wanted) -> Listing<RuleView> {
+  query.allow_only(request, paging.parameters)
   database.read(request, state => {
     paging.listing(
       state.conflicts.all().page(wanted.from, wanted.limit, ((one, other, _), rule) => {

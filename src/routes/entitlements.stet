@@ -8,6 +8,7 @@ import ../history
 import ../revocation
 import ../state { database, Description, Entitlement, Name, State }
 import ./paging { Listing, Wanted }
+import ./query
 
 pub fn add_routes(edit router: http.Router<Text>) {
   router.write("POST /entitlements", add)
@@ -43,6 +44,7 @@ fn add(caller: Administrator, request: Request, new: NewEntitlement) -> Response
 }
 
 fn list(_: Caller, request: Request, wanted: Wanted) -> Listing<EntitlementView> {
+  query.allow_only(request, paging.parameters)
   database.read(request, state => {
     rows = state.entitlements.all()
     paging.listing(rows.page(wanted.from, wanted.limit, (name, row) => view(state, name, row)))

@@ -9,6 +9,7 @@ import ../revocation
 import ../state { Cut, database, Grant, Name }
 import ./conflicts as conflict_routes { refusal }
 import ./paging { Listing, Wanted }
+import ./query
 
 pub fn add_routes(edit router: http.Router<Text>) {
   router.write("POST /grants", add)
@@ -99,6 +100,7 @@ fn add(caller: Caller, request: Request, new: NewGrant) -> Response {
 }
 
 fn show(caller: Caller, request: Request, id: Str) -> GrantView {
+  query.allow_only(request, [])
   clock = Clock.now()
   database.read(request, state => {
     now = state.now(clock)
@@ -121,6 +123,7 @@ fn list_by_grantor(
   person: Name,
   wanted: Wanted,
 ) -> Listing<GrantView> {
+  query.allow_only(request, paging.parameters)
   access.permit_asking_about(caller, person)
   clock = Clock.now()
   database.read(request, state => {
@@ -137,6 +140,7 @@ fn list_by_entitlement(
   entitlement: Name,
   wanted: Wanted,
 ) -> Listing<GrantView> {
+  query.allow_only(request, paging.parameters)
   clock = Clock.now()
   database.read(request, state => {
     state.check_entitlement(entitlement)

@@ -9,6 +9,7 @@ import ../revocation
 import ../state { database, Group, Name }
 import ./conflicts as conflict_routes { refusal }
 import ./paging { Listing, Wanted }
+import ./query
 
 pub fn add_routes(edit router: http.Router<Text>) {
   router.write("POST /groups", add)
@@ -30,6 +31,7 @@ fn add(caller: Administrator, request: Request, new: NewGroup) -> Response {
 }
 
 fn list(_: Caller, request: Request, wanted: Wanted) -> Listing<GroupView> {
+  query.allow_only(request, paging.parameters)
   database.read(request, state => {
     page = state.groups.all().page(wanted.from, wanted.limit, (name, _) => GroupView { name })
     paging.listing(page)
@@ -39,6 +41,7 @@ fn list(_: Caller, request: Request, wanted: Wanted) -> Listing<GroupView> {
 data MemberView is Json { name: Text, is_group: Bool, since: Moment, added_by: Text }
 
 fn list_members(_: Auditor, request: Request, group: Name, wanted: Wanted) -> Listing<MemberView> {
+  query.allow_only(request, paging.parameters)
   database.read(request, state => {
     state.check_group(group)
     rows = state.memberships.all_with_key(it => it.place, group)

@@ -7,6 +7,7 @@ pub type PageSize = Int where 1 <= it <= 200
 
 // `from` is the `next` of the page before.
 pub data Wanted is http.Query { from: Text = "", limit: PageSize = 50 }
+pub const parameters = ["from", "limit"]
 
 pub data Listing<T> { items: List<T>, next: Text? }
 pub Listing<T: Json> is Json { writes_null = true }

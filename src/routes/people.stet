@@ -7,6 +7,7 @@ import server/verbs { Verbs }
 import ../access { Administrator, Caller }
 import ../state { database, Name, Person }
 import ./paging { Listing, Wanted }
+import ./query
 
 pub fn add_routes(edit router: http.Router<Text>) {
   router.write("POST /people", add)
@@ -31,6 +32,7 @@ fn add(caller: Administrator, request: Request, new: NewPerson) -> Response {
 }
 
 fn list(_: Caller, request: Request, wanted: Wanted) -> Listing<PersonView> {
+  query.allow_only(request, paging.parameters)
   database.read(request, state => {
     paging.listing(state.people.all().page(wanted.from, wanted.limit, (name, person) => {
       PersonView { name, is_auditor: person.is_auditor }
