@@ -37,4 +37,4 @@ Each has the answer that the program gives today.
 - A path shows one shortest way through the groups, and "why" shows one chain for each grant, even if there are others.
 - An answer about the past shows each grant's end as it stood then. A question about the future is refused.
 - A read is refused with 400 if its query has a parameter that the route doesn't take, so that a question about the past is never answered about the present.
-- The service's time never goes back past its latest change. So if a change is made while the clock is wrongly far ahead, grants that were due to expire by then stay expired, and time stands still until the clock catches up.
+- The service's time never goes back past its latest change, or a moment that it has answered about. So if a change is made, or access or a grant is looked up, while the clock is wrongly far ahead, grants that were due to expire by then stay expired, and time stands still until the clock catches up.

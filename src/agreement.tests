@@ -98,7 +98,7 @@ fn apply(edit state: State, step: Step, hour: Int) -> Outcome {
     saved_state.fake_tx("admin:root", moment(hour), access.administrator_role)
   }
 
-  stamp = after.begin_change(tx)
+  stamp = after.begin_change(tx, Moment.epoch())
   edit_for(edit after, step, stamp) catch e {
     return match e {
       Refused(why) => :conflict(why.clashes.map(clash => clash.person))

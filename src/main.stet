@@ -14,6 +14,7 @@ import ./routes/grants
 import ./routes/groups
 import ./routes/people
 import ./state { database }
+import ./timeline { Answered, Watermark }
 
 fn add_routes(edit router: http.Router<Text>) {
   // One removal can end tens of thousands of grants, and mustn't be refused for its size.
@@ -42,8 +43,8 @@ fn main() {
 
   // Check the settings first, since opening the data may upgrade it, and that can't be undone.
   http_config.validate(host)
-  with saved_state.Store =
-      database.open(saved_state.Options { max_change_bytes: system.no_limit }) {
+  options = saved_state.Options { max_change_bytes: system.no_limit }
+  with saved_state.Store = database.open(options), Answered = Watermark() {
     cores.each(config.core_count(port), _ => {
       http.serve(
         host,

@@ -119,15 +119,18 @@ pub fn State.new() -> State { State {} }
 
 pub const database = saved_state.Database<State>.new()
 
-// Each change is dated later than the one before, even if the clock stands still or is set back.
-// Otherwise a change could alter the past, or bring back access that had ended.
-pub fn State.begin_change(edit self, tx: Tx) -> Stamp {
-  @last_change_at = max(tx.now, @last_change_at + 1us)
+// Each change is dated later than the one before, and than the latest moment that a read has
+// answered about, even if the clock stands still or is set back. Otherwise a change could alter the
+// past, or bring back access that had ended.
+pub fn State.begin_change(edit self, tx: Tx, answered: Moment) -> Stamp {
+  claim result.at > answered and result.at > old @last_change_at and result.at >= tx.now
+  claim result.at == @last_change_at and result.by == tx.user_id
+
+  past = max(@last_change_at, answered)
+  @last_change_at = max(tx.now, past + 1us)
+  if @last_change_at <= past { panic("the clock is 18,000 years ahead") }
   Stamp { by: tx.user_id, at: @last_change_at }
 }
-
-// The present moment for a read, which is never before the latest change.
-pub fn State.now(self, clock: Moment) -> Moment { max(clock, @last_change_at) }
 
 // People and groups share one set of names.
 pub fn State.check_name_is_free(self, name: Str) {

@@ -11,7 +11,7 @@ fn grant_of(entitlement: Str, holder: Str, made: Stamp, until: Int = 9) -> Grant
 // the team, which Ann is in, and "order" to Cy. Ann has passed "pay" on to Bo.
 fn company() -> State {
   var state = State(), tx = saved_state.fake_tx("olga", hour(1))
-  stamp = state.begin_change(tx)
+  stamp = state.begin_change(tx, hour(0))
   for name in ["olga", "ann", "bo", "cy"] {
     state.people.insert(name, Person { is_auditor: false, token_hash: none })
   }
@@ -34,7 +34,7 @@ fn broken_by(user: Str, make_edit: fn(edit State, Stamp)) -> Text {
   role = if user == "admin:root" { access.administrator_role } else { access.employee_role }
   before = company()
   var after = copy before, tx = saved_state.fake_tx(user, hour(2), role)
-  stamp = after.begin_change(tx)
+  stamp = after.begin_change(tx, hour(0))
   make_edit(edit after, stamp)
   saved_state.run_rules(before, after, edit tx)
   tx.broken_rule.map(rule => rule.text()) else ""

@@ -69,6 +69,15 @@ try:
     call(ADMIN, "PUT", "/conflicts/pay/order", None, 204)
     call(ADMIN, "PUT", "/conflicts/read/audit", None, 204)
 
+    # On a real clock, a revocation often comes in the same millisecond as the answer before it.
+    connection = connect()
+    for _ in range(200):
+        held = send(connection, *grant(owner, "read", "olga"))["id"]
+        answer = send(connection, ADMIN, "GET", "/people/olga/access", None, 200)
+        send(connection, owner, "POST", f"/grants/{held}/revoke", None, 200)
+        again = send(connection, ADMIN, "GET", f"/people/olga/access?at={answer['at']}", None, 200)
+        assert answer["holds"] and again == answer, (answer, again)
+
     # Everyone is in "staff", which is at the bottom of a deep stack of groups.
     levels = ["staff"] + [f"level{number}" for number in range(NESTING)]
     call_all([(ADMIN, "POST", "/groups", {"name": name}, 201) for name in levels])

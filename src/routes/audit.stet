@@ -7,7 +7,8 @@ import server/verbs { Verbs }
 import ../access { Auditor, Caller }
 import ../paths { Holding }
 import ../reasons { Period, Reason }
-import ../state { database, Name }
+import ../state { Name }
+import ../timeline
 import ./paging { PageSize }
 import ./query
 
@@ -40,11 +41,10 @@ fn show_access(caller: Caller, request: Request, person: Name, when: When) -> Ac
 fn read_access(caller: Caller, request: Request, person: Str, when: When) -> AccessView {
   query.allow_only(request, ["at"])
   access.permit_asking_about(caller, person)
-  clock = Clock.now()
-  database.read(request, state => {
+  timeline.read(request, (state, now) => {
     state.check_person(person)
-    at = when.at else state.now(clock)
-    check_is_past(at, state.now(clock))
+    at = when.at else now
+    check_is_past(at, now)
     AccessView { person, at, holds: paths.holdings(state, person, at) }
   })
 }
@@ -77,11 +77,10 @@ fn explain(
   question: Question,
 ) -> Answer {
   query.allow_only(request, ["at", "on", "from", "limit"])
-  clock = Clock.now()
-  database.read(request, state => {
+  timeline.read(request, (state, now) => {
     state.check_person(person)
     state.check_entitlement(entitlement)
-    findings = reasons.findings(state, person, entitlement, question.period(state.now(clock)))
+    findings = reasons.findings(state, person, entitlement, question.period(now))
     unsent = findings.filter(finding => finding.id >= question.from)
     Answer {
       person,

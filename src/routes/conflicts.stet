@@ -5,6 +5,7 @@ import server/verbs { Verbs }
 import ../access { Administrator, Caller }
 import ../conflicts as rules { Clash, Refused }
 import ../state { database, Name }
+import ../timeline
 import ./paging { Listing, Wanted }
 import ./query
 
@@ -48,16 +49,14 @@ fn list(_: Caller, request: Request, wanted: Wanted) -> Listing<RuleView> {
 }
 
 fn declare(caller: Administrator, request: Request, one: Name, other: Name) -> Response {
-  database.write(request, caller, (state, tx) => {
-    stamp = state.begin_change(tx)
+  timeline.write(request, caller, (state, _, stamp) => {
     rules.declare(edit state, one, other, stamp) catch Refused(why) { return refusal(why) }
     http.empty(204)
   })
 }
 
 fn withdraw(caller: Administrator, request: Request, one: Name, other: Name) -> Response {
-  database.write(request, caller, (state, tx) => {
-    stamp = state.begin_change(tx)
+  timeline.write(request, caller, (state, _, stamp) => {
     rules.withdraw(edit state, one, other, stamp)
     http.empty(204)
   })

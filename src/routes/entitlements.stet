@@ -7,6 +7,7 @@ import ../access { Administrator, Caller }
 import ../history
 import ../revocation
 import ../state { database, Description, Entitlement, Name, State }
+import ../timeline
 import ./paging { Listing, Wanted }
 import ./query
 
@@ -26,12 +27,11 @@ fn view(state: State, name: Str, entitlement: Entitlement) -> EntitlementView {
 }
 
 fn add(caller: Administrator, request: Request, new: NewEntitlement) -> Response {
-  database.write(request, caller, (state, tx) => {
+  timeline.write(request, caller, (state, _, stamp) => {
     if state.entitlements.has(new.name) {
       fail error.conflict("an entitlement has that name", code: "name_taken")
     }
 
-    stamp = state.begin_change(tx)
     entitlement = Entitlement { description: new.description, created: stamp }
     state.entitlements.insert(new.name, entitlement)
     for owner in new.owners {
@@ -52,10 +52,9 @@ fn list(_: Caller, request: Request, wanted: Wanted) -> Listing<EntitlementView>
 }
 
 fn add_owner(caller: Administrator, request: Request, entitlement: Name, person: Name) -> Response {
-  database.write(request, caller, (state, tx) => {
+  timeline.write(request, caller, (state, _, stamp) => {
     state.check_entitlement(entitlement)
     state.check_person(person)
-    stamp = state.begin_change(tx)
     history.begin_tenure(edit state.ownerships, person, entitlement, stamp)
     http.empty(204)
   })
@@ -67,9 +66,8 @@ fn remove_owner(
   entitlement: Name,
   person: Name,
 ) -> Response {
-  database.write(request, caller, (state, tx) => {
+  timeline.write(request, caller, (state, tx, stamp) => {
     tx.allow_when_full()
-    stamp = state.begin_change(tx)
     http.json_of(200, revocation.remove_owner(edit state, person, entitlement, stamp))
   })
 }

@@ -6,7 +6,8 @@ import ../access { Caller }
 import ../conflicts { Refused }
 import ../grants
 import ../revocation
-import ../state { Cut, database, Grant, Name }
+import ../state { Cut, Grant, Name }
+import ../timeline
 import ./conflicts as conflict_routes { refusal }
 import ./paging { Listing, Wanted }
 import ./query
@@ -84,13 +85,13 @@ data NewGrant is Json {
 }
 
 fn add(caller: Caller, request: Request, new: NewGrant) -> Response {
-  database.write(request, caller, (state, tx) => {
+  timeline.write(request, caller, (state, tx, stamp) => {
     id = tx.new_id()
     grant = Grant {
       entitlement: new.entitlement,
       holder: new.to,
       may_delegate: new.may_delegate,
-      made: state.begin_change(tx),
+      made: stamp,
       expires_at: new.expires_at,
     }
 
@@ -101,17 +102,14 @@ fn add(caller: Caller, request: Request, new: NewGrant) -> Response {
 
 fn show(caller: Caller, request: Request, id: Str) -> GrantView {
   query.allow_only(request, [])
-  clock = Clock.now()
-  database.read(request, state => {
-    now = state.now(clock)
+  timeline.read(request, (state, now) => {
     view(id, access.visible_grant(state, caller, id, now), now)
   })
 }
 
 fn revoke(caller: Caller, request: Request, id: Str) -> Response {
-  database.write(request, caller, (state, tx) => {
+  timeline.write(request, caller, (state, tx, stamp) => {
     tx.allow_when_full()
-    stamp = state.begin_change(tx)
     access.permit_revoking(state, caller, id, stamp.at)
     http.json_of(200, revocation.revoke(edit state, id, stamp))
   })
@@ -125,10 +123,8 @@ fn list_by_grantor(
 ) -> Listing<GrantView> {
   query.allow_only(request, paging.parameters)
   access.permit_asking_about(caller, person)
-  clock = Clock.now()
-  database.read(request, state => {
+  timeline.read(request, (state, now) => {
     state.check_person(person)
-    now = state.now(clock)
     rows = state.grants.all_with_key(it => it.grantor, person).reversed()
     paging.listing(rows.page(wanted.from, wanted.limit, (id, grant) => view(id, grant, now)))
   })
@@ -141,10 +137,8 @@ fn list_by_entitlement(
   wanted: Wanted,
 ) -> Listing<GrantView> {
   query.allow_only(request, paging.parameters)
-  clock = Clock.now()
-  database.read(request, state => {
+  timeline.read(request, (state, now) => {
     state.check_entitlement(entitlement)
-    now = state.now(clock)
     access.permit_listing_grants(state, caller, entitlement, now)
     rows = state.grants.all_with_key(it => it.entitlement, entitlement).reversed()
     paging.listing(rows.page(wanted.from, wanted.limit, (id, grant) => view(id, grant, now)))

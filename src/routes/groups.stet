@@ -7,6 +7,7 @@ import ../conflicts { Refused }
 import ../groups
 import ../revocation
 import ../state { database, Group, Name }
+import ../timeline
 import ./conflicts as conflict_routes { refusal }
 import ./paging { Listing, Wanted }
 import ./query
@@ -23,9 +24,9 @@ data NewGroup is Json { name: Name }
 data GroupView is Json { name: Text }
 
 fn add(caller: Administrator, request: Request, new: NewGroup) -> Response {
-  database.write(request, caller, (state, tx) => {
+  timeline.write(request, caller, (state, _, stamp) => {
     state.check_name_is_free(new.name)
-    state.groups.insert(new.name, Group { created: state.begin_change(tx) })
+    state.groups.insert(new.name, Group { created: stamp })
     http.json_of(201, GroupView { name: new.name })
   })
 }
@@ -54,17 +55,15 @@ fn list_members(_: Auditor, request: Request, group: Name, wanted: Wanted) -> Li
 }
 
 fn add_member(caller: Administrator, request: Request, group: Name, member: Name) -> Response {
-  database.write(request, caller, (state, tx) => {
-    stamp = state.begin_change(tx)
+  timeline.write(request, caller, (state, _, stamp) => {
     groups.join(edit state, member, group, stamp) catch Refused(why) { return refusal(why) }
     http.empty(204)
   })
 }
 
 fn remove_member(caller: Administrator, request: Request, group: Name, member: Name) -> Response {
-  database.write(request, caller, (state, tx) => {
+  timeline.write(request, caller, (state, tx, stamp) => {
     tx.allow_when_full()
-    stamp = state.begin_change(tx)
     http.json_of(200, revocation.remove_member(edit state, member, group, stamp))
   })
 }

@@ -1,0 +1,85 @@
+// Once a moment has been answered about, no later change may alter the answer.
+import tasks
+import server/scenarios { Reply, TestClient, day, move_clock }
+import ./company {
+  add_entitlement, add_group, administrator, april, give, hire, join, june, leave, revoke,
+  status_of, with_server,
+}
+
+with scenarios
+
+// Ann holds "pay" through her team. The scene is given its owner, Olga, and that grant's id.
+fn with_grant(scene: fn(TestClient, Text)) {
+  with_server(() => {
+    (olga, _) = (hire("olga"), hire("ann"))
+    add_entitlement("pay", ["olga"])
+    add_group("team", ["ann"])
+    add_group("other")
+    _ = give(olga, "pay", "other", june)
+    scene(olga, give(olga, "pay", "team", april))
+  })
+}
+
+fn anns_access() -> Reply { administrator().get("/people/ann/access") }
+
+fn is_unchanged(answer: Reply) -> Bool {
+  administrator().get("/people/ann/access?at={answer.text_at("at")}").body == answer.body
+}
+
+type Change = revoking | granting | leaving | joining | removing_owner
+
+fn make(change: Change, olga: TestClient, id: Str) {
+  match change {
+    :revoking => _ = revoke(olga, id)
+    :granting => _ = give(olga, "pay", "ann", june)
+    :leaving => _ = leave("ann", "team")
+    :joining => _ = join("ann", "other")
+    :removing_owner => _ = administrator().delete("/entitlements/pay/owners/olga")
+  }
+}
+
+test "a change doesn't alter the answer before it, wherever the clock has gone" {
+  (change, step) = (each(Change.all), each(0s, 1us, -1s, -2h))
+  with_grant((olga, id) => {
+    move_clock(day + 318us)
+    answer = anns_access()
+    move_clock(step)
+    make(change, olga, id)
+    expect anns_access().json_at("holds") != answer.json_at("holds")
+    expect is_unchanged(answer)
+  })
+}
+
+test "nor does it alter why someone held something on a day that's over" {
+  with_grant((olga, id) => {
+    move_clock(day * 2)
+    question = "/people/ann/why/pay?on=2027-03-02"
+    answer = administrator().get(question)
+    move_clock(day * -2)
+    expect revoke(olga, id).status() == 200
+    expect answer.json_at("held") == "true" and administrator().get(question).body == answer.body
+  })
+}
+
+test "a grant that was shown as expired stays so when the clock is set back" {
+  with_grant((_, id) => {
+    move_clock(day * 31)
+    expect status_of(id) == "expired"
+    move_clock(day * -2)
+    expect status_of(id) == "expired" and anns_access().int_at("holds.size") == 0
+  })
+}
+
+test "an answer stands even if other reads race with the next change" {
+  with_grant((olga, id) => {
+    move_clock(day + 318us)
+    answer = anns_access()
+    move_clock(-2h)
+    replies = simulate(only: [], () => tasks.map_index(3, number => {
+      if number == 0 { revoke(olga, id) } else { anns_access() }
+    }))
+
+    expect replies.all(reply => reply.status() == 200)
+    expect is_unchanged(answer) and anns_access().int_at("holds.size") == 0
+  })
+}
