@@ -12,6 +12,7 @@ Each has the answer that the program gives today.
 7. **What does "held it on a past date" mean?** At any moment of that day in UTC. An auditor can also ask about one exact moment.
 8. **What happens when someone leaves the company?** There's no single step for it. Withdrawing their token only stops them signing in, so an administrator also removes their memberships and ownerships, and revokes their grants.
 9. **How far are administrators trusted?** Fully. They hold no access themselves, but they issue tokens, so one could act as anybody. The server's log records whose token they replaced.
+10. **Should a read wait for the disk, so that its answer is final at once?** No, so reads go on while the disk is slow or full. A change whose request came in before an answer was sent can still alter that answer. And the moment that was answered about is saved by a change of its own, about a second later or at shutdown. That only matters if the server crashes before then, and its clock is set back before it starts again.
 
 ## Rules that must always hold
 1. Nobody holds two conflicting duties, by any path. A change that would cause it is refused, and shows the paths.

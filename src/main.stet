@@ -27,6 +27,7 @@ fn add_routes(edit router: http.Router<Text>) {
     audit.add_routes(edit group)
   })
 
+  router.background(timeline.keep_watermark_saved)
   router.health("/healthz", () => true)
 }
 

@@ -4,7 +4,9 @@
 // The machine's clock can't promise that. A change only gets it in whole milliseconds, a read and a
 // change may see the same time, and it can be set back.
 import error
+import tasks
 import server/http { Request, Response }
+import server/rules
 import server/saved_state { Tx }
 import ./history { Stamp }
 import ./state { database, State }
@@ -47,4 +49,17 @@ pub inline fn write(
     stamp = state.begin_change(tx, answered)
     make_edits(edit state, edit tx, stamp)
   })
+}
+
+// Carries the watermark over a restart. It's saved beside the reads and not by them, so they
+// neither wait for the disk nor fail with it.
+pub fn keep_watermark_saved() {
+  while tasks.sleep(1s) is :woke { save_watermark() }
+  tasks.uncanceled(5s, save_watermark)
+}
+
+fn save_watermark() {
+  answered = Answered.latest()
+  if answered <= database.state().last_change_at { return }
+  database.change(rules.no_caller(), (state, tx) => { _ = state.begin_change(tx, answered) })
 }

@@ -1,6 +1,9 @@
 // Once a moment has been answered about, no later change may alter the answer.
 import tasks
-import server/scenarios { Reply, TestClient, day, move_clock }
+import server/scenarios {
+  DiskFault, Reply, TestClient, becomes_true, day, move_clock, power_loss, program_is_running,
+  send_sigterm, set_disk_fault, start, wait,
+}
 import ./company {
   add_entitlement, add_group, administrator, april, give, hire, join, june, leave, revoke,
   status_of, with_server,
@@ -81,5 +84,43 @@ test "an answer stands even if other reads race with the next change" {
 
     expect replies.all(reply => reply.status() == 200)
     expect is_unchanged(answer) and anns_access().int_at("holds.size") == 0
+  })
+}
+
+test "an answer stands even if the clock is set back while the server is down" {
+  is_clean = each(true, false)
+  with_grant((olga, id) => {
+    move_clock(day + 318us)
+    answer = anns_access()
+    if is_clean {
+      send_sigterm()
+      expect becomes_true(10s, () => not program_is_running())
+    } else {
+      wait(1100ms)
+      power_loss()
+    }
+
+    move_clock(-2h)
+    start([])
+    expect is_unchanged(answer)
+    expect revoke(olga, id).status() == 200
+    expect is_unchanged(answer) and anns_access().int_at("holds.size") == 0
+  })
+}
+
+test "reads go on while the disk is full or stalled" {
+  fault = each(DiskFault.full, :slow(20s))
+  with_grant((olga, id) => {
+    set_disk_fault(fault)
+    var answers = List<Reply>()
+    for _ in 0..3 {
+      answers.push(administrator().with_timeout(100ms).get("/people/ann/access"))
+      wait(2s)
+    }
+
+    set_disk_fault(:ok)
+    wait(2m)
+    expect revoke(olga, id).status() == 200
+    expect answers.all(answer => answer.int_at("holds.size") == 1 and is_unchanged(answer))
   })
 }
