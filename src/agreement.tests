@@ -9,10 +9,8 @@ import ./model { duties, Given, Model, Outcome, people, Step, teams }
 import ./access
 import ./paths
 import ./reasons { Period, Reason }
-import ./revocation
+import ./revocation { Fallout }
 import ./state { Entitlement, Grant, Group, Person, State }
-
-fn moment(hour: Int) -> Moment { Moment.from_seconds(1_800_000_000) + 1h * hour }
 
 fn new_company() -> State {
   var state = State()
@@ -32,7 +30,7 @@ fn new_company() -> State {
 fn pick(edit rng: Rng, names: [Text]) -> Text { names[rng.below(names.size)] }
 
 // Each run starts with owners, nested teams and a rule, since chance is slow to set those up.
-const opening: List<Step> = [
+pub const opening: List<Step> = [
   :add_owner("ann", "pay"),
   :add_owner("ann", "order"),
   :add_owner("bo", "audit"),
@@ -41,14 +39,21 @@ const opening: List<Step> = [
   :separate("order", "audit"),
 ]
 
+// Expiries are often the same, or a microsecond apart.
+pub const beat = 700_300us
+
+fn random_end(edit rng: Rng, now: Moment) -> Moment {
+  now.round_down(beat) + beat * rng.below(9) + if rng.below(4) == 0 { 1us } else { 0s }
+}
+
 // Most grants are of one duty and may be delegated, so that chains and circles are common.
-fn random_step(edit rng: Rng, model: Model, id: Str) -> Step {
+pub fn random_step(edit rng: Rng, model: Model, id: Str) -> Step {
   duty: Text = if rng.below(2) == 0 { "pay" } else { pick(edit rng, duties) }
   (person, party) = (pick(edit rng, people), pick(edit rng, people + teams))
   match rng.below(28) {
     0..=11 => {
-      (may_delegate, end) = (rng.below(4) > 0, model.hour + rng.below(9))
-      able = people.filter(each => model.may_delegate(each, duty, model.hour))
+      (may_delegate, end) = (rng.below(4) > 0, random_end(edit rng, model.now))
+      able = people.filter(each => model.may_delegate(each, duty, model.now))
       from = if rng.below(8) == 0 { person } else { rng.choice(able) else person }
       :give(Given { id, duty, from, to: party, may_delegate, end })
     }
@@ -66,40 +71,43 @@ fn random_step(edit rng: Rng, model: Model, id: Str) -> Step {
   }
 }
 
-fn edit_for(edit state: State, step: Step, stamp: Stamp) {
+fn edit_for(edit state: State, step: Step, stamp: Stamp) -> Fallout {
   match step {
     :give(Given { id, duty, to, may_delegate, end, .. }) => {
-      grant = Grant {
-        entitlement: duty,
-        holder: to,
-        may_delegate,
-        made: stamp,
-        expires_at: moment(end),
-      }
+      grant = Grant { entitlement: duty, holder: to, may_delegate, made: stamp, expires_at: end }
 
       grants.give(edit state, id, grant)
     }
-    :revoke(id) => _ = revocation.revoke(edit state, id, stamp)
+    :revoke(id) => return revocation.revoke(edit state, id, stamp)
     :join(member, team) => groups.join(edit state, member, team, stamp)
-    :leave(member, team) => _ = revocation.remove_member(edit state, member, team, stamp)
+    :leave(member, team) => return revocation.remove_member(edit state, member, team, stamp)
     :add_owner(person, duty) => history.begin_tenure(edit state.ownerships, person, duty, stamp)
-    :remove_owner(person, duty) => _ = revocation.remove_owner(edit state, person, duty, stamp)
+    :remove_owner(person, duty) => return revocation.remove_owner(edit state, person, duty, stamp)
     :separate(one, other) => conflicts.declare(edit state, one, other, stamp)
     :allow(one, other) => conflicts.withdraw(edit state, one, other, stamp)
   }
+
+  Fallout {}
+}
+
+pub fn outcome_of(fallout: Fallout) -> Outcome {
+  (ended, shortened) = (Set.of(fallout.ended), Set.of(fallout.shortened))
+  expect ended.size == fallout.ended.size and shortened.size == fallout.shortened.size
+  :done(ended, shortened)
 }
 
 // As in the store, a step that fails is undone, and one that doesn't has to pass the rules.
-fn apply(edit state: State, step: Step, hour: Int) -> Outcome {
+fn apply(edit state: State, step: Step, now: Moment) -> Outcome {
   var after = copy state
   var tx = if step is :give(given) {
-    saved_state.fake_tx(given.from, moment(hour))
+    saved_state.fake_tx(given.from, now)
   } else {
-    saved_state.fake_tx("admin:root", moment(hour), access.administrator_role)
+    saved_state.fake_tx("admin:root", now, access.administrator_role)
   }
 
-  stamp = after.begin_change(tx, Moment.epoch())
-  edit_for(edit after, step, stamp) catch e {
+  stamp = after.begin_change(tx, now - 1us)
+  expect stamp.at == now
+  fallout = edit_for(edit after, step, stamp) catch e {
     return match e {
       Refused(why) => :conflict(why.clashes.map(clash => clash.person))
       else => :refused
@@ -109,19 +117,18 @@ fn apply(edit state: State, step: Step, hour: Int) -> Outcome {
   saved_state.run_rules(state, after, edit tx)
   expect tx.broken_rule is none
   state = after
-  :done
+  outcome_of(fallout)
 }
 
 // The chain has to be one that the model has too: unbroken, from an owner to the person.
-fn check_reason(reason: Reason, model: Model, person: Text, duty: Text) {
+pub fn check_reason(reason: Reason, model: Model, person: Text, duty: Text) {
   expect model.owners.has((reason.owner.person, duty))
   var party = reason.owner.person
   for at, hop in reason.chain {
     given = model.given.first_where(each => each.id == hop.grant) else panic("it isn't in force")
     expect (given.duty, given.from, given.to) == (duty, party, hop.to)
     expect given.may_delegate or at == reason.chain.size - 1
-    expect hop.ends_at == moment(given.end)
-      and hop.ends_at >= reason.chain[reason.chain.size - 1].ends_at
+    expect hop.ends_at == given.end and hop.ends_at >= reason.chain[reason.chain.size - 1].ends_at
     party = hop.to
     for membership in hop.through {
       expect membership.group == party and model.members.has((membership.member, party))
@@ -138,7 +145,7 @@ fn check_moment(state: State, model: Model, at: Moment) {
     for duty in duties {
       expected = model.reaching(person, duty)
       until = holdings.first_where(holding => holding.entitlement == duty)?.until
-      expect until == expected.map(each => moment(each.end)).max()
+      expect until == expected.map(each => each.end).max()
 
       findings = reasons.findings(state, person, duty, Period { first: at, last: at })
       expect findings.map(each => each.id) == expected.map(each => each.id)
@@ -164,18 +171,24 @@ fn check_period(state: State, past: [(Moment, Model)]) {
   }
 }
 
+// Changes come a microsecond apart, and now and then just before an expiry or right on it.
+fn next_moment(edit rng: Rng, model: Model) -> Moment {
+  end = model.next_end(model.now + 1us) else return model.now + 1us
+  if rng.below(12) == 0 { end - 1us * rng.below(2) } else { model.now + 1us }
+}
+
 test "the service agrees with the model, now and about every past moment" (seed: u64) {
   set_time_limit(120s)
-  var rng = random.new(seed), state = new_company(), model = Model {}
-  var past = List<(Moment, Model)>()
+  var rng = random.new(seed), state = new_company()
+  var model = Model { now: Moment.from_seconds(1_800_000_000) }, past = List<(Moment, Model)>()
   for number in 0..100 {
-    if number > 0 and rng.below(15) == 0 { model.pass_an_hour() }
+    model.pass_to(next_moment(edit rng, model))
     step = opening.get(number) else random_step(edit rng, model, number.zero_pad(3))
 
     outcome = model.apply(step)
-    expect apply(edit state, step, model.hour) == outcome
-    if outcome is :done { past.push((state.last_change_at, model)) }
-    if outcome is :done and number % 10 == 0 { check_moment(state, model, state.last_change_at) }
+    expect apply(edit state, step, model.now) == outcome
+    past.push((model.now, model))
+    if number % 10 == 0 { check_moment(state, model, model.now) }
   }
 
   for (at, then) in past { check_moment(state, then, at) }

@@ -1,11 +1,11 @@
-// A slow, plain model of SPEC.md, which shares no code with the service. Time is a count of hours,
-// the past is a list of copies, and support is worked out again for each hour.
+// A slow, plain model of SPEC.md, which shares no code with the service. The past is a list of
+// copies, and support is worked out again for each moment at which a grant ends.
 
 pub const people: List<Text> = ["ann", "bo", "cy", "di"]
 pub const teams: List<Text> = ["red", "green", "blue"]
 pub const duties: List<Text> = ["order", "pay", "audit"]
 
-pub data Given { id: Text, duty: Text, from: Text, to: Text, may_delegate: Bool, end: Int }
+pub data Given { id: Text, duty: Text, from: Text, to: Text, may_delegate: Bool, end: Moment }
 
 pub type Step =
   | give(Given)
@@ -17,10 +17,13 @@ pub type Step =
   | separate(Text, Text)
   | allow(Text, Text)
 
-pub type Outcome = done | refused | conflict(people: List<Text>)
+pub type Outcome =
+  | done(ended: Set<Text>, shortened: Set<Text>)
+  | refused
+  | conflict(people: List<Text>)
 
 pub data Model {
-  hour: Int = 0,
+  now: Moment,
   given: List<Given> = [],  // only those that are in force
   members: Set<(Text, Text)> = Set(),
   owners: Set<(Text, Text)> = Set(),
@@ -37,13 +40,13 @@ pub fn Model.reaching(self, person: Text, duty: Text) -> List<Given> {
 
 fn Model.holds(self, person: Text, duty: Text) -> Bool { not @reaching(person, duty).is_empty() }
 
-// Whether a chain that starts at an owner will still let the person delegate during that hour.
-pub fn Model.may_delegate(self, person: Text, duty: Text, hour: Int) -> Bool {
+// Whether a chain that starts at an owner will still let the person delegate at that moment.
+pub fn Model.may_delegate(self, person: Text, duty: Text, at: Moment) -> Bool {
   var able = people.filter(each => @owners.has((each, duty)))
   for _ in people {
     for each in people {
       is_fed =
-        @reaching(each, duty).any(it => it.may_delegate and hour < it.end and able.has(it.from))
+        @reaching(each, duty).any(it => it.may_delegate and at < it.end and able.has(it.from))
       if is_fed { _ = able.push_unique(each) }
     }
   }
@@ -51,22 +54,29 @@ pub fn Model.may_delegate(self, person: Text, duty: Text, hour: Int) -> Bool {
   able.has(person)
 }
 
-fn Model.supported_end(self, given: Given) -> Int {
-  var end = @hour
-  while end < given.end and @may_delegate(given.from, given.duty, end) { end += 1 }
+pub fn Model.next_end(self, after: Moment) -> Moment? {
+  @given.map(each => each.end).filter(end => end > after).min()
+}
+
+fn Model.supported_end(self, given: Given) -> Moment {
+  var end = @now
+  while end < given.end and @may_delegate(given.from, given.duty, end) {
+    end = min(@next_end(end) else given.end, given.end)
+  }
+
   end
 }
 
-pub fn Model.pass_an_hour(edit self) {
-  @hour += 1
-  @given = @given.filter(each => each.end > @hour)
+pub fn Model.pass_to(edit self, now: Moment) {
+  @now = now
+  @given = @given.filter(each => each.end > now)
 }
 
 // Returns false if the step makes no sense, or has no source.
 fn Model.edit_for(edit self, step: Step) -> Bool {
   match step {
     :give(given) => {
-      if given.end <= @hour or @supported_end(given) < given.end { return false }
+      if given.end <= @now or @supported_end(given) < given.end { return false }
       @given.push(given)
     }
     :revoke(id) => _ = @given.remove(@given.find_where(each => each.id == id) else return false)
@@ -93,13 +103,21 @@ pub fn Model.apply(edit self, step: Step) -> Outcome {
   var next = copy self
   if not next.edit_for(step) { return :refused }
   trimmed = next.given.map(each => Given { ..each, end: next.supported_end(each) })
-  next.given = trimmed.filter(each => each.end > @hour)
+  next.given = trimmed.filter(each => each.end > @now)
 
   in_conflict = people.filter(person => {
     next.separated.any(((one, other)) => next.holds(person, one) and next.holds(person, other))
   })
 
   if not in_conflict.is_empty() { return :conflict(in_conflict) }
+  var ended = Set<Text>(), shortened = Set<Text>()
+  for was in @given {
+    match next.given.first_where(each => each.id == was.id) {
+      none => ended.add(was.id)
+      some(kept) => if kept.end != was.end { shortened.add(was.id) }
+    }
+  }
+
   self = next
-  :done
+  :done(ended, shortened)
 }
