@@ -78,7 +78,8 @@ pub fn holdings(state: State, person: Str, at: Moment) -> List<Holding> {
   var found = List<Holding>()
   for entitlement, held in grants.reaching(state, person, at)
       .group_by(((_, grant)) => grant.entitlement) {
-    longest_first = held.sorted_by(((_, grant)) => grant.planned_end(at)).reversed()
+    // The id settles a tie, since the order that they're found in changes when one is cut.
+    longest_first = held.sorted_by(((id, grant)) => (grant.planned_end(at), id[..])).reversed()
     source = longest_first.first_where(((_, grant)) => grant.may_delegate)
     found.push(Holding {
       entitlement,

@@ -88,8 +88,12 @@ pub fn reason(state: State, person: Str, finding: Finding) -> Reason {
 
     for holder in holders {
       if not seen.add(holder) { continue }
-      for (source_id, source) in grants.made_to(state, holder, at) {
-        if handed_on.has(source.made.by) or not can_support(source, grant, at) { continue }
+
+      // The oldest goes first, since the order that they're found in changes when one is cut.
+      sources =
+        grants.made_to(state, holder, at).filter(((_, each)) => can_support(each, grant, at))
+      for (source_id, source) in sources.sorted_by(((each_id, _)) => each_id[..]) {
+        if handed_on.has(source.made.by) { continue }
         handed_on[source.made.by] = Handover { id: source_id, grant: source, recipient: grantor }
         waiting.push_back(source.made.by)
       }

@@ -120,3 +120,19 @@ test "access that ends at midnight isn't held on the next day" {
     expect ida.get("/people/ann/why/pay?on=2027-04-01").json_at("held") == "false"
   })
 }
+
+test "of two equal sources, the past goes on showing the same one, whichever is revoked" {
+  revoked = each(0, 1)
+  with_server(() => {
+    (olga, ann, _, ida) = (hire("olga"), hire("ann"), hire("bo"), hire("ida", is_auditor: true))
+    add_entitlement("pay", ["olga"])
+    sources = List.filled_by(2, _ => give(olga, "pay", "ann", june, may_delegate: true))
+    _ = give(ann, "pay", "bo", may)
+    at = ida.get("/people/ann/access").text_at("at")
+    questions = ["/people/ann/access?at={at}", "/people/bo/why/pay?at={at}"]
+    answers = questions.map(question => ida.get(question).body)
+
+    expect revoke(olga, sources[revoked]).status() == 200
+    expect questions.map(question => ida.get(question).body) == answers
+  })
+}
