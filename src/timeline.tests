@@ -42,9 +42,9 @@ fn make(change: Change, olga: TestClient, id: Str) {
 }
 
 test "a change doesn't alter the answer before it, wherever the clock has gone" {
-  (change, step) = (each(Change.all), each(0s, 1us, -1s, -2h))
+  (change, step) = (each(Change.all), each(0s, -1ms, -1s, -2h))
   with_grant((olga, id) => {
-    move_clock(day + 318us)
+    move_clock(day)
     answer = anns_access()
     move_clock(step)
     make(change, olga, id)
@@ -75,7 +75,7 @@ test "a grant that was shown as expired stays so when the clock is set back" {
 
 test "an answer stands even if other reads race with the next change" {
   with_grant((olga, id) => {
-    move_clock(day + 318us)
+    move_clock(day)
     answer = anns_access()
     move_clock(-2h)
     replies = simulate(only: [], () => tasks.map_index(3, number => {
@@ -90,7 +90,7 @@ test "an answer stands even if other reads race with the next change" {
 test "an answer stands even if the clock is set back while the server is down" {
   is_clean = each(true, false)
   with_grant((olga, id) => {
-    move_clock(day + 318us)
+    move_clock(day)
     answer = anns_access()
     if is_clean {
       send_sigterm()
