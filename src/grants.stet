@@ -84,6 +84,10 @@ pub fn made_to_any(state: State, holders: [Text], at: Moment) -> List<(Text, Gra
 }
 
 pub fn of_entitlement(state: State, entitlement: Text, at: Moment) -> List<(Text, Grant)> {
+  claim every (id, grant) in result {
+    state.grants.row(id) == grant and grant.entitlement == entitlement and grant.is_live(at)
+  }
+
   claim every id: Text {
     if state.grants.row(id) is some(grant)
         and grant.entitlement == entitlement
@@ -100,6 +104,10 @@ pub fn of_entitlement(state: State, entitlement: Text, at: Moment) -> List<(Text
         and grant.ends_at() > at {
       rows.has((id, grant))
     }
+  }
+
+  prove every (id, grant) in rows {
+    state.grants.row(id) == grant and grant.entitlement == entitlement
   }
 
   rows.filter(((_, grant)) => grant.is_live(at))

@@ -38,12 +38,17 @@ proof fn no_path_leaves(
   at: Moment,
 ) {
   require is_closed(state, parties, direction, at)
-  claim if leads(state, inner, outer, depth, at) { carries(parties, direction, inner, outer) }
+  claim if leads(state.memberships, inner, outer, depth, at) {
+    carries(parties, direction, inner, outer)
+  }
+
   decreases max(depth, 0)
 
   if depth > 0 {
     prove every key: TenureKey {
-      if leads(state, inner, key.0, depth - 1, at) { carries(parties, direction, inner, key.0) }
+      if leads(state.memberships, inner, key.0, depth - 1, at) {
+        carries(parties, direction, inner, key.0)
+      }
     } by {
       no_path_leaves(state, parties, direction, inner, key.0, depth - 1, at)
     }
@@ -51,7 +56,7 @@ proof fn no_path_leaves(
 }
 
 proof fn depth_shows_inside(state: State, inner: Text, outer: Text, depth: Depth, at: Moment) {
-  require depth.count >= 0, leads(state, inner, outer, depth.count, at)
+  require depth.count >= 0, leads(state.memberships, inner, outer, depth.count, at)
   claim is_inside(state, inner, outer, at)
 }
 
@@ -60,7 +65,7 @@ proof fn one_group_further(state: State, inner: Text, member: Text, group: Text,
   claim if is_inside(state, inner, member, at) { is_inside(state, inner, group, at) }
 
   prove every depth: Depth {
-    if depth.count >= 0 and leads(state, inner, member, depth.count, at) {
+    if depth.count >= 0 and leads(state.memberships, inner, member, depth.count, at) {
       is_inside(state, inner, group, at)
     }
   } by {
@@ -92,6 +97,7 @@ fn search(state: State, parties: [Text], direction: Direction, at: Moment) -> Se
   }
 
   claim every party in parties { result.has(party) }
+  claim is_closed(state, result, direction, at)
   claim every inner: Text {
     every outer: Text {
       if is_inside(state, inner, outer, at) { carries(result, direction, inner, outer) }
@@ -149,7 +155,9 @@ fn search(state: State, parties: [Text], direction: Direction, at: Moment) -> Se
   prove every inner: Text {
     every outer: Text {
       every depth: Depth {
-        if leads(state, inner, outer, depth.count, at) { carries(found, direction, inner, outer) }
+        if leads(state.memberships, inner, outer, depth.count, at) {
+          carries(found, direction, inner, outer)
+        }
       }
     }
   } by {

@@ -4,19 +4,19 @@ part group_search
 import error
 import ./conflicts
 import ./grants
-import ./history { is_in_force, Stamp, TenureKey }
+import ./history { is_in_force, Stamp, TenureKey, Tenures }
 import ./state { State }
 
 // Whether at most `depth` memberships lead from the one party up to the other.
-pub spec fn leads(state: State, inner: Text, outer: Text, depth: Int, at: Moment) -> Bool {
+pub spec fn leads(memberships: Tenures, inner: Text, outer: Text, depth: Int, at: Moment) -> Bool {
   decreases depth
 
   if inner == outer { return true }
   if depth <= 0 { return false }
   any key: TenureKey {
     key.1 == outer
-      and is_in_force(state.memberships, key, at)
-      and leads(state, inner, key.0, depth - 1, at)
+      and is_in_force(memberships, key, at)
+      and leads(memberships, inner, key.0, depth - 1, at)
   }
 }
 
@@ -25,7 +25,7 @@ pub spec data Depth { count: Int }  // Unlike a plain Int, this has no limit.
 // Whether a party is the other one, or is in it at any depth.
 pub spec fn is_inside(state: State, inner: Text, outer: Text, at: Moment) -> Bool {
   any depth: Depth {
-    depth.count >= 0 and leads(state, inner, outer, depth.count, at)
+    depth.count >= 0 and leads(state.memberships, inner, outer, depth.count, at)
   }
 }
 
@@ -40,6 +40,11 @@ pub fn above(state: State, parties: [Text], at: Moment) -> Set<Text> {
     every group: Text {
       if is_inside(state, party, group, at) { result.has(group) }
     }
+  }
+
+  claim every party in parties { result.has(party) }
+  claim every key: TenureKey {
+    if is_in_force(state.memberships, key, at) and result.has(key.0) { result.has(key.1) }
   }
 
   search(state, parties, :up, at)

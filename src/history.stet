@@ -36,6 +36,15 @@ pub spec fn is_seated(tenures: Tenures, who: Text, place: Text, at: Moment) -> B
   }
 }
 
+// Whether no spell begins or ends after `now`.
+pub spec fn is_dated_by(tenures: Tenures, now: Moment) -> Bool {
+  every key: TenureKey {
+    if tenures.row(key) is some(tenure) {
+      tenure.start.at <= now and not (tenure.end is some(end) and end.at > now)
+    }
+  }
+}
+
 pub fn places_of(tenures: Tenures, who: Text, at: Moment) -> List<Text> {
   claim every place in result { is_seated(tenures, who, place, at) }
   claim every key: TenureKey {
@@ -53,6 +62,7 @@ pub fn places_of(tenures: Tenures, who: Text, at: Moment) -> List<Text> {
 }
 
 pub fn seated_in(tenures: Tenures, place: Text, at: Moment) -> List<Text> {
+  claim every who in result { is_seated(tenures, who, place, at) }
   claim every key: TenureKey {
     if key.1 == place and is_in_force(tenures, key, at) { result.has(key.0) }
   }
@@ -62,7 +72,9 @@ pub fn seated_in(tenures: Tenures, place: Text, at: Moment) -> List<Text> {
     if key.1 == place and tenures.row(key) is some(tenure) { rows.has((key, tenure)) }
   }
 
-  covering(rows, at).map(key => key.0)
+  keys = covering(rows, at)
+  prove every key in keys { key.1 == place and is_in_force(tenures, key, at) }
+  keys.map(key => key.0)
 }
 
 fn covering(rows: [(TenureKey, Tenure)], at: Moment) -> List<TenureKey> {

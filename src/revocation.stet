@@ -5,10 +5,9 @@
 import error
 import json { Json }
 import ./grants
-import ./groups
 import ./history { Stamp }
 import ./state { Cause, Cut, Grant, State }
-import ./support { Link }
+import ./unsupported
 
 // The ids of the grants that a change ended, and of those that now end sooner.
 pub data Fallout is Json { ended: List<Text> = [], shortened: List<Text> = [] }
@@ -64,7 +63,7 @@ fn cut_unsupported(
   cause: Cause,
   stamp: Stamp,
 ) {
-  for (id, ends_at) in unsupported(state, entitlement, stamp.at) {
+  for (id, ends_at) in unsupported.find(state, entitlement, stamp.at) {
     cut_short(edit state, edit fallout, id, Cut { made: stamp, ends_at, cause })
   }
 }
@@ -74,35 +73,4 @@ fn cut_short(edit state: State, edit fallout: Fallout, id: Str, cut: Cut) {
   grant.cuts.push(cut)
   state.grants.put(id, grant)
   if cut.ends_at == cut.made.at { fallout.ended.push(id) } else { fallout.shortened.push(id) }
-}
-
-// The live grants that would outlast their grantor's right to delegate, each with when it has to
-// end.
-pub fn unsupported(state: State, entitlement: Str, now: Moment) -> List<(Text, Moment)> {
-  live = grants.of_entitlement(state, entitlement, now)
-  owners = history.seated_in(state.ownerships, entitlement, now)
-  rights = support.rights(owners, links(state, live, now))
-  live.filter_map(((id, grant)) => {
-    limit = rights.get(grant.made.by) else now
-    if limit < grant.ends_at() { (id, limit) } else { none }
-  })
-}
-
-// Only the memberships that lead to a grantor matter, so a large group costs no more than a small
-// one.
-fn links(state: State, live: [(Text, Grant)], now: Moment) -> List<Link> {
-  var found = List<Link>()
-  for (_, grant) in live {
-    if grant.may_delegate {
-      found.push(Link { from: grant.made.by, to: grant.holder, until: grant.ends_at() })
-    }
-  }
-
-  for member in groups.above(state, live.map(((_, grant)) => grant.made.by), now) {
-    for group in history.places_of(state.memberships, member, now) {
-      found.push(Link { from: group, to: member, until: support.no_expiry })
-    }
-  }
-
-  found
 }

@@ -8,6 +8,7 @@ import ./conflicts as duties
 import ./grants as granting
 import ./history { Stamp, Tenures }
 import ./revocation
+import ./unsupported
 
 // A name has one spelling, and is safe in a URL's path.
 pub type Name = Text
@@ -102,6 +103,8 @@ pub GrantIndexes is store.Indexes<Text, Grant> {
   }
 }
 
+pub type Grants = store.Table<Text, Grant, store.InMemory, GrantIndexes>
+
 pub type State {
   pub readonly last_change_at: Moment = Moment.epoch(),
   pub people: store.Table<Text, Person, store.InMemory, PersonIndexes> = store.Table(),
@@ -130,6 +133,16 @@ pub fn State.begin_change(edit self, tx: Tx, answered: Moment) -> Stamp {
   @last_change_at = max(tx.now, past + 1us)
   if @last_change_at <= past { panic("the clock is 18,000 years ahead") }
   Stamp { by: tx.user_id, at: @last_change_at }
+}
+
+// Whether nothing is dated after `now`. Then all that time can bring by itself is an expiry.
+pub spec fn State.is_dated_by(self, now: Moment) -> Bool {
+  history.is_dated_by(@memberships, now)
+    and history.is_dated_by(@ownerships, now)
+    and history.is_dated_by(@conflicts, now)
+    and every id: Text {
+      if @grants.row(id) is some(grant) { grant.made.at <= now }
+    }
 }
 
 // People and groups share one set of names.
@@ -213,7 +226,7 @@ pub State is saved_state.Stored {
     tx.guard_rule("a new grant doesn't outlast or exceed its source", is_within_source)
 
     is_supported = weakened_entitlements(before, after).all(entitlement => {
-      revocation.unsupported(after, entitlement, last_change_at).is_empty()
+      unsupported.find(after, entitlement, last_change_at).is_empty()
     })
 
     tx.guard_rule("no grant outlasts the loss of its source", is_supported)

@@ -4,19 +4,24 @@
 // and a party's right lasts as long as its best chain. The search starts from the owners, so it
 // never reaches a circle that only supports itself.
 
-// An owner's right, and a membership, have no expiry. No date that a client can send is this late.
-pub const no_expiry = Moment.from_seconds(500_000_000_000)
+// An owner's right, and a membership, have no expiry. This is the last moment that there is.
+pub const no_expiry: Moment = Moment.checked_from_micros(1 << 59) else panic("it fits")
 
 // A grant that allows delegation, or a group's link to one of its members.
 pub data Link { from: Text, to: Text, until: Moment }
 
 // Whether the party's right lasts at least that long.
-spec fn lasts(rights: Map<Text, Moment>, party: Text, until: Moment) -> Bool {
+pub spec fn lasts(rights: Map<Text, Moment>, party: Text, until: Moment) -> Bool {
   rights.get(party) is some(end) and end >= until
 }
 
 // Whether these parties have no owner among them, and nothing from outside that lasts that long.
-spec fn is_cut_off(circle: Set<Text>, until: Moment, owners: [Text], links: [Link]) -> Bool {
+pub spec fn is_cut_off(
+  circle: SpecSet<Text>,
+  until: Moment,
+  owners: [Text],
+  links: [Link],
+) -> Bool {
   (every owner in owners { not circle.has(owner) }) and every link in links {
     if circle.has(link.to) and link.until >= until { circle.has(link.from) }
   }
@@ -55,7 +60,7 @@ pub fn rights(owners: [Text], links: [Link]) -> Map<Text, Moment> {
   }
 
   // Parties that are cut off can't keep the right alive, whatever links they have to each other.
-  claim every circle: Set<Text> {
+  claim every circle: SpecSet<Text> {
     every party, end in result {
       if is_cut_off(circle, end, owners, links) { not circle.has(party) }
     }
@@ -81,13 +86,13 @@ pub fn rights(owners: [Text], links: [Link]) -> Map<Text, Moment> {
     }
 
     // Neither a right nor an offer ever lands in a circle that's cut off.
-    invariant every circle: Set<Text> {
+    invariant every circle: SpecSet<Text> {
       every party, end in found {
         if is_cut_off(circle, end, owners, links) { not circle.has(party) }
       }
     }
 
-    invariant every circle: Set<Text> {
+    invariant every circle: SpecSet<Text> {
       every each in offers.items() {
         if is_cut_off(circle, each.until, owners, links) { not circle.has(each.to) }
       }
@@ -105,4 +110,32 @@ pub fn rights(owners: [Text], links: [Link]) -> Map<Text, Moment> {
   }
 
   found
+}
+
+// The same as the last claim of `rights`, from the other side: whatever is true of the owners, and
+// is passed on by each link that outlasts a moment, is true of a party whose right outlasts it.
+pub proof fn rights_come_from_owners(
+  owners: [Text],
+  links: [Link],
+  found: Map<Text, Moment>,
+  is_true_of: fn(Text) -> Bool,
+  party: Text,
+  at: Moment,
+) {
+  require every circle: SpecSet<Text> {
+    every each, end in found {
+      if is_cut_off(circle, end, owners, links) { not circle.has(each) }
+    }
+  }
+
+  require every owner in owners { is_true_of(owner) }
+  require every link in links {
+    if at < link.until and is_true_of(link.from) { is_true_of(link.to) }
+  }
+
+  claim if found.get(party) is some(end) and at < end { is_true_of(party) }
+
+  others =
+    SpecSet.of(links.map(link => link.from)).with_key(party).filter(each => not is_true_of(each))
+  if found.get(party) is some(end) and at < end { prove is_cut_off(others, end, owners, links) }
 }

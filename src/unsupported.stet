@@ -1,0 +1,227 @@
+// Finds the grants that would outlast their grantor's right to delegate.
+import ./delegation { may_grant, Network, network }
+import ./grants
+import ./groups
+import ./history { is_in_force, is_seated, TenureKey }
+import ./state { Grant, State }
+import ./support { Link, no_expiry }
+
+// Whether the grantor has the right from `now` until `limit`, and for none of the rest of the
+// grant.
+pub spec fn is_limit(state: State, grant: Grant, now: Moment, limit: Moment) -> Bool {
+  opaque
+  every at: Moment {
+    if now <= at < grant.ends_at() {
+      may_grant(state, grant.made.by, grant.entitlement, at) == (at < limit)
+    }
+  }
+}
+
+// Returns each such grant's id, and when it has to end.
+pub fn find(state: State, entitlement: Text, now: Moment) -> List<(Text, Moment)> {
+  claim every (id, limit) in result {
+    state.grants.row(id) is some(grant)
+      and grant.entitlement == entitlement
+      and grant.is_live(now)
+      and now <= limit < grant.ends_at()
+  }
+
+  claim if state.is_dated_by(now) {
+    every (id, limit) in result {
+      if state.grants.row(id) is some(grant) { is_limit(state, grant, now, limit) }
+    }
+  }
+
+  claim if state.is_dated_by(now) {
+    every id: Text {
+      if state.grants.row(id) is some(grant)
+          and grant.entitlement == entitlement
+          and grant.is_live(now) {
+        is_limit(state, grant, now, grant.ends_at()) or any (found, _) in result { found == id }
+      }
+    }
+  }
+
+  live = grants.of_entitlement(state, entitlement, now)
+  rights = grantors_rights(state, entitlement, live, now)
+  prove every (_, grant) in live { grant.ends_at() <= no_expiry }
+  prove if state.is_dated_by(now) {
+    every (_, grant) in live { is_limit(state, grant, now, limit_of(rights, grant, now)) }
+  }
+
+  cut_to(live, rights, now)
+}
+
+fn limit_of(rights: Map<Text, Moment>, grant: Grant, now: Moment) -> Moment {
+  min(max(rights.get(grant.made.by) else now, now), grant.ends_at())
+}
+
+fn cut_to(live: [(Text, Grant)], rights: Map<Text, Moment>, now: Moment) -> List<(Text, Moment)> {
+  claim every (id, limit) in result {
+    any (each, grant) in live {
+      each == id and limit == limit_of(rights, grant, now) and limit < grant.ends_at()
+    }
+  }
+
+  claim every (id, grant) in live {
+    if limit_of(rights, grant, now) < grant.ends_at() {
+      result.has((id, limit_of(rights, grant, now)))
+    }
+  }
+
+  live
+    .filter(((_, grant)) => limit_of(rights, grant, now) < grant.ends_at())
+    .map(((id, grant)) => (id, limit_of(rights, grant, now)))
+}
+
+spec fn lists_live_grants(
+  state: State,
+  entitlement: Text,
+  live: [(Text, Grant)],
+  now: Moment,
+) -> Bool {
+  (every (id, grant) in live {
+    state.grants.row(id) == grant and grant.entitlement == entitlement and grant.is_live(now)
+  })
+    and every id: Text {
+      if state.grants.row(id) is some(grant)
+          and grant.entitlement == entitlement
+          and grant.is_live(now) {
+        live.has((id, grant))
+      }
+    }
+}
+
+spec fn outlasts(rights: Map<Text, Moment>, party: Text, at: Moment) -> Bool {
+  rights.get(party) is some(end) and at < end
+}
+
+// Only the memberships that lead to a grantor matter, so a large group costs no more than a small
+// one.
+fn grantors_rights(
+  state: State,
+  entitlement: Text,
+  live: [(Text, Grant)],
+  now: Moment,
+) -> Map<Text, Moment> {
+  proved require lists_live_grants(state, entitlement, live, now)
+  claim every (_, grant) in live {
+    every at: Moment {
+      if state.is_dated_by(now) and now <= at < no_expiry {
+        may_grant(state, grant.made.by, entitlement, at) == outlasts(result, grant.made.by, at)
+      }
+    }
+  }
+
+  owners = history.seated_in(state.ownerships, entitlement, now)
+  members = groups.above(state, live.map(((_, grant)) => grant.made.by), now)
+  found = links(state, live, members, now)
+  rights = support.rights(owners, found)
+  prove every (_, grant) in live { members.has(grant.made.by) }
+  prove every at: Moment {
+    if state.is_dated_by(now) and now <= at < no_expiry {
+      every party: Text {
+        if members.has(party) and may_grant(state, party, entitlement, at) {
+          outlasts(rights, party, at)
+        }
+      }
+    }
+  } by {
+    prove every key: TenureKey {
+      is_in_force(state.memberships, key, at) == is_in_force(state.memberships, key, now)
+    }
+
+    prove every owner: Text {
+      if network(state, entitlement, at).is_owner(owner) { outlasts(rights, owner, at) }
+    }
+
+    prove every id: Text {
+      if state.grants.row(id) is some(grant) and network(state, entitlement, at).is_source(grant) {
+        live.has((id, grant)) and members.has(grant.made.by) and found.has(link_of(grant))
+      }
+    }
+
+    delegation.along_every_chain(
+      network(state, entitlement, at),
+      party => not members.has(party) or outlasts(rights, party, at),
+    )
+  }
+
+  prove every at: Moment {
+    every party: Text {
+      if state.is_dated_by(now) and now <= at and outlasts(rights, party, at) {
+        may_grant(state, party, entitlement, at)
+      }
+    }
+  } by {
+    delegation.right_flows(network(state, entitlement, at))
+    prove every owner in owners { may_grant(state, owner, entitlement, at) }
+    prove every link in found {
+      if at < link.until and may_grant(state, link.from, entitlement, at) {
+        may_grant(state, link.to, entitlement, at)
+      }
+    }
+
+    support.rights_come_from_owners(
+      owners,
+      found,
+      rights,
+      each => may_grant(state, each, entitlement, at),
+      party,
+      at,
+    )
+  }
+
+  rights
+}
+
+spec fn link_of(grant: Grant) -> Link {
+  Link { from: grant.made.by, to: grant.holder, until: grant.ends_at() }
+}
+
+// A link for each of these grants that allows delegation, and each membership of these members.
+fn links(state: State, live: [(Text, Grant)], members: Set<Text>, now: Moment) -> List<Link> {
+  claim every link in result {
+    (any (_, grant) in live { grant.may_delegate and link == link_of(grant) })
+      or is_seated(state.memberships, link.to, link.from, now)
+  }
+
+  claim every (_, grant) in live {
+    if grant.may_delegate { result.has(link_of(grant)) }
+  }
+
+  claim every key: TenureKey {
+    if is_in_force(state.memberships, key, now) and members.has(key.0) {
+      result.has(Link { from: key.1, to: key.0, until: no_expiry })
+    }
+  }
+
+  sources = live.filter(((_, grant)) => grant.may_delegate)
+  delegations = sources.map(((_, grant)) => Link {
+    from: grant.made.by,
+    to: grant.holder,
+    until: grant.ends_at(),
+  })
+
+  parties = members.keys()
+  memberships = parties.flat_map(member => links_to(state, member, now))
+  prove every key: TenureKey {
+    if is_in_force(state.memberships, key, now) and parties.has(key.0) {
+      memberships.has(Link { from: key.1, to: key.0, until: no_expiry })
+    }
+  }
+
+  delegations + memberships
+}
+
+fn links_to(state: State, member: Text, now: Moment) -> List<Link> {
+  claim every link in result { is_seated(state.memberships, link.to, link.from, now) }
+  claim every key: TenureKey {
+    if is_in_force(state.memberships, key, now) and key.0 == member {
+      result.has(Link { from: key.1, to: key.0, until: no_expiry })
+    }
+  }
+
+  history.places_of(state.memberships, member, now)
+    .map(group => Link { from: group, to: member, until: no_expiry })
+}
