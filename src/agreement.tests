@@ -2,6 +2,7 @@
 import random { Rng }
 import server/saved_state { Tx }
 import ./conflicts { Refused }
+import ./cuts { Fallout }
 import ./grants
 import ./groups
 import ./history { Stamp }
@@ -9,7 +10,7 @@ import ./model { duties, Given, Model, Outcome, people, Step, teams }
 import ./access
 import ./paths
 import ./reasons { Period, Reason }
-import ./revocation { Fallout }
+import ./revocation
 import ./state { Entitlement, Grant, Group, Person, State }
 
 fn new_company() -> State {

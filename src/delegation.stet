@@ -144,3 +144,34 @@ pub proof fn along_every_chain(net: Network, is_true_of: fn(Text) -> Bool) {
     }
   }
 }
+
+// Whether the other network has this one's owners, and each of its links that would carry the right
+// there.
+pub spec fn Network.carries_over_to(self, other: Network) -> Bool {
+  (every owner: Text {
+    if @is_owner(owner) { other.is_owner(owner) }
+  })
+    and (every id: Text {
+      if @grants.row(id) is some(grant) and @is_source(grant) and @has_right(grant.made.by) {
+        other.grants.row(id) is some(same)
+          and other.is_source(same)
+          and same.holder == grant.holder
+          and same.made.by == grant.made.by
+      }
+    })
+    and every key: TenureKey {
+      if is_in_force(@memberships, key, @at) and other.has_right(key.1) {
+        is_in_force(other.memberships, key, other.at)
+      }
+    }
+}
+
+pub proof fn rights_carry_over(net: Network, other: Network) {
+  require net.carries_over_to(other)
+  claim every party: Text {
+    if net.has_right(party) { other.has_right(party) }
+  }
+
+  right_flows(other)
+  along_every_chain(net, party => other.has_right(party))
+}

@@ -28,29 +28,44 @@ spec fn carries(parties: Set<Text>, direction: Direction, inner: Text, outer: Te
   }
 }
 
-proof fn no_path_leaves(
+// Whether this is true of each group that has a member it's true of.
+pub spec fn rises(state: State, is_true_of: fn(Text) -> Bool, at: Moment) -> Bool {
+  every key: TenureKey {
+    if is_in_force(state.memberships, key, at) and is_true_of(key.0) { is_true_of(key.1) }
+  }
+}
+
+proof fn along_one_path(
   state: State,
-  parties: Set<Text>,
-  direction: Direction,
+  is_true_of: fn(Text) -> Bool,
   inner: Text,
   outer: Text,
   depth: Int,
   at: Moment,
 ) {
-  require is_closed(state, parties, direction, at)
-  claim if leads(state.memberships, inner, outer, depth, at) {
-    carries(parties, direction, inner, outer)
-  }
-
+  require rises(state, is_true_of, at), is_true_of(inner)
+  claim if leads(state.memberships, inner, outer, depth, at) { is_true_of(outer) }
   decreases max(depth, 0)
 
   if depth > 0 {
     prove every key: TenureKey {
-      if leads(state.memberships, inner, key.0, depth - 1, at) {
-        carries(parties, direction, inner, key.0)
-      }
+      if leads(state.memberships, inner, key.0, depth - 1, at) { is_true_of(key.0) }
     } by {
-      no_path_leaves(state, parties, direction, inner, key.0, depth - 1, at)
+      along_one_path(state, is_true_of, inner, key.0, depth - 1, at)
+    }
+  }
+}
+
+// Induction over paths: what rises from a party is true of every group that it's in.
+pub proof fn along_every_path(state: State, is_true_of: fn(Text) -> Bool, inner: Text, at: Moment) {
+  require rises(state, is_true_of, at), is_true_of(inner)
+  claim every outer: Text {
+    if is_inside(state, inner, outer, at) { is_true_of(outer) }
+  } by {
+    prove every depth: Depth {
+      if leads(state.memberships, inner, outer, depth.count, at) { is_true_of(outer) }
+    } by {
+      along_one_path(state, is_true_of, inner, outer, depth.count, at)
     }
   }
 }
@@ -154,14 +169,10 @@ fn search(state: State, parties: [Text], direction: Direction, at: Moment) -> Se
   prove is_closed(state, found, direction, at)
   prove every inner: Text {
     every outer: Text {
-      every depth: Depth {
-        if leads(state.memberships, inner, outer, depth.count, at) {
-          carries(found, direction, inner, outer)
-        }
-      }
+      if is_inside(state, inner, outer, at) { carries(found, direction, inner, outer) }
     }
   } by {
-    no_path_leaves(state, found, direction, inner, outer, depth.count, at)
+    along_every_path(state, party => carries(found, direction, inner, party), inner, at)
   }
 
   found

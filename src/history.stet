@@ -90,12 +90,9 @@ fn covering(rows: [(TenureKey, Tenure)], at: Moment) -> List<TenureKey> {
 }
 
 pub fn tenure_at(tenures: Tenures, who: Text, place: Text, at: Moment) -> Tenure? {
-  claim if result is not none { is_seated(tenures, who, place, at) }
+  claim (result is not none) == is_seated(tenures, who, place, at)
 
-  rows = tenures.all().under((who, place)).to_list()
-  (key, tenure) = try rows.first_where(((_, each)) => each.covers(at))
-  prove key.0 == who and key.1 == place and is_in_force(tenures, key, at)
-  tenure
+  tenures.get(try current_spells(tenures, who, place, at).first())
 }
 
 // Does nothing if they have the seat already.
@@ -108,12 +105,63 @@ pub fn begin_tenure(edit tenures: Tenures, who: Text, place: Text, stamp: Stamp)
 }
 
 // Returns false if they don't have the seat.
-pub fn end_tenure(edit tenures: Tenures, who: Str, place: Str, stamp: Stamp) -> Bool {
-  latest: TenureKey = (who, place, tenures.count_under((who, place)) - 1)
-  tenure = tenures.get(latest) else return false
-  if tenure.end is not none { return false }
-  tenures.put(latest, Tenure { start: tenure.start, end: stamp })
-  true
+pub fn end_tenure(edit tenures: Tenures, who: Text, place: Text, stamp: Stamp) -> Bool {
+  claim result == is_seated(old tenures, who, place, stamp.at)
+  claim is_ended(tenures, old tenures, who, place, stamp)
+
+  keys = current_spells(tenures, who, place, stamp.at)
+  for done, key in keys {
+    invariant every each: TenureKey {
+      tenures.row(each)
+        == if keys[..done].has(each) {
+          ended((old tenures).row(each), stamp)
+        } else {
+          (old tenures).row(each)
+        }
+    }
+
+    _ = tenures.update(key, tenure => { tenure.end = stamp })
+  }
+
+  not keys.is_empty()
+}
+
+spec fn ended(row: Tenure?, stamp: Stamp) -> Tenure? {
+  row.map(tenure => Tenure { start: tenure.start, end: stamp })
+}
+
+// Whether the only difference is that they've lost the seat, as of the stamp.
+pub spec fn is_ended(
+  after: Tenures,
+  before: Tenures,
+  who: Text,
+  place: Text,
+  stamp: Stamp,
+) -> Bool {
+  every key: TenureKey {
+    is_theirs = key.0 == who and key.1 == place and is_in_force(before, key, stamp.at)
+    after.row(key) == if is_theirs { ended(before.row(key), stamp) } else { before.row(key) }
+  }
+}
+
+// There's never more than one.
+fn current_spells(tenures: Tenures, who: Text, place: Text, at: Moment) -> List<TenureKey> {
+  claim every key in result {
+    key.0 == who and key.1 == place and is_in_force(tenures, key, at)
+  }
+
+  claim every key: TenureKey {
+    if key.0 == who and key.1 == place and is_in_force(tenures, key, at) { result.has(key) }
+  }
+
+  rows = tenures.all().under((who, place)).to_list()
+  prove every key: TenureKey {
+    if key.0 == who and key.1 == place and tenures.row(key) is some(tenure) {
+      rows.has((key, tenure))
+    }
+  }
+
+  covering(rows, at)
 }
 
 // Whether a change made with `stamp` may edit a tenure like this. It may begin one or end one, as

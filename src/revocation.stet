@@ -3,74 +3,196 @@
 // A grant isn't tied to the source that it was made from. It stays for as long as its grantor has
 // the right to delegate by any chain, and is cut short for good once they don't.
 import error
-import json { Json }
+import ./cuts { are_cut_from, are_others_supported, cut_short, cut_unsupported, Fallout, is_live }
+import ./delegation { may_grant, network }
 import ./grants
-import ./history { Stamp }
-import ./state { Cause, Cut, Grant, State }
-import ./unsupported
+import ./groups { is_inside }
+import ./history { is_ended, is_seated, Stamp }
+import ./invariants { has_sound_names, is_group, is_ready }
+import ./state { Cut, State }
 
-// The ids of the grants that a change ended, and of those that now end sooner.
-pub data Fallout is Json { ended: List<Text> = [], shortened: List<Text> = [] }
+// Whether each grant, apart from one that's revoked, is left with just the moments at which its
+// grantor still has a chain to an owner. So all that depended solely on the lost source is gone,
+// and all that has independent support stays.
+pub spec fn keeps_just_supported(after: State, before: State, revoked: Text?, now: Moment) -> Bool {
+  every id: Text {
+    every at: Moment {
+      if at >= now and before.grants.row(id) is some(grant) {
+        is_live(after.grants, id, at)
+          == (grant.is_live(at)
+            and revoked != id
+            and may_grant(after, grant.made.by, grant.entitlement, at))
+      }
+    }
+  }
+}
 
-pub fn revoke(edit state: State, id: Str, stamp: Stamp) -> Fallout {
+// Whether that's all that happened to the grants, and `fallout` lists the ones that were cut.
+pub spec fn is_fallout(
+  fallout: Fallout,
+  after: State,
+  before: State,
+  revoked: Text?,
+  now: Moment,
+) -> Bool {
+  are_cut_from(after.grants, before.grants, now)
+    and keeps_just_supported(after, before, revoked, now)
+    and fallout.adds_cuts(Fallout {}, before.grants, after.grants, now)
+}
+
+pub fn revoke(edit state: State, id: Text, stamp: Stamp) -> Fallout {
+  claim succeeds == is_live((old state).grants, id, stamp.at)
+  claim if succeeds and is_ready(old state, stamp) {
+    is_fallout(result, state, old state, id, stamp.at)
+  }
+
   grant = error.found(state.grants.get(id))
   if not grant.is_live(stamp.at) {
     fail error.conflict("that grant has already ended", code: "already_ended")
   }
 
   var fallout = Fallout {}
-  cut_short(edit state, edit fallout, id, Cut { made: stamp, ends_at: stamp.at, cause: :revoked })
-  if grant.may_delegate {
-    cut_unsupported(edit state, edit fallout, grant.entitlement, :source_revoked(id), stamp)
+  cut_short(edit state.grants, edit fallout, id, Cut {
+    made: stamp,
+    ends_at: stamp.at,
+    cause: :revoked,
+  })
+
+  weakened: List<Text> = if grant.may_delegate { [grant.entitlement] } else { [] }
+  prove are_cut_from(state.grants, (old state).grants, stamp.at)
+  prove if is_ready(old state, stamp) { are_others_supported(state, weakened, stamp.at) } by {
+    others_keep_support(old state, state, weakened, stamp.at)
   }
 
+  cut_unsupported(edit state, edit fallout, weakened, :source_revoked(id), stamp)
   fallout
 }
 
-pub fn remove_member(edit state: State, member: Str, group: Str, stamp: Stamp) -> Fallout {
+pub fn remove_member(edit state: State, member: Text, group: Text, stamp: Stamp) -> Fallout {
+  claim succeeds == is_seated((old state).memberships, member, group, stamp.at)
+  claim if succeeds {
+    is_ended(state.memberships, (old state).memberships, member, group, stamp)
+  }
+
+  claim if succeeds and is_ready(old state, stamp) {
+    is_fallout(result, state, old state, none, stamp.at)
+  }
+
   if not history.end_tenure(edit state.memberships, member, group, stamp) {
     fail error.not_found("that isn't a member of the group")
   }
 
   var fallout = Fallout {}
-  for entitlement in delegated_through(state, group, stamp.at) {
-    cut_unsupported(edit state, edit fallout, entitlement, :member_removed(member, group), stamp)
+  weakened = delegated_through(state, group, stamp.at)
+  prove if is_ready(old state, stamp) {
+    state.is_dated_by(stamp.at) and has_sound_names(state) and is_group(state, group)
   }
 
+  prove if is_ready(old state, stamp) { are_others_supported(state, weakened, stamp.at) } by {
+    others_keep_support(old state, state, weakened, stamp.at)
+  }
+
+  cut_unsupported(edit state, edit fallout, weakened, :member_removed(member, group), stamp)
   fallout
 }
 
-pub fn remove_owner(edit state: State, person: Str, entitlement: Str, stamp: Stamp) -> Fallout {
+pub fn remove_owner(edit state: State, person: Text, entitlement: Text, stamp: Stamp) -> Fallout {
+  claim succeeds == is_seated((old state).ownerships, person, entitlement, stamp.at)
+  claim if succeeds {
+    is_ended(state.ownerships, (old state).ownerships, person, entitlement, stamp)
+  }
+
+  claim if succeeds and is_ready(old state, stamp) {
+    is_fallout(result, state, old state, none, stamp.at)
+  }
+
   if not history.end_tenure(edit state.ownerships, person, entitlement, stamp) {
     fail error.not_found("that isn't an owner of the entitlement")
   }
 
   var fallout = Fallout {}
-  cut_unsupported(edit state, edit fallout, entitlement, :owner_removed(person), stamp)
+  weakened: List<Text> = [entitlement]
+  prove if is_ready(old state, stamp) { are_others_supported(state, weakened, stamp.at) } by {
+    others_keep_support(old state, state, weakened, stamp.at)
+  }
+
+  cut_unsupported(edit state, edit fallout, weakened, :owner_removed(person), stamp)
   fallout
 }
 
 // The entitlements that being in this group lets someone delegate.
-pub fn delegated_through(state: State, group: Str, at: Moment) -> Set<Text> {
-  sources = grants.reaching(state, group, at).filter(((_, grant)) => grant.may_delegate)
-  Set.of(sources.map(((_, grant)) => grant.entitlement))
-}
-
-fn cut_unsupported(
-  edit state: State,
-  edit fallout: Fallout,
-  entitlement: Str,
-  cause: Cause,
-  stamp: Stamp,
-) {
-  for (id, ends_at) in unsupported.find(state, entitlement, stamp.at) {
-    cut_short(edit state, edit fallout, id, Cut { made: stamp, ends_at, cause })
+pub fn delegated_through(state: State, group: Text, now: Moment) -> List<Text> {
+  claim every entitlement: Text {
+    every at: Moment {
+      if state.is_dated_by(now)
+          and has_sound_names(state)
+          and is_group(state, group)
+          and at >= now
+          and not result.has(entitlement) {
+        not may_grant(state, group, entitlement, at)
+      }
+    }
   }
+
+  holders = groups.above(state, [group], now)
+  sources =
+    grants.made_to_any(state, holders.keys(), now).filter(((_, grant)) => grant.may_delegate)
+  found = Set.of(sources.map(((_, grant)) => grant.entitlement)).keys()
+  prove if has_sound_names(state) and is_group(state, group) {
+    every holder in holders { is_group(state, holder) }
+  } by {
+    groups.along_every_path(state, party => is_group(state, party), group, now)
+  }
+
+  prove every id: Text {
+    if state.grants.row(id) is some(grant)
+        and grant.may_delegate
+        and grant.is_live(now)
+        and holders.has(grant.holder) {
+      found.has(grant.entitlement)
+    }
+  }
+
+  prove every entitlement: Text {
+    every at: Moment {
+      if state.is_dated_by(now)
+          and has_sound_names(state)
+          and is_group(state, group)
+          and at >= now
+          and not found.has(entitlement) {
+        not may_grant(state, group, entitlement, at)
+      }
+    }
+  } by {
+    delegation.along_every_chain(network(state, entitlement, at), party => not holders.has(party))
+  }
+
+  found
 }
 
-fn cut_short(edit state: State, edit fallout: Fallout, id: Str, cut: Cut) {
-  var grant = state.grants.get(id) else panic("a grant is never deleted")
-  grant.cuts.push(cut)
-  state.grants.put(id, grant)
-  if cut.ends_at == cut.made.at { fallout.ended.push(id) } else { fallout.shortened.push(id) }
+// An entitlement that has lost no link that mattered needs no search.
+proof fn others_keep_support(before: State, after: State, weakened: [Text], now: Moment) {
+  require every at: Moment { invariants.is_supported(before, at) }
+  require are_cut_from(after.grants, before.grants, now)
+  require every entitlement: Text {
+    every at: Moment {
+      if at >= now and not weakened.has(entitlement) {
+        network(before, entitlement, at).carries_over_to(network(after, entitlement, at))
+      }
+    }
+  }
+
+  claim are_others_supported(after, weakened, now)
+
+  prove every entitlement: Text {
+    every at: Moment {
+      if at >= now and not weakened.has(entitlement) {
+        every party: Text {
+          if may_grant(before, party, entitlement, at) { may_grant(after, party, entitlement, at) }
+        }
+      }
+    }
+  } by {
+    delegation.rights_carry_over(network(before, entitlement, at), network(after, entitlement, at))
+  }
 }

@@ -225,10 +225,8 @@ pub State is saved_state.Stored {
 
     tx.guard_rule("a new grant doesn't outlast or exceed its source", is_within_source)
 
-    is_supported = weakened_entitlements(before, after).all(entitlement => {
-      unsupported.find(after, entitlement, last_change_at).is_empty()
-    })
-
+    weakened = weakened_entitlements(before, after).keys()
+    is_supported = unsupported.find(after, weakened, last_change_at).is_empty()
     tx.guard_rule("no grant outlasts the loss of its source", is_supported)
 
     tx.guard_rule("nobody holds conflicting duties", causes_no_conflict(before, after))
@@ -250,7 +248,7 @@ fn weakened_entitlements(before: State, after: State) -> Set<Text> {
 
   _ = after.memberships.all_changes(before.memberships, ((_, group, _), was, _) => {
     if was is not none {
-      weakened.add_all(revocation.delegated_through(before, group, after.last_change_at))
+      weakened.extend(revocation.delegated_through(before, group, after.last_change_at))
     }
 
     true

@@ -17,30 +17,56 @@ pub spec fn is_limit(state: State, grant: Grant, now: Moment, limit: Moment) -> 
   }
 }
 
-// Returns each such grant's id, and when it has to end.
-pub fn find(state: State, entitlement: Text, now: Moment) -> List<(Text, Moment)> {
-  claim every (id, limit) in result {
+// Whether each of these is the id of a live grant, and the moment at which its grantor's right
+// ends.
+pub spec fn are_limits(state: State, limits: [(Text, Moment)], now: Moment) -> Bool {
+  every (id, limit) in limits {
     state.grants.row(id) is some(grant)
-      and grant.entitlement == entitlement
-      and grant.is_live(now)
       and now <= limit < grant.ends_at()
+      and is_limit(state, grant, now, limit)
   }
+}
 
-  claim if state.is_dated_by(now) {
-    every (id, limit) in result {
-      if state.grants.row(id) is some(grant) { is_limit(state, grant, now, limit) }
+// Whether each grant of the entitlement is among these, unless its grantor has the right for all of
+// it.
+pub spec fn misses_none(
+  state: State,
+  limits: [(Text, Moment)],
+  entitlement: Text,
+  now: Moment,
+) -> Bool {
+  every id: Text {
+    if state.grants.row(id) is some(grant)
+        and grant.entitlement == entitlement
+        and grant.is_live(now) {
+      is_limit(state, grant, now, grant.ends_at()) or any (found, _) in limits { found == id }
     }
   }
+}
 
+// Returns each such grant's id, and when it has to end.
+pub fn find(state: State, entitlements: [Text], now: Moment) -> List<(Text, Moment)> {
+  claim if state.is_dated_by(now) { are_limits(state, result, now) }
   claim if state.is_dated_by(now) {
-    every id: Text {
-      if state.grants.row(id) is some(grant)
-          and grant.entitlement == entitlement
-          and grant.is_live(now) {
-        is_limit(state, grant, now, grant.ends_at()) or any (found, _) in result { found == id }
-      }
-    }
+    every entitlement in entitlements { misses_none(state, result, entitlement, now) }
   }
+
+  var found = List<(Text, Moment)>()
+  for done, entitlement in entitlements {
+    invariant if state.is_dated_by(now) { are_limits(state, found, now) }
+    invariant if state.is_dated_by(now) {
+      every i in 0..done { misses_none(state, found, entitlements[i], now) }
+    }
+
+    found.append(find_for(state, entitlement, now))
+  }
+
+  found
+}
+
+fn find_for(state: State, entitlement: Text, now: Moment) -> List<(Text, Moment)> {
+  claim if state.is_dated_by(now) { are_limits(state, result, now) }
+  claim if state.is_dated_by(now) { misses_none(state, result, entitlement, now) }
 
   live = grants.of_entitlement(state, entitlement, now)
   rights = grantors_rights(state, entitlement, live, now)

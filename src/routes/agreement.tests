@@ -9,10 +9,10 @@ import ../company {
   with_server,
 }
 import ../conflicts { Clash }
+import ../cuts { Fallout }
 import ../model { duties, Given, Model, Outcome, people, Step, teams }
 import ../paths { Holding }
 import ../reasons { Reason }
-import ../revocation { Fallout }
 
 with scenarios
 
