@@ -3,6 +3,7 @@ import random { Rng }
 import server/saved_state { Tx }
 import ./conflicts { Refused }
 import ./cuts { Fallout }
+import ./directory
 import ./grants
 import ./groups
 import ./history { Stamp }
@@ -82,7 +83,7 @@ fn edit_for(edit state: State, step: Step, stamp: Stamp) -> Fallout {
     :revoke(id) => return revocation.revoke(edit state, id, stamp)
     :join(member, team) => groups.join(edit state, member, team, stamp)
     :leave(member, team) => return revocation.remove_member(edit state, member, team, stamp)
-    :add_owner(person, duty) => history.begin_tenure(edit state.ownerships, person, duty, stamp)
+    :add_owner(person, duty) => directory.add_owner(edit state, person, duty, stamp)
     :remove_owner(person, duty) => return revocation.remove_owner(edit state, person, duty, stamp)
     :separate(one, other) => conflicts.declare(edit state, one, other, stamp)
     :allow(one, other) => conflicts.withdraw(edit state, one, other, stamp)

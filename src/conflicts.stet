@@ -6,6 +6,7 @@ import json { Json }
 import ./grants { holds }
 import ./groups { is_inside }
 import ./history { is_in_force, Stamp, TenureKey }
+import ./invariants { is_ready, is_sound_change }
 import ./paths { Holding }
 import ./state { Grant, State }
 
@@ -170,6 +171,8 @@ pub fn declare(edit state: State, one: Text, other: Text, stamp: Stamp) {
     }
   }
 
+  claim if succeeds and is_ready(old state, stamp) { is_sound_change(state, old state, stamp) }
+
   state.check_entitlement(one)
   state.check_entitlement(other)
   if one == other {
@@ -178,10 +181,19 @@ pub fn declare(edit state: State, one: Text, other: Text, stamp: Stamp) {
 
   history.begin_tenure(edit state.conflicts, min(one, other), max(one, other), stamp)
   refuse_if_any(state, offenders_holding(state, one, stamp.at), stamp.at)
+  prove if is_ready(old state, stamp) { is_sound_change(state, old state, stamp) } by {
+    invariants.after_new_rule(state, old state, min(one, other), max(one, other), stamp)
+  }
 }
 
-pub fn withdraw(edit state: State, one: Str, other: Str, stamp: Stamp) {
+pub fn withdraw(edit state: State, one: Text, other: Text, stamp: Stamp) {
+  claim if succeeds and is_ready(old state, stamp) { is_sound_change(state, old state, stamp) }
+
   if not history.end_tenure(edit state.conflicts, min(one, other), max(one, other), stamp) {
     fail error.not_found("those duties don't conflict")
+  }
+
+  prove if is_ready(old state, stamp) { is_sound_change(state, old state, stamp) } by {
+    invariants.after_removal(state, old state, stamp)
   }
 }

@@ -26,15 +26,18 @@ pub spec fn are_cut_from(after: Grants, before: Grants, now: Moment) -> Bool {
   }
 }
 
-// Whether they have the same terms, and had the same end in view at each moment before `now`.
-pub spec fn has_same_past(grant: Grant, was: Grant, now: Moment) -> Bool {
+pub spec fn has_same_terms(grant: Grant, was: Grant) -> Bool {
   grant.entitlement == was.entitlement
     and grant.holder == was.holder
     and grant.may_delegate == was.may_delegate
     and grant.made == was.made
-    and every at: Moment {
-      if at < now { grant.planned_end(at) == was.planned_end(at) }
-    }
+}
+
+// Whether they also had the same end in view at each moment before `now`.
+pub spec fn has_same_past(grant: Grant, was: Grant, now: Moment) -> Bool {
+  has_same_terms(grant, was) and every at: Moment {
+    if at < now { grant.planned_end(at) == was.planned_end(at) }
+  }
 }
 
 pub fn cut_short(edit grants: Grants, edit fallout: Fallout, id: Text, cut: Cut) {

@@ -6,6 +6,7 @@ import error
 import ./conflicts
 import ./groups
 import ./history
+import ./invariants { is_ready, is_sound_change }
 import ./state { Grant, State }
 
 // A revocation ends all that depends on it in one change, so nobody may build more on a grant than
@@ -130,7 +131,7 @@ fn may_delegate_until(held: [(Text, Grant)], entitlement: Text) -> Moment? {
 }
 
 // Whether the grantor owns the entitlement, or may delegate it for as long as the grant lasts.
-spec fn has_source(state: State, grant: Grant) -> Bool {
+pub spec fn has_source(state: State, grant: Grant) -> Bool {
   history.is_seated(state.ownerships, grant.made.by, grant.entitlement, grant.made.at)
     or any id: Text {
       state.grants.row(id) is some(source)
@@ -168,7 +169,7 @@ fn check_room(state: State, grant: Grant) {
   }
 }
 
-pub fn give(edit state: State, id: Str, grant: Grant) {
+pub fn give(edit state: State, id: Text, grant: Grant) {
   claim if succeeds {
     has_source(old state, grant) and state.grants.row(id) == grant
   }
@@ -179,6 +180,10 @@ pub fn give(edit state: State, id: Str, grant: Grant) {
       not (groups.is_inside(state, person, grant.holder, grant.made.at)
         and conflicts.is_barred(state, person, grant.entitlement, grant.made.at))
     }
+  }
+
+  claim if succeeds and is_ready(old state, grant.made) {
+    is_sound_change(state, old state, grant.made)
   }
 
   state.check_entitlement(grant.entitlement)
@@ -192,4 +197,7 @@ pub fn give(edit state: State, id: Str, grant: Grant) {
   state.grants.insert(id, grant)
   offenders = conflicts.offenders(state, [grant.holder], [grant.entitlement], grant.made.at)
   conflicts.refuse_if_any(state, offenders, grant.made.at)
+  prove if is_ready(old state, grant.made) { is_sound_change(state, old state, grant.made) } by {
+    invariants.after_grant(state, old state, id, grant)
+  }
 }

@@ -88,6 +88,20 @@ proof fn one_group_further(state: State, inner: Text, member: Text, group: Text,
   }
 }
 
+// A party is inside itself, and inside each group that has a member it's inside.
+pub proof fn inside_rises(state: State, inner: Text, at: Moment) {
+  claim is_inside(state, inner, inner, at)
+  claim every key: TenureKey {
+    if is_in_force(state.memberships, key, at) and is_inside(state, inner, key.0, at) {
+      is_inside(state, inner, key.1, at)
+    }
+  } by {
+    one_group_further(state, inner, key.0, key.1, at)
+  }
+
+  depth_shows_inside(state, inner, inner, Depth { count: 0 }, at)
+}
+
 fn neighbors(state: State, party: Text, direction: Direction, at: Moment) -> List<Text> {
   claim if direction is :up {
     every group in result { history.is_seated(state.memberships, party, group, at) }

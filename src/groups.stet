@@ -5,6 +5,7 @@ import error
 import ./conflicts
 import ./grants
 import ./history { is_in_force, Stamp, TenureKey, Tenures }
+import ./invariants { is_ready, is_sound_change }
 import ./state { State }
 
 // Whether at most `depth` memberships lead from the one party up to the other.
@@ -74,6 +75,8 @@ pub fn join(edit state: State, member: Text, group: Text, stamp: Stamp) {
     }
   }
 
+  claim if succeeds and is_ready(old state, stamp) { is_sound_change(state, old state, stamp) }
+
   state.check_group(group)
   state.check_party(member)
   if above(state, [group], stamp.at).has(member) {
@@ -83,4 +86,7 @@ pub fn join(edit state: State, member: Text, group: Text, stamp: Stamp) {
   history.begin_tenure(edit state.memberships, member, group, stamp)
   offenders = conflicts.offenders_by_joining(state, member, group, stamp.at)
   conflicts.refuse_if_any(state, offenders, stamp.at)
+  prove if is_ready(old state, stamp) { is_sound_change(state, old state, stamp) } by {
+    invariants.after_joining(state, old state, member, group, stamp)
+  }
 }

@@ -98,10 +98,28 @@ pub fn tenure_at(tenures: Tenures, who: Text, place: Text, at: Moment) -> Tenure
 // Does nothing if they have the seat already.
 pub fn begin_tenure(edit tenures: Tenures, who: Text, place: Text, stamp: Stamp) {
   claim is_seated(tenures, who, place, stamp.at)
+  claim is_begun(tenures, old tenures, who, place, stamp)
 
   if tenure_at(tenures, who, place, stamp.at) is not none { return }
   key: TenureKey = (who, place, tenures.count_under((who, place)))
   tenures.insert(key, Tenure { start: stamp })
+}
+
+// Whether the only difference is a spell in that seat, which begins with the stamp.
+pub spec fn is_begun(
+  after: Tenures,
+  before: Tenures,
+  who: Text,
+  place: Text,
+  stamp: Stamp,
+) -> Bool {
+  every key: TenureKey {
+    after.row(key) == before.row(key)
+      or (before.row(key) is none
+        and key.0 == who
+        and key.1 == place
+        and after.row(key) == Tenure { start: stamp })
+  }
 }
 
 // Returns false if they don't have the seat.

@@ -1,7 +1,22 @@
 // What's true of the saved state as a whole, at every moment of the past and the future.
-import ./delegation { may_grant }
-import ./history { TenureKey }
-import ./state { State }
+part invariants_kept
+
+import ./conflicts { are_rivals, is_barred }
+import ./cuts { are_cut_from, has_same_terms, is_live }
+import ./delegation { may_grant, network }
+import ./grants { holds }
+import ./groups { is_inside }
+import ./history { is_begun, is_in_force, Stamp, Tenure, TenureKey, Tenures }
+import ./state { Grant, State }
+
+// Whether no person holds two duties that conflict, by any path.
+pub spec fn has_no_conflict(state: State, at: Moment) -> Bool {
+  every person: Text {
+    every duty: Text {
+      not (holds(state, person, duty, at) and is_barred(state, person, duty, at))
+    }
+  }
+}
 
 // Whether each grant that's in force has a chain of sources back to an owner.
 pub spec fn is_supported(state: State, at: Moment) -> Bool {
@@ -39,10 +54,44 @@ pub spec fn has_sound_names(state: State) -> Bool {
 pub spec fn is_valid(state: State) -> Bool {
   state.is_dated_by(state.last_change_at)
     and has_sound_names(state)
+    and (every at: Moment { has_no_conflict(state, at) })
     and every at: Moment { is_supported(state, at) }
 }
 
+pub proof fn new_state_is_valid() { claim is_valid(State.new()) }
+
+spec fn has_same_spells(after: Tenures, before: Tenures, at: Moment) -> Bool {
+  every key: TenureKey {
+    is_in_force(after, key, at) == is_in_force(before, key, at)
+      and (not is_in_force(before, key, at) or after.row(key)?.start == before.row(key)?.start)
+  }
+}
+
+// Whether the same rows were in force at that moment, and say the same about it.
+pub spec fn looks_the_same(after: State, before: State, at: Moment) -> Bool {
+  has_same_spells(after.memberships, before.memberships, at)
+    and has_same_spells(after.ownerships, before.ownerships, at)
+    and has_same_spells(after.conflicts, before.conflicts, at)
+    and every id: Text {
+      is_live(after.grants, id, at) == is_live(before.grants, id, at)
+        and if before.grants.row(id) is some(was) and was.is_live(at) {
+          after.grants.row(id) is some(grant)
+            and has_same_terms(grant, was)
+            and grant.planned_end(at) == was.planned_end(at)
+        } else {
+          true
+        }
+    }
+}
+
+// Whether a change left the state valid, and all that came before its stamp as it was.
+pub spec fn is_sound_change(after: State, before: State, stamp: Stamp) -> Bool {
+  is_ready(after, stamp) and every at: Moment {
+    if at < stamp.at { looks_the_same(after, before, at) }
+  }
+}
+
 // Whether a change with this stamp has just begun on a valid state.
-pub spec fn is_ready(state: State, stamp: history.Stamp) -> Bool {
+pub spec fn is_ready(state: State, stamp: Stamp) -> Bool {
   is_valid(state) and stamp.at == state.last_change_at
 }

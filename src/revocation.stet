@@ -8,7 +8,7 @@ import ./delegation { may_grant, network }
 import ./grants
 import ./groups { is_inside }
 import ./history { is_ended, is_seated, Stamp }
-import ./invariants { has_sound_names, is_group, is_ready }
+import ./invariants { has_sound_names, is_group, is_ready, is_sound_change }
 import ./state { Cut, State }
 
 // Whether each grant, apart from one that's revoked, is left with just the moments at which its
@@ -43,7 +43,7 @@ pub spec fn is_fallout(
 pub fn revoke(edit state: State, id: Text, stamp: Stamp) -> Fallout {
   claim succeeds == is_live((old state).grants, id, stamp.at)
   claim if succeeds and is_ready(old state, stamp) {
-    is_fallout(result, state, old state, id, stamp.at)
+    is_fallout(result, state, old state, id, stamp.at) and is_sound_change(state, old state, stamp)
   }
 
   grant = error.found(state.grants.get(id))
@@ -65,6 +65,10 @@ pub fn revoke(edit state: State, id: Text, stamp: Stamp) -> Fallout {
   }
 
   cut_unsupported(edit state, edit fallout, weakened, :source_revoked(id), stamp)
+  prove if is_ready(old state, stamp) { is_sound_change(state, old state, stamp) } by {
+    invariants.after_removal(state, old state, stamp)
+  }
+
   fallout
 }
 
@@ -76,6 +80,7 @@ pub fn remove_member(edit state: State, member: Text, group: Text, stamp: Stamp)
 
   claim if succeeds and is_ready(old state, stamp) {
     is_fallout(result, state, old state, none, stamp.at)
+      and is_sound_change(state, old state, stamp)
   }
 
   if not history.end_tenure(edit state.memberships, member, group, stamp) {
@@ -93,6 +98,10 @@ pub fn remove_member(edit state: State, member: Text, group: Text, stamp: Stamp)
   }
 
   cut_unsupported(edit state, edit fallout, weakened, :member_removed(member, group), stamp)
+  prove if is_ready(old state, stamp) { is_sound_change(state, old state, stamp) } by {
+    invariants.after_removal(state, old state, stamp)
+  }
+
   fallout
 }
 
@@ -104,6 +113,7 @@ pub fn remove_owner(edit state: State, person: Text, entitlement: Text, stamp: S
 
   claim if succeeds and is_ready(old state, stamp) {
     is_fallout(result, state, old state, none, stamp.at)
+      and is_sound_change(state, old state, stamp)
   }
 
   if not history.end_tenure(edit state.ownerships, person, entitlement, stamp) {
@@ -117,6 +127,10 @@ pub fn remove_owner(edit state: State, person: Text, entitlement: Text, stamp: S
   }
 
   cut_unsupported(edit state, edit fallout, weakened, :owner_removed(person), stamp)
+  prove if is_ready(old state, stamp) { is_sound_change(state, old state, stamp) } by {
+    invariants.after_removal(state, old state, stamp)
+  }
+
   fallout
 }
 

@@ -4,6 +4,7 @@ import json { Json }
 import server/http { Request, Response }
 import server/verbs { Verbs }
 import ../access { Administrator, Caller }
+import ../directory
 import ../history
 import ../revocation
 import ../state { database, Description, Entitlement, Name, State }
@@ -34,10 +35,7 @@ fn add(caller: Administrator, request: Request, new: NewEntitlement) -> Response
 
     entitlement = Entitlement { description: new.description, created: stamp }
     state.entitlements.insert(new.name, entitlement)
-    for owner in new.owners {
-      state.check_person(owner)
-      history.begin_tenure(edit state.ownerships, owner, new.name, stamp)
-    }
+    for owner in new.owners { directory.add_owner(edit state, owner, new.name, stamp) }
 
     http.json_of(201, view(state, new.name, entitlement))
   })
@@ -53,9 +51,7 @@ fn list(_: Caller, request: Request, wanted: Wanted) -> Listing<EntitlementView>
 
 fn add_owner(caller: Administrator, request: Request, entitlement: Name, person: Name) -> Response {
   timeline.write(request, caller, (state, _, stamp) => {
-    state.check_entitlement(entitlement)
-    state.check_person(person)
-    history.begin_tenure(edit state.ownerships, person, entitlement, stamp)
+    directory.add_owner(edit state, person, entitlement, stamp)
     http.empty(204)
   })
 }

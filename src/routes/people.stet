@@ -5,6 +5,7 @@ import server/auth
 import server/http { Request, Response }
 import server/verbs { Verbs }
 import ../access { Administrator, Caller }
+import ../directory
 import ../state { database, Name, Person }
 import ./paging { Listing, Wanted }
 import ./query
@@ -23,9 +24,8 @@ data PersonView is Json { name: Text, is_auditor: Bool }
 fn add(caller: Administrator, request: Request, new: NewPerson) -> Response {
   token = auth.new_token()
   database.write(request, caller, (state, _) => {
-    state.check_name_is_free(new.name)
     person = Person { is_auditor: new.is_auditor, token_hash: codec.hex(token.hash) }
-    state.people.insert(new.name, person)
+    directory.add_person(edit state, new.name, person)
     view = PersonView { name: new.name, is_auditor: new.is_auditor }
     http.json_of(201, view).with_token("token", token)
   })
