@@ -8,3 +8,5 @@ limits src/main.stet
   may edit ($DATA or data) including $MORE_DATA
   // A change has to be dated later than the moments that reads have answered about.
   only src/timeline may use src/state.State.begin_change
+  // Every change has to be proved to keep the state valid.
+  nobody may use saved_state.Tx.skip_proof

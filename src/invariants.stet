@@ -7,7 +7,7 @@ import ./delegation { may_grant, network }
 import ./grants { holds }
 import ./groups { is_inside }
 import ./history { is_begun, is_in_force, Stamp, Tenure, TenureKey, Tenures }
-import ./state { Grant, State }
+import ./state { Grant, Grants, State }
 
 // Whether no person holds two duties that conflict, by any path.
 pub spec fn has_no_conflict(state: State, at: Moment) -> Bool {
@@ -52,6 +52,7 @@ pub spec fn has_sound_names(state: State) -> Bool {
 }
 
 pub spec fn is_valid(state: State) -> Bool {
+  opaque
   state.is_dated_by(state.last_change_at)
     and has_sound_names(state)
     and (every at: Moment { has_no_conflict(state, at) })
@@ -67,21 +68,36 @@ spec fn has_same_spells(after: Tenures, before: Tenures, at: Moment) -> Bool {
   }
 }
 
+spec fn has_same_grants(after: Grants, before: Grants, at: Moment) -> Bool {
+  opaque
+  every id: Text {
+    if before.row(id) is some(was) and was.is_live(at) {
+      after.row(id) is some(grant)
+        and grant.is_live(at)
+        and has_same_terms(grant, was)
+        and grant.planned_end(at) == was.planned_end(at)
+    } else {
+      not is_live(after, id, at)
+    }
+  }
+}
+
 // Whether the same rows were in force at that moment, and say the same about it.
 pub spec fn looks_the_same(after: State, before: State, at: Moment) -> Bool {
   has_same_spells(after.memberships, before.memberships, at)
     and has_same_spells(after.ownerships, before.ownerships, at)
     and has_same_spells(after.conflicts, before.conflicts, at)
-    and every id: Text {
-      is_live(after.grants, id, at) == is_live(before.grants, id, at)
-        and if before.grants.row(id) is some(was) and was.is_live(at) {
-          after.grants.row(id) is some(grant)
-            and has_same_terms(grant, was)
-            and grant.planned_end(at) == was.planned_end(at)
-        } else {
-          true
-        }
+    and has_same_grants(after.grants, before.grants, at)
+}
+
+// Whether time didn't go back, and each moment before the change's date looks as it did. A change
+// that takes no date of its own may alter no moment at all.
+pub spec fn keeps_the_past(after: State, before: State) -> Bool {
+  after.last_change_at >= before.last_change_at and every at: Moment {
+    if at < after.last_change_at or after.last_change_at == before.last_change_at {
+      looks_the_same(after, before, at)
     }
+  }
 }
 
 // Whether a change left the state valid, and all that came before its stamp as it was.

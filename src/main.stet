@@ -52,7 +52,7 @@ fn main() {
         port,
         http_config,
         request => access.sign_in(administrators, request),
-        http.coded_errors,
+        conflicts.respond_to_failure,
         add_routes,
         store: database.upkeep(),
       )

@@ -7,6 +7,7 @@ import ./access
 import ./conflicts as duties
 import ./grants as granting
 import ./history { Stamp, Tenures }
+import ./invariants { is_valid }
 import ./revocation
 import ./unsupported
 
@@ -128,6 +129,7 @@ pub const database = saved_state.Database<State>.new()
 pub fn State.begin_change(edit self, tx: Tx, answered: Moment) -> Stamp {
   claim result.at > answered and result.at > old @last_change_at and result.at >= tx.now
   claim result.at == @last_change_at and result.by == tx.user_id
+  claim if is_valid(old self) { is_valid(self) }
 
   past = max(@last_change_at, answered)
   @last_change_at = max(tx.now, past + 1us)
@@ -230,6 +232,12 @@ pub State is saved_state.Stored {
     tx.guard_rule("no grant outlasts the loss of its source", is_supported)
 
     tx.guard_rule("nobody holds conflicting duties", causes_no_conflict(before, after))
+
+    // These never run. They're proved of every route and job, including any that's added later.
+    if not tx.skips_proof {
+      proved require if is_valid(before) { is_valid(after) }
+      proved require if is_valid(before) { invariants.keeps_the_past(after, before) }
+    }
   }
 }
 

@@ -1,4 +1,5 @@
 // The rules about which duties conflict, and the response to a change that would break one.
+import error
 import json { Json }
 import server/http { Request, Response }
 import server/verbs { Verbs }
@@ -22,8 +23,10 @@ data RefusalView is Json {
   conflicts: List<Clash>,
 }
 
-// A change that returns a 4xx isn't saved.
-pub fn refusal(refused: Refused) -> Response {
+const refusal_body = "refusal"
+
+// A change that has caused a conflict fails with this, which undoes its edits.
+pub fn refusal(refused: Refused) -> error.Error {
   view = RefusalView {
     error: "conflicting_duties",
     message: "someone would hold conflicting duties",
@@ -31,7 +34,15 @@ pub fn refusal(refused: Refused) -> Response {
     conflicts: refused.clashes,
   }
 
-  http.json(409, json.encode(view))
+  failure = error.conflict(code: "conflicting_duties")
+  error.with_attachment(failure, refusal_body, json.encode(view).into_bytes())
+}
+
+// Makes the response to any failure.
+pub fn respond_to_failure(request: Request, failure: error.Error) -> Response {
+  (_, body) = failure.attachments().first_where(((name, _)) => name == refusal_body)
+    else return http.coded_errors(request, failure)
+  http.json(409, body.utf8() else panic("JSON is text"))
 }
 
 data RuleView is Json { duties: List<Text>, since: Moment, declared_by: Text }
@@ -50,7 +61,7 @@ fn list(_: Caller, request: Request, wanted: Wanted) -> Listing<RuleView> {
 
 fn declare(caller: Administrator, request: Request, one: Name, other: Name) -> Response {
   timeline.write(request, caller, (state, _, stamp) => {
-    rules.declare(edit state, one, other, stamp) catch Refused(why) { return refusal(why) }
+    rules.declare(edit state, one, other, stamp) catch Refused(why) { fail refusal(why) }
     http.empty(204)
   })
 }

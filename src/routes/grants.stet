@@ -95,7 +95,7 @@ fn add(caller: Caller, request: Request, new: NewGrant) -> Response {
       expires_at: new.expires_at,
     }
 
-    grants.give(edit state, id, grant) catch Refused(why) { return refusal(why) }
+    grants.give(edit state, id, grant) catch Refused(why) { fail refusal(why) }
     http.json_of(201, view(id, grant, grant.made.at))
   })
 }

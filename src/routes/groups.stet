@@ -56,7 +56,7 @@ fn list_members(_: Auditor, request: Request, group: Name, wanted: Wanted) -> Li
 
 fn add_member(caller: Administrator, request: Request, group: Name, member: Name) -> Response {
   timeline.write(request, caller, (state, _, stamp) => {
-    groups.join(edit state, member, group, stamp) catch Refused(why) { return refusal(why) }
+    groups.join(edit state, member, group, stamp) catch Refused(why) { fail refusal(why) }
     http.empty(204)
   })
 }
