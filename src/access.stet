@@ -4,10 +4,13 @@ import error
 import server/auth
 import server/config
 import server/http
-import server/saved_state
+import server/saved_state { Tx }
 import server/verbs
+import ./cuts
+import ./delegation { may_grant }
 import ./grants
 import ./groups
+import ./history { is_seated }
 import ./state { database, Grant, State }
 
 pub const employee_role = 0
@@ -38,43 +41,93 @@ pub fn check_still_signed_in(state: State, user: saved_state.AppUser) {
   if state.people.get(user.id)?.token_hash != hash { fail error.new(401, code: "token_revoked") }
 }
 
-fn may_audit(caller: Caller) -> Bool { caller.role >= auditor_role }
+fn may_audit(role: Int) -> Bool { role >= auditor_role }
 
 pub fn permit_asking_about(caller: Caller, person: Str) {
   claim succeeds == (caller.id == person or caller.role >= auditor_role)
 
-  if caller.id != person and not may_audit(caller) {
+  if caller.id != person and not may_audit(caller.role) {
     fail error.forbidden("only an auditor can ask about someone else", code: "not_allowed")
   }
 }
 
-pub fn permit_listing_grants(state: State, caller: Caller, entitlement: Str, now: Moment) {
-  if not (may_audit(caller) or grants.is_owner(state, caller.id, entitlement, now)) {
+pub fn permit_listing_grants(state: State, caller: Caller, entitlement: Text, now: Moment) {
+  claim succeeds
+    == (caller.role >= auditor_role or is_seated(state.ownerships, caller.id, entitlement, now))
+
+  if not (may_audit(caller.role) or grants.is_owner(state, caller.id, entitlement, now)) {
     fail error.forbidden("only an owner or an auditor can list these", code: "not_allowed")
   }
 }
 
-// A grant that the caller has nothing to do with gets 404, as if it didn't exist.
-pub fn visible_grant(state: State, caller: Caller, id: Str, now: Moment) -> Grant {
+// An employee sees the grants that they made, that they were given, that they share now through a
+// group, or whose entitlement they own.
+pub spec fn may_see(state: State, user: Text, role: Int, grant: Grant, now: Moment) -> Bool {
+  role >= auditor_role
+    or user == grant.made.by
+    or user == grant.holder
+    or (grant.is_live(now) and groups.is_inside(state, user, grant.holder, now))
+    or is_seated(state.ownerships, user, grant.entitlement, now)
+}
+
+// A grant that the user has nothing to do with gets 404, as if it didn't exist.
+pub fn visible_grant(state: State, user: Text, role: Int, id: Text, now: Moment) -> Grant {
+  claim succeeds == (state.grants.row(id) is some(grant) and may_see(state, user, role, grant, now))
+  claim if succeeds { state.grants.row(id) == result }
+
   grant = error.found(state.grants.get(id))
-  is_visible = may_audit(caller)
-    or grant.made.by == caller.id
-    or grants.is_owner(state, caller.id, grant.entitlement, now)
-    or (grant.is_live(now) and groups.above(state, [caller.id], now).has(grant.holder))
-    or grant.holder == caller.id
+  is_visible = may_audit(role)
+    or grant.made.by == user
+    or grants.is_owner(state, user, grant.entitlement, now)
+    or (grant.is_live(now) and groups.above(state, [user], now).has(grant.holder))
+    or grant.holder == user
   if not is_visible { fail error.not_found() }
   grant
 }
 
-pub fn permit_revoking(state: State, caller: Caller, id: Str, now: Moment) {
-  grant = visible_grant(state, caller, id, now)
-  may_revoke = caller.role == administrator_role
-    or grant.made.by == caller.id
-    or grants.is_owner(state, caller.id, grant.entitlement, now)
-  if not may_revoke {
+pub spec fn may_revoke(state: State, user: Text, role: Int, grant: Grant, now: Moment) -> Bool {
+  role == administrator_role
+    or user == grant.made.by
+    or is_seated(state.ownerships, user, grant.entitlement, now)
+}
+
+pub fn permit_revoking(state: State, tx: Tx, id: Text, now: Moment) {
+  claim succeeds
+    == (state.grants.row(id) is some(grant) and may_revoke(state, tx.user_id, tx.role, grant, now))
+
+  grant = visible_grant(state, tx.user_id, tx.role, id, now)
+  is_allowed = tx.role == administrator_role
+    or grant.made.by == tx.user_id
+    or grants.is_owner(state, tx.user_id, grant.entitlement, now)
+  if not is_allowed {
     fail error.forbidden(
       "only its grantor, an owner or an administrator can revoke a grant",
       code: "not_allowed",
     )
+  }
+}
+
+// Whether each new grant is in the user's own name.
+pub spec fn grants_only_as(after: State, before: State, user: Text) -> Bool {
+  every id: Text {
+    if before.grants.row(id) is none and after.grants.row(id) is some(grant) {
+      grant.made.by == user
+    }
+  }
+}
+
+// Whether each grant has kept all the time for which its grantor still has the right, unless it was
+// itself revoked, by someone who may.
+pub spec fn takes_only_by_right(after: State, before: State, user: Text, role: Int) -> Bool {
+  every id: Text {
+    every at: Moment {
+      if before.grants.row(id) is some(was)
+          and was.is_live(at)
+          and may_grant(after, was.made.by, was.entitlement, at) {
+        cuts.is_live(after.grants, id, at)
+          or (cuts.is_revoked(after.grants, id)
+            and may_revoke(before, user, role, was, after.last_change_at))
+      }
+    }
   }
 }

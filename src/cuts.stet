@@ -12,13 +12,16 @@ pub spec fn is_live(grants: Grants, id: Text, at: Moment) -> Bool {
   grants.row(id) is some(grant) and grant.is_live(at)
 }
 
+pub spec fn is_revoked(grants: Grants, id: Text) -> Bool {
+  grants.row(id) is some(grant) and grant.cuts.last() is some(cut) and cut.cause is :revoked
+}
+
 // Whether these are the same grants, except that some end sooner, though not before `now`.
 pub spec fn are_cut_from(after: Grants, before: Grants, now: Moment) -> Bool {
   every id: Text {
     match (before.row(id), after.row(id)) {
       (some(was), some(grant)) => {
-        has_same_past(grant, was, now)
-          and min(was.ends_at(), now) <= grant.ends_at() <= was.ends_at()
+        grant == was or (has_same_past(grant, was, now) and now <= grant.ends_at() < was.ends_at())
       }
       (none, none) => true
       else => false
@@ -45,7 +48,7 @@ pub fn cut_short(edit grants: Grants, edit fallout: Fallout, id: Text, cut: Cut)
   claim (old grants).row(id) is some(was)
     and grants.row(id) is some(grant)
     and has_same_past(grant, was, cut.made.at)
-    and grant.ends_at() == cut.ends_at
+    and grant.cuts.last() == cut
   claim every each: Text {
     fallout.ended.has(each)
       == ((old fallout).ended.has(each) or (each == id and cut.ends_at == cut.made.at))

@@ -171,7 +171,10 @@ fn check_room(state: State, grant: Grant) {
 
 pub fn give(edit state: State, id: Text, grant: Grant) {
   claim if succeeds {
-    has_source(old state, grant) and state.grants.row(id) == grant
+    has_source(old state, grant)
+      and (old state).grants.row(id) is none
+      and state.grants.row(id) == grant
+      and state.grants.differs_only_at((old state).grants, id)
   }
 
   // Nobody whom the grant reaches holds a duty that conflicts with it.

@@ -42,6 +42,7 @@ pub spec fn is_fallout(
 
 pub fn revoke(edit state: State, id: Text, stamp: Stamp) -> Fallout {
   claim succeeds == is_live((old state).grants, id, stamp.at)
+  claim if succeeds and is_ready(old state, stamp) { cuts.is_revoked(state.grants, id) }
   claim if succeeds and is_ready(old state, stamp) {
     is_fallout(result, state, old state, id, stamp.at) and is_sound_change(state, old state, stamp)
   }

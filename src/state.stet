@@ -237,6 +237,10 @@ pub State is saved_state.Stored {
     if not tx.skips_proof {
       proved require if is_valid(before) { is_valid(after) }
       proved require if is_valid(before) { invariants.keeps_the_past(after, before) }
+      proved require if is_valid(before) { access.grants_only_as(after, before, tx.user_id) }
+      proved require if is_valid(before) {
+        access.takes_only_by_right(after, before, tx.user_id, tx.role)
+      }
     }
   }
 }

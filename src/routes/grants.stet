@@ -103,14 +103,14 @@ fn add(caller: Caller, request: Request, new: NewGrant) -> Response {
 fn show(caller: Caller, request: Request, id: Str) -> GrantView {
   query.allow_only(request, [])
   timeline.read(request, (state, now) => {
-    view(id, access.visible_grant(state, caller, id, now), now)
+    view(id, access.visible_grant(state, caller.id, caller.role, id, now), now)
   })
 }
 
 fn revoke(caller: Caller, request: Request, id: Str) -> Response {
   timeline.write(request, caller, (state, tx, stamp) => {
     tx.allow_when_full()
-    access.permit_revoking(state, caller, id, stamp.at)
+    access.permit_revoking(state, tx, id, stamp.at)
     http.json_of(200, revocation.revoke(edit state, id, stamp))
   })
 }
