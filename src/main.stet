@@ -17,6 +17,14 @@ import ./state { database }
 import ./timeline { Answered, Watermark }
 
 fn add_routes(edit router: http.Router<Text>) {
+  // Granting and revoking are the only writes that aren't for administrators alone.
+  claim before http.Router.adds(_, route, _) {
+    not route.writes
+      or route.entry is :staff
+      or route.text == "POST /grants"
+      or route.text == "POST /grants/:id/revoke"
+  }
+
   // One removal can end tens of thousands of grants, and mustn't be refused for its size.
   router.with(http.Options { cpu: 20s, memory: system.no_limit }, group => {
     people.add_routes(edit group)

@@ -73,7 +73,14 @@ pub fn hop(state: State, person: Str, id: Str, grant: Grant, at: Moment) -> Hop 
 }
 
 // All that a person holds, in the order of the entitlements' names.
-pub fn holdings(state: State, person: Str, at: Moment) -> List<Holding> {
+pub fn holdings(state: State, person: Text, at: Moment) -> List<Holding> {
+  claim every holding in result { grants.holds(state, person, holding.entitlement, at) }
+  claim every entitlement: Text {
+    if grants.holds(state, person, entitlement, at) {
+      any holding in result { holding.entitlement == entitlement }
+    }
+  }
+
   ways = WaysDown(state, person, at)
   var found = List<Holding>()
   for entitlement, held in grants.reaching(state, person, at)

@@ -39,6 +39,10 @@ fn show_access(caller: Caller, request: Request, person: Name, when: When) -> Ac
 }
 
 fn read_access(caller: Caller, request: Request, person: Str, when: When) -> AccessView {
+  claim before paths.holdings(_, holder, _) {
+    holder == caller.id or caller.role >= access.auditor_role
+  }
+
   query.allow_only(request, ["at"])
   access.permit_asking_about(caller, person)
   timeline.read(request, (state, now) => {

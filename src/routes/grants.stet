@@ -6,7 +6,7 @@ import ../access { Caller }
 import ../conflicts { Refused }
 import ../grants
 import ../revocation
-import ../state { Cut, Grant, Name }
+import ../state { Cut, Grant, Name, State }
 import ../timeline
 import ./conflicts as conflict_routes { refusal }
 import ./paging { Listing, Wanted }
@@ -101,6 +101,12 @@ fn add(caller: Caller, request: Request, new: NewGrant) -> Response {
 }
 
 fn show(caller: Caller, request: Request, id: Str) -> GrantView {
+  claim before view(_, grant, now) {
+    any access.visible_grant(_, user, role, _, at) returned seen {
+      seen == grant and user == caller.id and role == caller.role and at == now
+    }
+  }
+
   query.allow_only(request, [])
   timeline.read(request, (state, now) => {
     view(id, access.visible_grant(state, caller.id, caller.role, id, now), now)
@@ -122,12 +128,29 @@ fn list_by_grantor(
   wanted: Wanted,
 ) -> Listing<GrantView> {
   query.allow_only(request, paging.parameters)
+  timeline.read(request, (state, now) => made_by(state, caller, person, wanted, now))
+}
+
+spec fn may_see_all(state: State, caller: Caller, views: [GrantView], now: Moment) -> Bool {
+  every shown in views {
+    state.grants.row(shown.id) is some(grant)
+      and access.may_see(state, caller.id, caller.role, grant, now)
+  }
+}
+
+fn made_by(
+  state: State,
+  caller: Caller,
+  person: Text,
+  wanted: Wanted,
+  now: Moment,
+) -> Listing<GrantView> {
+  claim if succeeds { may_see_all(state, caller, result.items, now) }
+
   access.permit_asking_about(caller, person)
-  timeline.read(request, (state, now) => {
-    state.check_person(person)
-    rows = state.grants.all_with_key(it => it.grantor, person).reversed()
-    paging.listing(rows.page(wanted.from, wanted.limit, (id, grant) => view(id, grant, now)))
-  })
+  state.check_person(person)
+  rows = state.grants.all_with_key(it => it.grantor, person).reversed()
+  paging.listing(rows.page(wanted.from, wanted.limit, (id, grant) => view(id, grant, now)))
 }
 
 fn list_by_entitlement(
@@ -137,10 +160,20 @@ fn list_by_entitlement(
   wanted: Wanted,
 ) -> Listing<GrantView> {
   query.allow_only(request, paging.parameters)
-  timeline.read(request, (state, now) => {
-    state.check_entitlement(entitlement)
-    access.permit_listing_grants(state, caller, entitlement, now)
-    rows = state.grants.all_with_key(it => it.entitlement, entitlement).reversed()
-    paging.listing(rows.page(wanted.from, wanted.limit, (id, grant) => view(id, grant, now)))
-  })
+  timeline.read(request, (state, now) => made_of(state, caller, entitlement, wanted, now))
+}
+
+fn made_of(
+  state: State,
+  caller: Caller,
+  entitlement: Text,
+  wanted: Wanted,
+  now: Moment,
+) -> Listing<GrantView> {
+  claim if succeeds { may_see_all(state, caller, result.items, now) }
+
+  state.check_entitlement(entitlement)
+  access.permit_listing_grants(state, caller, entitlement, now)
+  rows = state.grants.all_with_key(it => it.entitlement, entitlement).reversed()
+  paging.listing(rows.page(wanted.from, wanted.limit, (id, grant) => view(id, grant, now)))
 }
