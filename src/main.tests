@@ -3,6 +3,7 @@ import tasks
 import server/access_test { Customer }
 import server/request_search
 import server/scenarios { as_user, day, move_clock, power_loss, start }
+import server/two_worlds
 import ./company {
   add_entitlement, add_group, administrator, give, hire, join, june, leave, may, offer, revoke,
   separate, status_of, with_server,
@@ -154,4 +155,18 @@ test "no route shows one department's access to another" with scenarios {
     :shared("GET /conflicts"),
     :shared_input("POST /grants", "to"),
   ])
+}
+
+test "an employee can't tell that a colleague was given something" with scenarios {
+  two_worlds.run(with_server, worlds => {
+    (olga, _, bo) = (hire("olga"), hire("ann"), hire("bo"))
+    for duty in ["pay", "order", "read"] { add_entitlement(duty, ["olga"]) }
+    add_group("team", ["ann", "bo"])
+    _ = (separate("order", "pay"), give(olga, "read", "team", june, may_delegate: true))
+    _ = worlds.secretly(owner: olga, outsiders: [bo], () => offer(olga, "pay", "ann", june))
+
+    // He learns nothing from a refusal either, since he has no right to grant the rival duty.
+    _ = offer(bo, "order", "ann", may)
+    worlds.also_get(["/people/ann/access", "/people/ann/why/pay", "/entitlements/pay/grants"])
+  })
 }
