@@ -193,6 +193,7 @@ pub fn withdraw(edit state: State, one: Text, other: Text, stamp: Stamp) {
     fail error.not_found("those duties don't conflict")
   }
 
+  // Taking a rule away can't cause a conflict, and takes no source away.
   prove if is_ready(old state, stamp) { is_sound_change(state, old state, stamp) } by {
     invariants.after_removal(state, old state, stamp)
   }

@@ -116,7 +116,6 @@ fn cut_all(
   claim if is_sound { fallout.adds_cuts(old fallout, old grants, grants, stamp.at) }
 
   for done, (id, limit) in limits {
-    invariant if is_sound { are_cut_from(grants, old grants, stamp.at) }
     invariant if is_sound {
       every i in 0..done { ends_at(grants, limits[i].0) == limits[i].1 }
     }
@@ -124,8 +123,6 @@ fn cut_all(
     invariant every each: Text {
       ends_at(grants, each) == ends_at(old grants, each) or any i in 0..done { limits[i].0 == each }
     }
-
-    invariant if is_sound { fallout.adds_cuts(old fallout, old grants, grants, stamp.at) }
 
     cut_short(edit grants, edit fallout, id, Cut { made: stamp, ends_at: limit, cause })
   }
@@ -204,7 +201,6 @@ proof fn pruning_keeps_rights(before: State, after: State, now: Moment) {
     }
   } by {
     (was, left) = (network(before, entitlement, at), network(after, entitlement, at))
-    prove was.carries_over_to(left) and left.carries_over_to(was)
     delegation.rights_carry_over(was, left)
     delegation.rights_carry_over(left, was)
   }

@@ -126,7 +126,6 @@ proof fn along_one_chain(net: Network, is_true_of: fn(Text) -> Bool, party: Text
       if net.has_chain(earlier, depth - 1) { is_true_of(earlier) and net.has_right(earlier) }
     } by {
       along_one_chain(net, is_true_of, earlier, depth - 1)
-      chain_shows_right(net, earlier, Depth { count: depth - 1 })
     }
   }
 }

@@ -98,8 +98,6 @@ pub proof fn inside_rises(state: State, inner: Text, at: Moment) {
   } by {
     one_group_further(state, inner, key.0, key.1, at)
   }
-
-  depth_shows_inside(state, inner, inner, Depth { count: 0 }, at)
 }
 
 fn neighbors(state: State, party: Text, direction: Direction, at: Moment) -> List<Text> {

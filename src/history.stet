@@ -173,12 +173,6 @@ fn current_spells(tenures: Tenures, who: Text, place: Text, at: Moment) -> List<
   }
 
   rows = tenures.all().under((who, place)).to_list()
-  prove every key: TenureKey {
-    if key.0 == who and key.1 == place and tenures.row(key) is some(tenure) {
-      rows.has((key, tenure))
-    }
-  }
-
   covering(rows, at)
 }
 

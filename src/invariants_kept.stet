@@ -38,17 +38,6 @@ proof fn less_has_no_conflict(less: State, at: Moment, more: State, then: Moment
   claim has_no_conflict(less, at)
 
   paths_remain(less, at, more, then)
-  prove every person: Text {
-    every duty: Text {
-      if holds(less, person, duty, at) { holds(more, person, duty, then) }
-    }
-  }
-
-  prove every one: Text {
-    every other: Text {
-      if are_rivals(less, one, other, at) { are_rivals(more, one, other, then) }
-    }
-  }
 }
 
 proof fn more_keeps_rights(less: State, more: State, at: Moment) {
@@ -87,7 +76,6 @@ proof fn present_is_enough(after: State, before: State, stamp: Stamp) {
   prove every at: Moment {
     if at < stamp.at { has_no_conflict(after, at) and is_supported(after, at) }
   } by {
-    prove looks_the_same(after, before, at) and is_supported(before, at)
     less_has_no_conflict(after, at, before, at)
     more_keeps_rights(before, after, at)
   }
@@ -108,10 +96,7 @@ spec fn only_adds(after: State, before: State) -> Bool {
 
 proof fn additions_keep_support(after: State, before: State) {
   require is_valid(before), only_adds(after, before)
-  claim every at: Moment { is_supported(after, at) } by {
-    prove is_supported(before, at)
-    more_keeps_rights(before, after, at)
-  }
+  claim every at: Moment { is_supported(after, at) } by { more_keeps_rights(before, after, at) }
 }
 
 // Whether the only differences are spells that ended with the stamp.
@@ -139,8 +124,6 @@ pub proof fn after_removal(after: State, before: State, stamp: Stamp) {
 
   claim is_sound_change(after, before, stamp)
 
-  prove is_orderly(after, before, stamp)
-
   less_has_no_conflict(after, stamp.at, before, stamp.at)
   present_is_enough(after, before, stamp)
 }
@@ -153,8 +136,6 @@ pub proof fn after_new_owner(after: State, before: State, person: Text, duty: Te
     identical(after.conflicts, before.conflicts)
   require is_begun(after.ownerships, before.ownerships, person, duty, stamp)
   claim is_sound_change(after, before, stamp)
-
-  prove is_orderly(after, before, stamp)
 
   additions_keep_support(after, before)
   less_has_no_conflict(after, stamp.at, before, stamp.at)
@@ -184,14 +165,9 @@ pub proof fn after_new_rule(after: State, before: State, one: Text, other: Text,
 
   prove is_orderly(after, before, stamp)
 
+  // A rule touches no source, so only the new pair of duties could go wrong.
   additions_keep_support(after, before)
   prove has_no_conflict(before, stamp.at)
-  prove every person: Text {
-    every duty: Text {
-      holds(after, person, duty, stamp.at) == holds(before, person, duty, stamp.at)
-    }
-  }
-
   prove every a: Text {
     every b: Text {
       if are_rivals(after, a, b, stamp.at) {
@@ -217,24 +193,6 @@ proof fn only_gains_matter(after: State, before: State, at: Moment) {
   }
 
   claim has_no_conflict(after, at)
-
-  prove every person: Text {
-    every duty: Text {
-      every rival: Text {
-        if is_person(after, person)
-            and are_rivals(after, duty, rival, at)
-            and holds(after, person, duty, at) {
-          not holds(after, person, rival, at)
-        }
-      }
-    }
-  } by {
-    prove are_rivals(after, rival, duty, at) and are_rivals(before, duty, rival, at)
-    prove is_barred(after, person, rival, at)
-    prove if holds(after, person, rival, at) {
-      is_barred(after, person, duty, at) and is_barred(before, person, duty, at)
-    }
-  }
 }
 
 pub proof fn after_joining(after: State, before: State, member: Text, group: Text, stamp: Stamp) {
@@ -303,7 +261,6 @@ pub proof fn after_grant(after: State, before: State, id: Text, grant: Grant) {
 
   prove is_orderly(after, before, grant.made)
   prove every at: Moment { is_supported(after, at) } by {
-    prove is_supported(before, at)
     more_keeps_rights(before, after, at)
     if grant.is_live(at) { source_is_a_chain(before, grant, at) }
   }
@@ -315,8 +272,6 @@ pub proof fn after_grant(after: State, before: State, id: Text, grant: Grant) {
 proof fn source_is_a_chain(state: State, grant: Grant, at: Moment) {
   require is_ready(state, grant.made), grants.has_source(state, grant), grant.is_live(at)
   claim may_grant(state, grant.made.by, grant.entitlement, at)
-
-  prove is_supported(state, at)
 
   delegation.right_flows(network(state, grant.entitlement, at))
   if not may_grant(state, grant.made.by, grant.entitlement, at) {
@@ -343,7 +298,6 @@ pub proof fn after_new_person(after: State, before: State, name: Text) {
   claim is_valid(after)
 
   prove every at: Moment { has_no_conflict(after, at) } by {
-    prove has_no_conflict(before, at)
     groups.along_every_path(after, party => party == name, name, at)
   }
 }

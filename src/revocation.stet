@@ -153,11 +153,6 @@ pub fn delegated_through(state: State, group: Text, now: Moment) -> List<Text> {
   sources =
     grants.made_to_any(state, holders.keys(), now).filter(((_, grant)) => grant.may_delegate)
   found = Set.of(sources.map(((_, grant)) => grant.entitlement)).keys()
-  prove if has_sound_names(state) and is_group(state, group) {
-    every holder in holders { is_group(state, holder) }
-  } by {
-    groups.along_every_path(state, party => is_group(state, party), group, now)
-  }
 
   prove every id: Text {
     if state.grants.row(id) is some(grant)

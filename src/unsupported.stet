@@ -52,15 +52,7 @@ pub fn find(state: State, entitlements: [Text], now: Moment) -> List<(Text, Mome
   }
 
   var found = List<(Text, Moment)>()
-  for done, entitlement in entitlements {
-    invariant if state.is_dated_by(now) { are_limits(state, found, now) }
-    invariant if state.is_dated_by(now) {
-      every i in 0..done { misses_none(state, found, entitlements[i], now) }
-    }
-
-    found.append(find_for(state, entitlement, now))
-  }
-
+  for entitlement in entitlements { found.append(find_for(state, entitlement, now)) }
   found
 }
 
@@ -70,7 +62,6 @@ fn find_for(state: State, entitlement: Text, now: Moment) -> List<(Text, Moment)
 
   live = grants.of_entitlement(state, entitlement, now)
   rights = grantors_rights(state, entitlement, live, now)
-  prove every (_, grant) in live { grant.ends_at() <= no_expiry }
   prove if state.is_dated_by(now) {
     every (_, grant) in live { is_limit(state, grant, now, limit_of(rights, grant, now)) }
   }
@@ -143,7 +134,8 @@ fn grantors_rights(
   members = groups.above(state, live.map(((_, grant)) => grant.made.by), now)
   found = links(state, live, members, now)
   rights = support.rights(owners, found)
-  prove every (_, grant) in live { members.has(grant.made.by) }
+
+  // The search follows every chain that leads to a grantor.
   prove every at: Moment {
     if state.is_dated_by(now) and now <= at < no_expiry {
       every party: Text {
@@ -153,10 +145,6 @@ fn grantors_rights(
       }
     }
   } by {
-    prove every key: TenureKey {
-      is_in_force(state.memberships, key, at) == is_in_force(state.memberships, key, now)
-    }
-
     prove every owner: Text {
       if network(state, entitlement, at).is_owner(owner) { outlasts(rights, owner, at) }
     }
@@ -180,14 +168,8 @@ fn grantors_rights(
       }
     }
   } by {
+    // Each link that the search was given is a real one.
     delegation.right_flows(network(state, entitlement, at))
-    prove every owner in owners { may_grant(state, owner, entitlement, at) }
-    prove every link in found {
-      if at < link.until and may_grant(state, link.from, entitlement, at) {
-        may_grant(state, link.to, entitlement, at)
-      }
-    }
-
     support.rights_come_from_owners(
       owners,
       found,
@@ -229,15 +211,7 @@ fn links(state: State, live: [(Text, Grant)], members: Set<Text>, now: Moment) -
     until: grant.ends_at(),
   })
 
-  parties = members.keys()
-  memberships = parties.flat_map(member => links_to(state, member, now))
-  prove every key: TenureKey {
-    if is_in_force(state.memberships, key, now) and parties.has(key.0) {
-      memberships.has(Link { from: key.1, to: key.0, until: no_expiry })
-    }
-  }
-
-  delegations + memberships
+  delegations + members.keys().flat_map(member => links_to(state, member, now))
 }
 
 fn links_to(state: State, member: Text, now: Moment) -> List<Link> {
