@@ -35,7 +35,8 @@ Each has the answer that the program gives today.
 - One change may compute for 20 seconds, which is enough to end about a million grants. If a member's removal would end more, it's refused, and some of their entitlements have to be revoked first.
 - A refusal for a conflict shows one pair of duties for each of the first 20 people by name. The refused grant is among the paths, under an id that's never saved. So a manager can learn that someone holds a rival duty by trying to grant to them.
 - A refusal, or a person's list of access, shows the 10 longest-lasting grants of each entitlement, and says how many there are. An auditor's "why" has them all.
-- A path shows one shortest way through the groups, and "why" shows one chain for each grant, even if there are others.
+- A path shows one shortest way through the groups, and "why" shows one chain for each grant, even if there are others. For a past moment, they're the same ones each time.
+- People and entitlements aren't part of the history. A question about a name gets 404 until it's added, and from then on is answered for earlier moments too.
 - An answer about the past shows each grant's end as it stood then. A question about the future is refused.
 - A read is refused with 400 if its query has a parameter that the route doesn't take, so that a question about the past is never answered about the present.
 - The service's time never goes back past its latest change, or a moment that it has answered about. So if a change is made, or access or a grant is looked up, while the clock is wrongly far ahead, grants that were due to expire by then stay expired, and time stands still until the clock catches up.
