@@ -1,62 +1,8 @@
 #!/usr/bin/env python3
 """Runs the built server for a large company, with the most grants that one entitlement may have."""
-import http.client, json, os, subprocess, time
-from concurrent.futures import ThreadPoolExecutor
+from service import ADMIN, call, call_all, connect, grant, join, send, start
 
 PEOPLE, CHAIN, NESTING, MAX_GRANTS = 10_000, 1_000, 200, 50_000
-ADMIN = "a-token-for-this-script-only"
-EXPIRY = "9999-01-01T00:00:00Z"
-PORT = int(os.environ["PORT"])
-
-
-def start():
-    env = dict(os.environ, ADMIN_TOKENS="root:" + ADMIN)
-    server = subprocess.Popen([os.environ["PROGRAM"]], env=env, stdout=subprocess.PIPE,
-                              stderr=open("server.log", "a"))
-    assert server.stdout.readline(), "the server didn't start"
-    return server
-
-
-def connect():
-    return http.client.HTTPConnection("127.0.0.1", PORT, timeout=60)
-
-
-def send(connection, token, method, path, body, status):
-    headers = {"authorization": "Bearer " + token, "content-type": "application/json"}
-    connection.request(method, path, body and json.dumps(body), headers)
-    response = connection.getresponse()
-    text = response.read()
-    assert response.status == status, (method, path, response.status, text[:300])
-    return json.loads(text) if text else None
-
-
-def call(*request):
-    """Sends one request, and prints how long it took."""
-    began = time.monotonic()
-    reply = send(connect(), *request)
-    print(f"{time.monotonic() - began:6.3f} s  {request[1]} {request[2]} {request[4]}")
-    return reply
-
-
-def call_all(requests, callers=32):
-    """Sends the requests from several callers at once, and returns the replies in order."""
-    def share(first):
-        connection = connect()
-        return [send(connection, *request) for request in requests[first::callers]]
-
-    with ThreadPoolExecutor(callers) as pool:
-        shares = list(pool.map(share, range(callers)))
-    return [shares[at % callers][at // callers] for at in range(len(requests))]
-
-
-def grant(token, entitlement, to, status=201):
-    body = {"entitlement": entitlement, "to": to, "expires_at": EXPIRY, "may_delegate": True}
-    return token, "POST", "/grants", body, status
-
-
-def join(member, group, status=204):
-    return ADMIN, "PUT", f"/groups/{group}/members/{member}", None, status
-
 
 server = start()
 try:
