@@ -19,12 +19,16 @@ def connect():
     return http.client.HTTPConnection("127.0.0.1", PORT, timeout=60)
 
 
-def send(connection, token, method, path, body, status):
+def exchange(connection, token, method, path, body):
     headers = {"authorization": "Bearer " + token, "content-type": "application/json"}
     connection.request(method, path, body and json.dumps(body), headers)
     response = connection.getresponse()
-    text = response.read()
-    assert response.status == status, (method, path, response.status, text[:300])
+    return response.status, response.read()
+
+
+def send(connection, token, method, path, body, expected):
+    status, text = exchange(connection, token, method, path, body)
+    assert status == expected, (method, path, status, text[:300])
     return json.loads(text) if text else None
 
 
