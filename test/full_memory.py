@@ -1,9 +1,11 @@
 #!/usr/bin/env python3
 """Lets a manager make grants until there's no room for more, and then takes their access away."""
+import sys, tempfile
 from concurrent.futures import ThreadPoolExecutor
 from service import ADMIN, call, connect, exchange, grant, start
 
-CALLERS, PER_ENTITLEMENT = 8, 48_000
+MEMORY_MB = int(sys.argv[1]) if len(sys.argv) > 1 else 32
+CALLERS, PER_ENTITLEMENT = 8, 49_992
 
 
 def fill(token, entitlement, holder):
@@ -21,18 +23,45 @@ def fill(token, entitlement, holder):
         return sum(pool.map(share, range(CALLERS)))
 
 
-server = start(STET_MEMORY="32M")
-try:
-    olga, ann, _ = [call(ADMIN, "POST", "/people", {"name": name}, 201)["token"]
-                    for name in ["olga", "ann", "bo"]]
+def check(way, name_size):
+    """Ann delegates each entitlement through a group of its own, and then loses it in this way."""
+    olga, ann, bo = names = [name.ljust(name_size, "-") for name in ["olga", "ann", "bo"]]
+    owner, manager, _ = [call(ADMIN, "POST", "/people", {"name": name}, 201)["token"]
+                         for name in names]
     sources = {}
-    for duty in ["pay", "order", "audit"]:
-        call(ADMIN, "POST", "/entitlements", {"name": duty, "owners": ["olga"]}, 201)
-        sources[duty] = call(*grant(olga, duty, "ann"))["id"]
+    for number in range(MEMORY_MB // 8):
+        duty = f"duty{number}".ljust(name_size, "-")
+        call(ADMIN, "POST", "/entitlements", {"name": duty, "owners": [olga]}, 201)
+        call(ADMIN, "POST", "/groups", {"name": duty}, 201)
+        call(ADMIN, "PUT", f"/groups/{duty}/members/{ann}", None, 204)
+        sources[duty] = call(*grant(owner, duty, duty))["id"]
+        if way == "shorten":
+            call(*grant(owner, duty, ann, until="9000-01-01T00:00:00Z"))
 
-    made = {duty: fill(ann, duty, "bo") for duty in sources}
-    assert made["audit"] < PER_ENTITLEMENT, "memory never filled"
+    made = {duty: fill(manager, duty, bo) for duty in sources}
+    print(f"{way}, with names of {name_size}: {sum(made.values())} grants")
+    assert made[duty] < PER_ENTITLEMENT, "memory never filled"
+    assert sum(made.values()) >= 100 * MEMORY_MB, "grants were refused far too soon"
+
     for duty, source in sources.items():
-        assert len(call(olga, "POST", f"/grants/{source}/revoke", None, 200)["ended"]) == made[duty] + 1
-finally:
-    server.kill()
+        revoke = owner, "POST", f"/grants/{source}/revoke"
+        request, ended, shortened = {
+            "revoke": (revoke, made[duty] + 1, 0),
+            "shorten": (revoke, 1, made[duty]),
+            "leave": ((ADMIN, "DELETE", f"/groups/{duty}/members/{ann}"), made[duty], 0),
+            "disown": ((ADMIN, "DELETE", f"/entitlements/{duty}/owners/{olga}"), made[duty] + 1, 0),
+        }[way]
+        fallout = call(*request, None, 200)
+        assert (len(fallout["ended"]), len(fallout["shortened"])) == (ended, shortened)
+
+
+# The longest names make each grant, and the record of why it ended, as large as they can be.
+cases = [("revoke", 0)] + [(way, 64) for way in ["revoke", "shorten", "leave", "disown"]]
+for way, name_size in cases:
+    with tempfile.TemporaryDirectory(dir=".") as data:
+        server = start(STET_MEMORY=f"{MEMORY_MB}M", DATA=data)
+        try:
+            check(way, name_size)
+        finally:
+            server.kill()
+            server.wait()

@@ -51,8 +51,8 @@ def call_all(requests, callers=32):
     return [shares[at % callers][at // callers] for at in range(len(requests))]
 
 
-def grant(token, entitlement, to, status=201):
-    body = {"entitlement": entitlement, "to": to, "expires_at": EXPIRY, "may_delegate": True}
+def grant(token, entitlement, to, status=201, until=EXPIRY):
+    body = {"entitlement": entitlement, "to": to, "expires_at": until, "may_delegate": True}
     return token, "POST", "/grants", body, status
 
 
