@@ -31,6 +31,7 @@ Each has the answer that the program gives today.
 - A group can't be inside itself, at any depth.
 - People and groups share one set of names. A name is 1 to 64 of a-z, 0-9, `.`, `-` and `_`, and starts with a letter or a digit. A description has up to 1,000 bytes.
 - Nothing is renamed or deleted, and history is kept for good, in memory as well as on disk. Nothing limits how much history one manager can add.
+- A new grant is refused with 507 once the memory that's left is needed to revoke those there are, one entitlement at a time.
 - An entitlement can have 50,000 grants in force, among all of its grantors, so that one change can always revoke them. A grant to a group counts as one.
 - One change may compute for 20 seconds, which is enough to end about a million grants. If a member's removal would end more, it's refused, and some of their entitlements have to be revoked first.
 - A refusal for a conflict shows one pair of duties for each of the first 20 people by name. The refused grant is among the paths, under an id that's never saved. So a manager can learn that someone holds a rival duty by trying to grant to them.

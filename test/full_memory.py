@@ -4,7 +4,7 @@ import sys, tempfile
 from concurrent.futures import ThreadPoolExecutor
 from service import ADMIN, call, connect, exchange, grant, start
 
-MEMORY_MB = int(sys.argv[1]) if len(sys.argv) > 1 else 32
+MEMORY_MB = int(sys.argv[1]) if len(sys.argv) > 1 else 96
 CALLERS, PER_ENTITLEMENT = 8, 49_992
 
 

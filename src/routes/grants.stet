@@ -1,12 +1,14 @@
 // Making grants, looking them up and revoking them.
+import error
 import json { Json }
+import server/config
 import server/http { Request, Response }
 import server/verbs { Verbs }
 import ../access { Caller }
 import ../conflicts { Refused }
 import ../grants
 import ../revocation
-import ../state { Cut, Grant, Name, State }
+import ../state { Cut, database, Grant, Name, State }
 import ../timeline
 import ./conflicts as conflict_routes { refusal }
 import ./paging { Listing, Wanted }
@@ -85,7 +87,14 @@ data NewGrant is Json {
 }
 
 fn add(caller: Caller, request: Request, new: NewGrant) -> Response {
+  // Left to itself, the store would take grants until it had no memory to revoke them with.
+  has_room = config.has_memory_for_growth(grants.bytes_to_end_all(database.state()))
   timeline.write(request, caller, (state, tx, stamp) => {
+    // This is inside the write, so that a repeat still gets its first response.
+    if not has_room {
+      fail error.new(507, "the memory that's left is kept for revocations", code: "memory")
+    }
+
     id = tx.new_id()
     grant = Grant {
       entitlement: new.entitlement,
