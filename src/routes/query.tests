@@ -35,3 +35,12 @@ test "no read takes a question about the past for one about the present" {
     }
   })
 }
+
+test "a date that's sent as `from` isn't taken for a page of the present" {
+  with_server(() => {
+    ann = hire("ann")
+    add_entitlement("pay", ["ann"])
+    _ = give(ann, "pay", "ann", june)
+    expect administrator().get("/people/ann/why/pay?from=2020-01-01").status() == 400
+  })
+}
