@@ -1,5 +1,7 @@
 import server/scenarios { served_routes }
-import ../company { add_entitlement, add_group, administrator, give, hire, june, with_server }
+import ../company {
+  add_entitlement, add_group, administrator, give, hire, june, separate, with_server,
+}
 
 with scenarios
 
@@ -42,5 +44,53 @@ test "a date that's sent as `from` isn't taken for a page of the present" {
     add_entitlement("pay", ["ann"])
     _ = give(ann, "pay", "ann", june)
     expect administrator().get("/people/ann/why/pay?from=2020-01-01").status() == 400
+  })
+}
+
+// Makes each list at least two long, and returns their paths.
+fn set_up_lists() -> List<Text> {
+  (ann, _) = (hire("ann"), hire("bo"))
+  for duty in ["pay", "order", "audit"] { add_entitlement(duty, ["ann"]) }
+  for duty in ["order", "audit"] { _ = separate("pay", duty) }
+  for group in ["team", "board"] {
+    add_group(group, ["ann", "bo"])
+    _ = give(ann, "pay", group, june)
+  }
+
+  served_routes()
+    .filter(((method, pattern)) => method == "GET" and pattern != "/healthz")
+    .map(((_, pattern)) => {
+      pattern.replace(":person", "ann").replace(":entitlement", "pay").replace(":group", "team")
+    })
+    .filter(path => administrator().get("{path}?limit=1").status() == 200)
+}
+
+test "every list goes on from its own `next`, and refuses a `from` that's made up" (drawn: Text) {
+  with_server(() => {
+    lists = set_up_lists()
+    expect lists.size >= 8
+    for path in lists {
+      (items, part) = if path.contains("/why/") { ("reasons", ".chain") } else { ("items", "") }
+      (whole, first) = (administrator().get(path), administrator().get("{path}?limit=1&from="))
+      second = administrator().get("{path}?limit=1&from={first.text_at("next")}")
+      for at, page in [first, second] {
+        expect page.json_at("{items}.0{part}") == whole.json_at("{items}.{at}{part}")
+      }
+
+      for made_up in ["2020-01-01", "2020-01-01T00:00:00Z", "ann", "0", drawn] {
+        if made_up.is_empty() { continue }
+        expect administrator().get("{path}?from={made_up.percent_encode()}").status() == 400
+      }
+    }
+  })
+}
+
+test "why leaves out no reasons for the sake of another list's `next`" {
+  with_server(() => {
+    why = "/people/ann/why/pay"
+    for path in set_up_lists().filter(path => path != why) {
+      next = administrator().get("{path}?limit=1").text_at("next")
+      expect administrator().get("{why}?from={next}").status() == 400
+    }
   })
 }
