@@ -101,6 +101,16 @@ fn set_up_department(name: Str) -> Customer {
   _ = give(owning, order, owner, june)
   auditor = hire("{name}-auditor", is_auditor: true)
   _ = auditor.get("/people/{clerk}/why/{pay}")
+  add_group("{name}-staff", [owner, clerk])
+  for (client, list) in [
+    (auditor, "/people/{clerk}/why/{pay}"),
+    (auditor, "/groups/{name}-staff/members"),
+    (owning, "/entitlements/{pay}/grants"),
+    (clerking, "/people/{clerk}/grants"),
+  ] {
+    _ = client.get("{list}?from={client.get("{list}?limit=1").text_at("next")}")
+  }
+
   Customer {
     people: [owning, clerking],
     staff: [administrator(), auditor],

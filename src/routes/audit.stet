@@ -9,7 +9,7 @@ import ../paths { Holding }
 import ../reasons { Period, Reason }
 import ../state { Name }
 import ../timeline
-import ./paging { PageSize }
+import ./paging { Cursor, PageSize }
 import ./query
 
 pub fn add_routes(edit router: http.Router<Text>) {
@@ -54,7 +54,7 @@ fn read_access(caller: Caller, request: Request, person: Str, when: When) -> Acc
 }
 
 // `on` asks about a whole day in UTC, and `at` about one moment.
-data Question { at: Moment?, on: time.Date?, from: Text = "", limit: PageSize = 50 }
+data Question { at: Moment?, on: time.Date?, from: Cursor = "", limit: PageSize = 50 }
 Question is http.Query { null_is_none = false }
 
 fn Question.period(self, now: Moment) -> Period {
@@ -84,14 +84,19 @@ fn explain(
   timeline.read(request, (state, now) => {
     state.check_person(person)
     state.check_entitlement(entitlement)
+    first_id = paging.position(question.from)
+    if not (first_id.is_empty() or state.grants.has(first_id)) {
+      fail error.bad_request("from: that's the next of another list")
+    }
+
     findings = reasons.findings(state, person, entitlement, question.period(now))
-    unsent = findings.filter(finding => finding.id >= question.from)
+    unsent = findings.filter(finding => finding.id >= first_id)
     Answer {
       person,
       entitlement,
       held: not findings.is_empty(),
       reasons: unsent.first_items(question.limit).map(each => reasons.reason(state, person, each)),
-      next: unsent.get(question.limit)?.id,
+      next: unsent.get(question.limit).map(finding => paging.cursor_at(finding.id)),
     }
   })
 }

@@ -51,7 +51,7 @@ fn list(_: Caller, request: Request, wanted: Wanted) -> Listing<RuleView> {
   query.allow_only(request, paging.parameters)
   database.read(request, state => {
     paging.listing(
-      state.conflicts.all().page(wanted.from, wanted.limit, ((one, other, _), rule) => {
+      state.conflicts.all().page(wanted.start(), wanted.limit, ((one, other, _), rule) => {
         if rule.end is not none { return none }
         RuleView { duties: [one, other], since: rule.start.at, declared_by: rule.start.by }
       })

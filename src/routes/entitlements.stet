@@ -45,7 +45,7 @@ fn list(_: Caller, request: Request, wanted: Wanted) -> Listing<EntitlementView>
   query.allow_only(request, paging.parameters)
   database.read(request, state => {
     rows = state.entitlements.all()
-    paging.listing(rows.page(wanted.from, wanted.limit, (name, row) => view(state, name, row)))
+    paging.listing(rows.page(wanted.start(), wanted.limit, (name, row) => view(state, name, row)))
   })
 }
 

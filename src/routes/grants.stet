@@ -159,7 +159,7 @@ fn made_by(
   access.permit_asking_about(caller, person)
   state.check_person(person)
   rows = state.grants.all_with_key(it => it.grantor, person).reversed()
-  paging.listing(rows.page(wanted.from, wanted.limit, (id, grant) => view(id, grant, now)))
+  paging.listing(rows.page(wanted.start(), wanted.limit, (id, grant) => view(id, grant, now)))
 }
 
 fn list_by_entitlement(
@@ -184,5 +184,5 @@ fn made_of(
   state.check_entitlement(entitlement)
   access.permit_listing_grants(state, caller, entitlement, now)
   rows = state.grants.all_with_key(it => it.entitlement, entitlement).reversed()
-  paging.listing(rows.page(wanted.from, wanted.limit, (id, grant) => view(id, grant, now)))
+  paging.listing(rows.page(wanted.start(), wanted.limit, (id, grant) => view(id, grant, now)))
 }

@@ -34,7 +34,7 @@ fn add(caller: Administrator, request: Request, new: NewGroup) -> Response {
 fn list(_: Caller, request: Request, wanted: Wanted) -> Listing<GroupView> {
   query.allow_only(request, paging.parameters)
   database.read(request, state => {
-    page = state.groups.all().page(wanted.from, wanted.limit, (name, _) => GroupView { name })
+    page = state.groups.all().page(wanted.start(), wanted.limit, (name, _) => GroupView { name })
     paging.listing(page)
   })
 }
@@ -46,7 +46,7 @@ fn list_members(_: Auditor, request: Request, group: Name, wanted: Wanted) -> Li
   database.read(request, state => {
     state.check_group(group)
     rows = state.memberships.all_with_key(it => it.place, group)
-    paging.listing(rows.page(wanted.from, wanted.limit, ((name, _, _), tenure) => {
+    paging.listing(rows.page(wanted.start(), wanted.limit, ((name, _, _), tenure) => {
       if tenure.end is not none { return none }
       is_group = state.groups.has(name)
       MemberView { name, is_group, since: tenure.start.at, added_by: tenure.start.by }

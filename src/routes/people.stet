@@ -34,7 +34,7 @@ fn add(caller: Administrator, request: Request, new: NewPerson) -> Response {
 fn list(_: Caller, request: Request, wanted: Wanted) -> Listing<PersonView> {
   query.allow_only(request, paging.parameters)
   database.read(request, state => {
-    paging.listing(state.people.all().page(wanted.from, wanted.limit, (name, person) => {
+    paging.listing(state.people.all().page(wanted.start(), wanted.limit, (name, person) => {
       PersonView { name, is_auditor: person.is_auditor }
     }))
   })
