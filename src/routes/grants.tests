@@ -78,3 +78,11 @@ test "a grant is shown to its grantor, its holders, the owners and auditors" {
     expect ann.get("/entitlements/pay/grants").status() == 403
   })
 }
+
+test "an expiry that's in the year 10000 in UTC is refused" {
+  with_server(() => {
+    olga = hire("olga")
+    add_entitlement("pay", ["olga"])
+    expect offer(olga, "pay", "olga", "9999-12-31T23:59:59-05:00").status() == 400
+  })
+}
