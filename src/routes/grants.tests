@@ -1,3 +1,4 @@
+import time
 import server/scenarios { day, move_clock }
 import ../company {
   add_entitlement, add_group, administrator, april, give, hire, june, may, offer, with_server,
@@ -84,5 +85,32 @@ test "an expiry that's in the year 10000 in UTC is refused" {
     olga = hire("olga")
     add_entitlement("pay", ["olga"])
     expect offer(olga, "pay", "olga", "9999-12-31T23:59:59-05:00").status() == 400
+  })
+}
+
+// `time.parse` takes RFC 3339 and nothing else.
+test "a time is taken just if it can be shown as RFC 3339" (drawn: Moment) {
+  with_server(() => {
+    olga = hire("olga")
+    add_entitlement("pay", ["olga"])
+    var times: List<Text> = ["{drawn}"]
+    for edge in ["0000-01-01T00:00:00", "9999-12-31T23:59:59.999999"] {
+      for offset in ["Z", "+00:01", "-00:01"] { times.push("{edge}{offset}") }
+    }
+
+    for sent in times {
+      moment = time.parse(sent)
+      granted = offer(olga, "pay", "olga", sent)
+      asked = olga.get("/me/access?at={sent.percent_encode()}")
+      why = administrator().get("/people/olga/why/pay?at={sent.percent_encode()}")
+      statuses = (granted.status(), asked.status(), why.status())
+      if moment is none {
+        expect statuses == (400, 400, 400)
+      } else if granted.status() == 201 {
+        expect time.parse(granted.text_at("expires_at")) == moment
+      } else {
+        expect statuses == (422, 200, 200) and time.parse(asked.text_at("at")) == moment
+      }
+    }
   })
 }
