@@ -11,6 +11,7 @@ import ../state { Name }
 import ../timeline
 import ./paging { Cursor, PageSize }
 import ./query
+import ./times { SentTime }
 
 pub fn add_routes(edit router: http.Router<Text>) {
   router.read("GET /me/access", show_own_access)
@@ -19,7 +20,7 @@ pub fn add_routes(edit router: http.Router<Text>) {
 }
 
 // An empty value is refused, so that it can't pass for a question about the present.
-data When { at: Moment? }
+data When { at: SentTime? }
 When is http.Query { null_is_none = false }
 
 data AccessView is Json { person: Text, at: Moment, holds: List<Holding> }
@@ -54,7 +55,7 @@ fn read_access(caller: Caller, request: Request, person: Str, when: When) -> Acc
 }
 
 // `on` asks about a whole day in UTC, and `at` about one moment.
-data Question { at: Moment?, on: time.Date?, from: Cursor = "", limit: PageSize = 50 }
+data Question { at: SentTime?, on: time.Date?, from: Cursor = "", limit: PageSize = 50 }
 Question is http.Query { null_is_none = false }
 
 fn Question.period(self, now: Moment) -> Period {

@@ -13,6 +13,7 @@ import ../timeline
 import ./conflicts as conflict_routes { refusal }
 import ./paging { Listing, Wanted }
 import ./query
+import ./times { SentTime }
 
 pub fn add_routes(edit router: http.Router<Text>) {
   router.write("POST /grants", add)
@@ -82,7 +83,7 @@ fn view(id: Str, grant: Grant, now: Moment) -> GrantView {
 data NewGrant is Json {
   entitlement: Name,
   to: Name,
-  expires_at: Moment,
+  expires_at: SentTime,
   may_delegate: Bool = false,
 }
 
