@@ -1,12 +1,12 @@
 // Once a moment has been answered about, no later change may alter the answer.
 import tasks
 import server/scenarios {
-  DiskFault, Reply, TestClient, becomes_true, day, move_clock, power_loss, program_is_running,
-  send_sigterm, set_disk_fault, start, wait,
+  DiskFault, Reply, TestClient, becomes_true, close, day, move_clock, power_loss,
+  program_is_running, send_sigterm, set_disk_fault, start, wait,
 }
 import ./company {
-  add_entitlement, add_group, administrator, april, give, hire, join, june, leave, revoke,
-  status_of, with_server,
+  add_entitlement, add_group, administrator, april, give, hire, join, june, leave, offer, revoke,
+  separate, status_of, with_server,
 }
 
 with scenarios
@@ -122,5 +122,61 @@ test "reads go on while the disk is full or stalled" {
     wait(2m)
     expect revoke(olga, id).status() == 200
     expect answers.all(answer => answer.int_at("holds.size") == 1 and is_unchanged(answer))
+  })
+}
+
+test "a read doesn't wait for a change that's half sent, refused or abandoned" {
+  with_grant((olga, id) => {
+    add_entitlement("order", ["olga"])
+    _ = separate("order", "pay")
+    hurried = administrator().with_timeout(100ms)
+    headers = olga.headers.map(((name, value)) => "{name}: {value}\r\n").join("")
+    head = "HTTP/1.1\r\nhost: 127.0.0.1\r\ncontent-type: application/json\r\n{headers}"
+
+    for path in ["/grants", "/grants/{id}/revoke"] {
+      expect scenarios.write(path, "POST {path} {head}content-length: 90\r\n\r\n", 50ms)[0].end
+        is :gave_up
+      expect hurried.get("/people/ann/access").int_at("holds.size") == 1
+    }
+
+    expect offer(olga, "order", "ann", june).text_at("error") == "conflicting_duties"
+    expect hurried.get("/people/ann/access").int_at("holds.size") == 1
+
+    set_disk_fault(:slow(50ms))
+    _ = scenarios.write("gone", "POST /grants/{id}/revoke {head}content-length: 0\r\n\r\n", 20ms)
+    close("gone")
+    set_disk_fault(:ok)
+    answer = hurried.get("/people/ann/access")
+    wait(1s)
+    expect status_of(id) == "revoked" and is_unchanged(answer)
+  })
+}
+
+test "a revocation that found the disk full neither holds up a read nor alters its answer" {
+  with_grant((olga, id) => {
+    set_disk_fault(:full)
+    expect revoke(olga, id).status() == 507
+    answer = administrator().with_timeout(100ms).get("/people/ann/access")
+    set_disk_fault(:ok)
+    wait(5s)
+    expect answer.int_at("holds.size") == 1 and is_unchanged(answer)
+  })
+}
+
+test "a read gets 503 after waiting 25 s for a revocation that's stuck" {
+  with_grant((olga, id) => {
+    set_disk_fault(:slow(40s))
+    _ = tasks.all(
+      () => revoke(olga, id),
+      () => {
+        wait(100ms)
+        asked = Clock.now()
+        expect anns_access().status() == 503
+        expect 25s <= Clock.now() - asked < 26s
+        set_disk_fault(:ok)
+      },
+    )
+
+    expect anns_access().int_at("holds.size") == 0
   })
 }
