@@ -1,7 +1,7 @@
 // Once a moment has been answered about, no later change may alter the answer.
 import tasks
 import server/scenarios {
-  DiskFault, Reply, TestClient, becomes_true, close, day, move_clock, power_loss,
+  DiskFault, Reply, TestClient, becomes_true, close, day, kill, move_clock, power_loss,
   program_is_running, send_sigterm, set_disk_fault, start, wait,
 }
 import ./company {
@@ -34,7 +34,7 @@ type Change = revoking | granting | leaving | joining | removing_owner
 fn make(change: Change, olga: TestClient, id: Str) {
   match change {
     :revoking => _ = revoke(olga, id)
-    :granting => _ = give(olga, "pay", "ann", june)
+    :granting => _ = offer(olga, "pay", "ann", june)
     :leaving => _ = leave("ann", "team")
     :joining => _ = join("ann", "other")
     :removing_owner => _ = administrator().delete("/entitlements/pay/owners/olga")
@@ -178,5 +178,109 @@ test "a read gets 503 after waiting 25 s for a revocation that's stuck" {
     )
 
     expect anns_access().int_at("holds.size") == 0
+  })
+}
+
+// Asks about Ann in each way at once. Returns each answer that came, with a question that has to
+// get it again.
+fn ask_every_way() -> List<(Text, Text)> {
+  (access, why, at) = ("/people/ann/access", "/people/ann/why/pay", "?at={Clock.now()}")
+  questions: List<Text> = [access, "{access}{at}", "{why}{at}"]
+  tasks
+    .map(questions, question => (question, administrator().get(question)))
+    .filter(((_, reply)) => reply.end is :status(200))
+    .map(((question, reply)) => {
+      (if question == access { "{access}?at={reply.text_at("at")}" } else { question }, reply.body)
+    })
+}
+
+// Checks the answers now, and again after a crash.
+fn expect_final(answers: [(Text, Text)]) {
+  for (question, body) in answers { expect administrator().get(question).body == body }
+  kill()
+  start([])
+  for (question, body) in answers { expect administrator().get(question).body == body }
+}
+
+test "whatever fails, no answer is altered by a change that was under way" {
+  set_time_limit(5m)
+  change = each(Change.all)
+  with_grant((olga, id) => {
+    answers = simulate(() => {
+      (_, during) = tasks.all(
+        () => make(change, olga, id),
+        () => {
+          wait(2ms)
+          ask_every_way()
+        },
+      )
+
+      during + ask_every_way()
+    })
+
+    expect_final(answers)
+  })
+}
+
+test "nor by one that's slow to save, even if the clock is then set back" {
+  (change, step) = (each(Change.all), each(0s, -2h))
+  with_grant((olga, id) => {
+    today = "/people/ann/why/pay?on=2027-03-01"
+    set_disk_fault(:slow(500ms))
+    (_, (answers, so_far)) = tasks.all(
+      () => make(change, olga, id),
+      () => {
+        wait(100ms)
+        set_disk_fault(:ok)
+        tasks.all(ask_every_way, () => administrator().get(today))
+      },
+    )
+
+    move_clock(step)
+    wait(1100ms)
+    expect answers.size == 3 and so_far.status() == 200
+    expect_final(answers + [(today, so_far.body)])
+  })
+}
+
+test "nor by one whose sync failed, even if the power then fails too" {
+  (change, is_restarted) = (each(Change.all), each(true, false))
+  with_grant((olga, id) => {
+    set_disk_fault(:error)
+    make(change, olga, id)
+    answers = ask_every_way()
+    if is_restarted { power_loss() }
+    set_disk_fault(:ok)
+    if is_restarted { start([]) }
+    expect anns_access().status() == 200
+    expect_final(answers)
+  })
+}
+
+test "nor by a clock that's set back after a clean stop, even if the disk had been full" {
+  with_grant((olga, id) => {
+    set_disk_fault(:full)
+    answer = anns_access()
+    wait(20s)
+    set_disk_fault(:ok)
+    send_sigterm()
+    move_clock(-2h)
+    start([])
+    expect revoke(olga, id).status() == 200 and is_unchanged(answer)
+  })
+}
+
+test "a read doesn't wait for the changes that came in after it" {
+  with_grant((olga, _) => {
+    set_disk_fault(:slow(200ms))
+    _ = tasks.all(
+      () => tasks.each_index(2, _ => {
+        for _ in 0..10 { _ = give(olga, "pay", "ann", june) }
+      }),
+      () => {
+        wait(100ms)
+        expect administrator().with_timeout(700ms).get("/people/ann/access").status() == 200
+      },
+    )
   })
 }
