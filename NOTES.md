@@ -12,7 +12,7 @@ Each has the answer that the program gives today.
 7. **What does "held it on a past date" mean?** At any moment of that day in UTC. An auditor can also ask about one exact moment.
 8. **What happens when someone leaves the company?** There's no single step for it. Withdrawing their token only stops them signing in, so an administrator also removes their memberships and ownerships, and revokes their grants.
 9. **How far are administrators trusted?** Fully. They hold no access themselves, but they issue tokens, so one could act as anybody. The server's log records whose token they replaced.
-10. **Should a read wait for the disk, so that its answer is final at once?** No, so reads go on while the disk is slow or full. A change whose request came in before an answer was sent can still alter that answer. So for the second or two that a large revocation takes, reads say that the access is held, and the history later says that it wasn't. And the moment that was answered about is saved by a change of its own, about a second later or at shutdown. That only matters if the server crashes before then, and its clock is set back before it starts again. The alternative is for reads to wait, or to answer about the moment before the change.
+10. **Should a read wait for the disk, so that its answer is final at once?** Yes, for the changes that were under way when it came in. README.md gives the limits.
 11. **Should each manager have a quota?** There's none. One manager can use up an entitlement's 50,000 grants, or the server's memory, and then nobody can make a grant. Revoking frees the first, but only a restart with more memory frees the second. Memory is kept to cut each grant once, so two managers who shorten the same grants again and again can use that up too, and then a large revocation fails.
 12. **Should the service distrust a clock that jumps far ahead?** It doesn't. If the clock is a year ahead for one change, or one look at access or a grant, every grant that was due to expire in that year is over for good. Changes are dated at that moment, and earlier expiries are refused, until the clock catches up. A restart doesn't undo it. The alternative is to stop answering after a large jump, until an administrator confirms it.
 13. **Should a refusal show a manager other people's access?** It does, since the spec asks for the paths. So a manager who offers a duty to a large group learns how many of its people hold a rival one, and the grants and groups of 20 of them. Nothing is saved, so an auditor can't see that they asked. The alternative is to show the paths only to auditors and administrators.
@@ -22,7 +22,7 @@ Each has the answer that the program gives today.
 2. Nobody hands out access that they have no right to hand out, or for longer than they have that right.
 3. When a source goes, everything that depended solely on it goes too, even if people delegated to each other in a circle.
 4. Access that has independent support stays.
-5. The past never changes: an auditor gets the same answer about it whenever they ask, once the changes that were under way have been saved.
+5. The past never changes. An answer about someone's access is final once it's sent, even if a change was under way at the time.
 6. An employee can't do an administrator's work, or look up anyone else's access beyond the grants that they made, own or share, and what a refusal for a conflict shows.
 7. A change that was acknowledged survives a crash, and no change is ever half made.
 
@@ -43,4 +43,6 @@ Each has the answer that the program gives today.
 - People and entitlements aren't part of the history. A question about a name gets 404 until it's added, and from then on is answered for earlier moments too.
 - An answer about the past shows each grant's end as it stood then. A question about the future is refused.
 - A read is refused with 400 if its query has a parameter that the route doesn't take, so that a question about the past is never answered about the present.
+- Looking up or listing grants waits for changes as a question about access does. The directory, a group's members and `/healthz` don't wait.
+- A change to access that comes in while a read is waiting goes after that read.
 - The service's time never goes back past its latest change, or a moment that it has answered about.

@@ -8,5 +8,6 @@ limits src/main.stet
   may edit ($DATA or data) including $MORE_DATA
   // A change has to be dated later than the moments that reads have answered about.
   only src/timeline may use src/state.State.begin_change
+  only src/finality, src/main, src/timeline may use src/finality.stet
   // Every change has to be proved to keep the state valid.
   nobody may use saved_state.Tx.skip_proof

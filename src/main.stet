@@ -7,6 +7,7 @@ import server/config
 import server/http
 import server/saved_state
 import ./access
+import ./finality { Finality, Ledger }
 import ./routes/audit
 import ./routes/conflicts
 import ./routes/entitlements
@@ -14,7 +15,7 @@ import ./routes/grants
 import ./routes/groups
 import ./routes/people
 import ./state { database }
-import ./timeline { Answered, Watermark }
+import ./timeline
 
 fn add_routes(edit router: http.Router<Text>) {
   // Granting and revoking are the only writes that aren't for administrators alone.
@@ -36,6 +37,7 @@ fn add_routes(edit router: http.Router<Text>) {
   })
 
   router.background(timeline.keep_watermark_saved)
+  router.background(timeline.keep_settling_doubts)
   router.health("/healthz", () => true)
 }
 
@@ -53,7 +55,7 @@ fn main() {
   // Check the settings first, since opening the data may upgrade it, and that can't be undone.
   http_config.validate(host)
   options = saved_state.Options { max_change_bytes: system.no_limit }
-  with saved_state.Store = database.open(options), Answered = Watermark() {
+  with saved_state.Store = database.open(options), Finality = Ledger() {
     cores.each(config.core_count(port), _ => {
       http.serve(
         host,

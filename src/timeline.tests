@@ -171,7 +171,7 @@ test "a read gets 503 after waiting 25 s for a revocation that's stuck" {
       () => {
         wait(100ms)
         asked = Clock.now()
-        expect anns_access().status() == 503
+        expect tasks.map_index(8, _ => anns_access().status()) == List.filled(8, 503)
         expect 25s <= Clock.now() - asked < 26s
         set_disk_fault(:ok)
       },
