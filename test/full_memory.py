@@ -1,26 +1,9 @@
 #!/usr/bin/env python3
 """Lets a manager make grants until there's no room for more, and then takes their access away."""
-import sys, tempfile
-from concurrent.futures import ThreadPoolExecutor
-from service import ADMIN, call, connect, exchange, grant, start
+import sys
+from service import ADMIN, PER_ENTITLEMENT, call, empty_server, fill, grant
 
 MEMORY_MB = int(sys.argv[1]) if len(sys.argv) > 1 else 96
-CALLERS, PER_ENTITLEMENT = 8, 49_992
-
-
-def fill(token, entitlement, holder):
-    """Returns how many grants were made, which is fewer than PER_ENTITLEMENT if memory is full."""
-    def share(_):
-        connection = connect()
-        for made in range(PER_ENTITLEMENT // CALLERS):
-            status, text = exchange(connection, *grant(token, entitlement, holder)[:-1])
-            if status == 507:
-                return made
-            assert status == 201, (status, text)
-        return PER_ENTITLEMENT // CALLERS
-
-    with ThreadPoolExecutor(CALLERS) as pool:
-        return sum(pool.map(share, range(CALLERS)))
 
 
 def check(way, name_size):
@@ -58,10 +41,5 @@ def check(way, name_size):
 # The longest names make each grant, and the record of why it ended, as large as they can be.
 cases = [("revoke", 0)] + [(way, 64) for way in ["revoke", "shorten", "leave", "disown"]]
 for way, name_size in cases:
-    with tempfile.TemporaryDirectory(dir=".") as data:
-        server = start(STET_MEMORY=f"{MEMORY_MB}M", DATA=data)
-        try:
-            check(way, name_size)
-        finally:
-            server.kill()
-            server.wait()
+    with empty_server(MEMORY_MB):
+        check(way, name_size)

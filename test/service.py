@@ -1,10 +1,11 @@
 """Starts the built server and calls it, for the scripts beside this file."""
-import http.client, json, os, subprocess, time
+import contextlib, http.client, json, os, subprocess, tempfile, time
 from concurrent.futures import ThreadPoolExecutor
 
 ADMIN = "a-token-for-this-script-only"
 EXPIRY = "9999-01-01T00:00:00Z"
 PORT = int(os.environ["PORT"])
+CALLERS, PER_ENTITLEMENT = 8, 49_992
 
 
 def start(**settings):
@@ -13,6 +14,17 @@ def start(**settings):
                               stderr=open("server.log", "a"))
     assert server.stdout.readline(), "the server didn't start"
     return server
+
+
+@contextlib.contextmanager
+def empty_server(memory_mb):
+    with tempfile.TemporaryDirectory(dir=".") as data:
+        server = start(STET_MEMORY=f"{memory_mb}M", DATA=data)
+        try:
+            yield
+        finally:
+            server.kill()
+            server.wait()
 
 
 def connect():
@@ -58,3 +70,18 @@ def grant(token, entitlement, to, status=201, until=EXPIRY):
 
 def join(member, group, status=204):
     return ADMIN, "PUT", f"/groups/{group}/members/{member}", None, status
+
+
+def fill(token, entitlement, holder):
+    """Returns how many grants were made, which is fewer than PER_ENTITLEMENT if memory is full."""
+    def share(_):
+        connection = connect()
+        for made in range(PER_ENTITLEMENT // CALLERS):
+            status, text = exchange(connection, *grant(token, entitlement, holder)[:-1])
+            if status == 507:
+                return made
+            assert status == 201, (status, text)
+        return PER_ENTITLEMENT // CALLERS
+
+    with ThreadPoolExecutor(CALLERS) as pool:
+        return sum(pool.map(share, range(CALLERS)))
