@@ -1,0 +1,61 @@
+#!/usr/bin/env python3
+"""Has a manager shorten the same grants again and again, and then has their owner end them."""
+import json
+from datetime import date, timedelta
+from service import ADMIN, call, call_all, connect, empty_server, exchange, fill, grant
+
+
+def check(source_count, grant_count, asks_for_help=False):
+    """Ann revokes Bo's sources, longest first. Returns her replies.
+
+    With no `grant_count`, Bo makes grants until there's no room for more. If Ann asks for help,
+    Olga makes the first revocation that she's refused, and an administrator the second.
+    """
+    olga, ann, bo, cy = [call(ADMIN, "POST", "/people", {"name": name}, 201)["token"]
+                         for name in ["olga", "ann", "bo", "cy"]]
+    call(ADMIN, "POST", "/entitlements", {"name": "pay", "owners": ["olga"]}, 201)
+    root = call(*grant(olga, "pay", "ann"))["id"]
+    ends = [f"{date(9999, 1, 1) - timedelta(days)}T00:00:00Z" for days in range(source_count)]
+    sources = [made["id"] for made in call_all([grant(ann, "pay", "bo", until=end) for end in ends])]
+    if grant_count:
+        call_all([grant(bo, "pay", "cy")] * grant_count)
+    else:
+        grant_count = fill(bo, "pay", "cy")
+
+    def bos_grants():
+        return call(bo, "GET", "/people/bo/grants", None, 200)
+
+    replies, helpers = [], [olga, ADMIN] if asks_for_help else []
+    for source in sources:
+        before = bos_grants()
+        status, text = exchange(connect(), ann, "POST", f"/grants/{source}/revoke", None)
+        replies.append(json.loads(text))
+        if status != 200:
+            assert (status, replies[-1]["error"]) == (507, "memory"), (len(replies), status, text)
+            print(f"revocation {len(replies)} is refused, with {grant_count} grants")
+            assert "ask an owner or an administrator" in replies[-1]["message"]
+            assert call(ann, "GET", f"/grants/{source}", None, 200)["status"] == "active"
+            assert bos_grants() == before
+            if helpers:
+                fallout = call(helpers.pop(0), "POST", f"/grants/{source}/revoke", None, 200)
+                assert len(fallout["shortened"]) == grant_count
+
+    assert len(replies[0]["shortened"]) == grant_count and not helpers
+    call(olga, "POST", f"/grants/{root}/revoke", None, 200)
+    for person in [ann, bo, cy]:
+        assert call(person, "GET", "/me/access", None, 200)["holds"] == []
+    return replies
+
+
+for source_count, grant_count in [(20, None), (200, 3_000)]:
+    with empty_server(96):
+        assert any("error" in reply for reply in check(source_count, grant_count))
+
+with empty_server(96):
+    counts = [(len(reply["ended"]), len(reply["shortened"])) for reply in check(20, 10)]
+    assert counts == [(1, 10)] * 19 + [(11, 0)]
+
+# Nobody else is refused, and nor is Ann when she shortens the grants first, or ends them.
+with empty_server(96):
+    replies = check(4, None, asks_for_help=True)
+    assert [reply.get("error") for reply in replies] == [None, "memory", "memory", None]
