@@ -31,8 +31,10 @@ def connect():
     return http.client.HTTPConnection("127.0.0.1", PORT, timeout=60)
 
 
-def exchange(connection, token, method, path, body):
+def exchange(connection, token, method, path, body, key=None):
     headers = {"authorization": "Bearer " + token, "content-type": "application/json"}
+    if key:
+        headers["idempotency-key"] = key
     connection.request(method, path, body and json.dumps(body), headers)
     response = connection.getresponse()
     return response.status, response.read()
