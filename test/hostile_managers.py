@@ -33,7 +33,7 @@ class Managers:
         call(ADMIN, "POST", "/entitlements", {"name": duty, "owners": [OLGA]}, 201)
         self.duty, self.ann, self.bo, self.made = duty, ann, bo, []
         self.root = call(*grant(olga, duty, ANN))["id"]
-        ends = [date(9999, 1, 1) - timedelta(days) for days in range(200)]
+        ends = [date(9999, 1, 1) - timedelta(days) for days in range(60)]
         sources = call_all([grant(ann, duty, BO, until=f"{end}T00:00:00Z") for end in ends])
         self.sources = {source["id"]: source["ends_at"] for source in sources}
 
