@@ -13,7 +13,7 @@ Each has the answer that the program gives today.
 8. **What happens when someone leaves the company?** There's no single step for it. Withdrawing their token only stops them signing in, so an administrator also removes their memberships and ownerships, and revokes their grants.
 9. **How far are administrators trusted?** Fully. They hold no access themselves, but they issue tokens, so one could act as anybody. The server's log records whose token they replaced.
 10. **Should a read wait for the disk, so that its answer is final at once?** Yes, for the changes that were under way when it came in. README.md gives the limits.
-11. **Should each manager have a quota?** There's none. One manager can use up an entitlement's 50,000 grants, or the server's memory, and then nobody can make a grant. Revoking frees the first, but only a restart with more memory frees the second. Memory is kept to cut each grant once, so two managers who shorten the same grants again and again can use that up too, and then a large revocation fails.
+11. **Should each manager have a quota?** No. One manager can use up an entitlement's 50,000 grants, or the server's memory, and then nobody can make a grant. Revoking frees the first, but only a restart with more memory frees the second. README.md says what's refused so that the grants can still be ended.
 12. **Should the service distrust a clock that jumps far ahead?** It doesn't. If the clock is a year ahead for one change, or one look at access or a grant, every grant that was due to expire in that year is over for good. Changes are dated at that moment, and earlier expiries are refused, until the clock catches up. A restart doesn't undo it. The alternative is to stop answering after a large jump, until an administrator confirms it.
 13. **Should a refusal show a manager other people's access?** It does, since the spec asks for the paths. So a manager who offers a duty to a large group learns how many of its people hold a rival one, and the grants and groups of 20 of them. Nothing is saved, so an auditor can't see that they asked. The alternative is to show the paths only to auditors and administrators.
 
@@ -25,6 +25,7 @@ Each has the answer that the program gives today.
 5. The past never changes. An answer about someone's access is final once it's sent, even if a change was under way at the time.
 6. An employee can't do an administrator's work, or look up anyone else's access beyond the grants that they made, own or share, and what a refusal for a conflict shows.
 7. A change that was acknowledged survives a crash, and no change is ever half made.
+8. Nothing that managers do uses up the memory that an owner or an administrator needs to end the grants there are.
 
 ## Other rules
 - A grant starts at once, and is over at the moment of its expiry. To renew one, make another.
@@ -34,7 +35,7 @@ Each has the answer that the program gives today.
 - A group can't be inside itself, at any depth.
 - People and groups share one set of names. A name is 1 to 64 of a-z, 0-9, `.`, `-` and `_`, and starts with a letter or a digit. A description has up to 1,000 bytes.
 - Nothing is renamed or deleted, and history is kept for good, in memory as well as on disk.
-- A new grant is refused with 507 once the memory that's left is needed to revoke those there are, one entitlement at a time.
+- The memory that's kept for revocations counts the shortenings of every entitlement together, so those of one can get a grant or a shortening refused in another.
 - An entitlement can have 50,000 grants in force, among all of its grantors, so that one change can always revoke them. A grant to a group counts as one.
 - One change may compute for 20 seconds, while other writes wait. That's enough to end about 400,000 grants. If a member's removal needs more time than that, or more memory than is left, it's refused, and some of their entitlements have to be revoked first.
 - A refusal for a conflict shows one pair of duties for each of the first 20 people by name. The refused grant is among the paths, under an id that's never saved.

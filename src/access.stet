@@ -91,15 +91,20 @@ pub spec fn may_revoke(state: State, user: Text, role: Int, grant: Grant, now: M
     or is_seated(state.ownerships, user, grant.entitlement, now)
 }
 
+// Whether the caller may end all of the entitlement's grants.
+pub fn is_in_charge(state: State, tx: Tx, entitlement: Text, now: Moment) -> Bool {
+  claim result
+    == (tx.role == administrator_role or is_seated(state.ownerships, tx.user_id, entitlement, now))
+
+  tx.role == administrator_role or grants.is_owner(state, tx.user_id, entitlement, now)
+}
+
 pub fn permit_revoking(state: State, tx: Tx, id: Text, now: Moment) {
   claim succeeds
     == (state.grants.row(id) is some(grant) and may_revoke(state, tx.user_id, tx.role, grant, now))
 
   grant = visible_grant(state, tx.user_id, tx.role, id, now)
-  is_allowed = tx.role == administrator_role
-    or grant.made.by == tx.user_id
-    or grants.is_owner(state, tx.user_id, grant.entitlement, now)
-  if not is_allowed {
+  if grant.made.by != tx.user_id and not is_in_charge(state, tx, grant.entitlement, now) {
     fail error.forbidden(
       "only its grantor, an owner or an administrator can revoke a grant",
       code: "not_allowed",

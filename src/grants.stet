@@ -11,16 +11,7 @@ import ./state { Grant, State }
 
 // A revocation ends all that depends on it in one change, so nobody may build more on a grant than
 // one change can take down.
-const max_live_grants = 50_000
-
-// Enough memory to end every grant, one entitlement at a time. The sizes were measured with the
-// longest names, and test/full_memory.py tries them.
-pub fn bytes_to_end_all(state: State) -> Int {
-  count = state.grants.size()
-  while_running = 8_000_000 + 4_500 * min(count, max_live_grants)
-  for_good = 400 * count  // Each grant keeps a record of why it ended.
-  while_running + for_good
-}
+pub const max_live_grants = 50_000
 
 // Whether a live grant of the entitlement reaches the party, by any path.
 pub spec fn holds(state: State, party: Text, entitlement: Text, at: Moment) -> Bool {

@@ -93,6 +93,7 @@ pub data GrantIndexes {
   entitlement: store.Index<Text>,
   holder_and_end: store.Index<(Text, Moment)>,
   entitlement_and_end: store.Index<(Text, Moment)>,
+  recuts_and_end: store.Index<(Int, Moment)>,  // by how many cuts came after the first, if any did
 }
 
 pub GrantIndexes is store.Indexes<Text, Grant> {
@@ -101,6 +102,7 @@ pub GrantIndexes is store.Indexes<Text, Grant> {
     @entitlement.add(grant.entitlement)
     @holder_and_end.add((grant.holder, grant.ends_at()))
     @entitlement_and_end.add((grant.entitlement, grant.ends_at()))
+    if grant.cuts.size > 1 { @recuts_and_end.add((grant.cuts.size - 1, grant.ends_at())) }
   }
 }
 

@@ -18,28 +18,36 @@ def check(way, name_size):
         call(ADMIN, "POST", "/groups", {"name": duty}, 201)
         call(ADMIN, "PUT", f"/groups/{duty}/members/{ann}", None, 204)
         sources[duty] = call(*grant(owner, duty, duty))["id"]
-        if way == "shorten":
+        if way.startswith("shorten"):
             call(*grant(owner, duty, ann, until="9000-01-01T00:00:00Z"))
 
     made = {duty: fill(manager, duty, bo) for duty in sources}
     print(f"{way}, with names of {name_size}: {sum(made.values())} grants")
     assert made[duty] < PER_ENTITLEMENT, "memory never filled"
-    assert sum(made.values()) >= 100 * MEMORY_MB, "grants were refused far too soon"
+    assert sum(made.values()) >= 75 * MEMORY_MB, "grants were refused far too soon"
 
     for duty, source in sources.items():
         revoke = owner, "POST", f"/grants/{source}/revoke"
+        leave = ADMIN, "DELETE", f"/groups/{duty}/members/{ann}"
         request, ended, shortened = {
             "revoke": (revoke, made[duty] + 1, 0),
             "shorten": (revoke, 1, made[duty]),
-            "leave": ((ADMIN, "DELETE", f"/groups/{duty}/members/{ann}"), made[duty], 0),
+            "shorten by leaving": (leave, 0, made[duty]),
+            "leave": (leave, made[duty], 0),
             "disown": ((ADMIN, "DELETE", f"/entitlements/{duty}/owners/{olga}"), made[duty] + 1, 0),
         }[way]
         fallout = call(*request, None, 200)
         assert (len(fallout["ended"]), len(fallout["shortened"])) == (ended, shortened)
 
+    if way.startswith("shorten"):
+        for duty in sources:
+            fallout = call(ADMIN, "DELETE", f"/entitlements/{duty}/owners/{olga}", None, 200)
+            assert len(fallout["ended"]) > made[duty]
+
 
 # The longest names make each grant, and the record of why it ended, as large as they can be.
-cases = [("revoke", 0)] + [(way, 64) for way in ["revoke", "shorten", "leave", "disown"]]
+ways = ["revoke", "shorten", "shorten by leaving", "leave", "disown"]
+cases = [("revoke", 0)] + [(way, 64) for way in ways]
 for way, name_size in cases:
     with empty_server(MEMORY_MB):
         check(way, name_size)

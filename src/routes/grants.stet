@@ -1,12 +1,11 @@
 // Making grants, looking them up and revoking them.
-import error
 import json { Json }
-import server/config
 import server/http { Request, Response }
 import server/verbs { Verbs }
 import ../access { Caller }
 import ../conflicts { Refused }
 import ../grants
+import ../reserve
 import ../revocation
 import ../state { Cut, database, Grant, Name, State }
 import ../timeline
@@ -88,13 +87,10 @@ data NewGrant is Json {
 }
 
 fn add(caller: Caller, request: Request, new: NewGrant) -> Response {
-  // Left to itself, the store would take grants until it had no memory to revoke them with.
-  has_room = config.has_memory_for_growth(grants.bytes_to_end_all(database.state()))
+  room = reserve.room()
   timeline.write(request, caller, (state, tx, stamp) => {
     // This is inside the write, so that a repeat still gets its first response.
-    if not has_room {
-      fail error.new(507, "the memory that's left is kept for revocations", code: "memory")
-    }
+    reserve.permit_grant(state, room, stamp.at)
 
     id = tx.new_id()
     grant = Grant {
@@ -124,10 +120,13 @@ fn show(caller: Caller, request: Request, id: Str) -> GrantView {
 }
 
 fn revoke(caller: Caller, request: Request, id: Str) -> Response {
+  room = reserve.room()
   timeline.write(request, caller, (state, tx, stamp) => {
     tx.allow_when_full()
     access.permit_revoking(state, tx, id, stamp.at)
-    http.json_of(200, revocation.revoke(edit state, id, stamp))
+    fallout = revocation.revoke(edit state, id, stamp)
+    reserve.permit_shortening(state, tx, fallout.shortened, room, stamp.at)
+    http.json_of(200, fallout)
   })
 }
 
