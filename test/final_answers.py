@@ -3,7 +3,8 @@
 import time
 from concurrent.futures import ThreadPoolExecutor
 from datetime import datetime, timezone
-from service import ADMIN, call, call_all, connect, grant, join, send, start
+from service import (ADMIN, call, call_all, connect, empty_server, exchange, fill, grant, join, send,
+                     start)
 
 
 def answers_during(work, token):
@@ -44,12 +45,16 @@ def ask_why_soon():
     return question, call(ida, "GET", question, None, 200)
 
 
+def set_up():
+    people = [call(ADMIN, "POST", "/people", {"name": name, "is_auditor": name == "ida"}, 201)
+              for name in ["olga", "ann", "bo", "cy", "ida"]]
+    call(ADMIN, "POST", "/entitlements", {"name": "pay", "owners": ["olga"]}, 201)
+    return [person["token"] for person in people]
+
+
 server = start()
 try:
-    olga, ann, bo, _, ida = [
-        call(ADMIN, "POST", "/people", {"name": name, "is_auditor": name == "ida"}, 201)["token"]
-        for name in ["olga", "ann", "bo", "cy", "ida"]]
-    call(ADMIN, "POST", "/entitlements", {"name": "pay", "owners": ["olga"]}, 201)
+    olga, ann, bo, _, ida = set_up()
     call(ADMIN, "POST", "/groups", {"name": "payers"}, 201)
     call(*grant(olga, "pay", "payers"))
 
@@ -75,3 +80,16 @@ try:
     assert call(ida, "GET", question, None, 200) == why
 finally:
     server.kill()
+
+# Olga shortens Ann's grants until a request is stopped for memory, which may be after it has saved.
+with empty_server(48):
+    olga, ann, bo, _, ida = set_up()
+    sources = call_all([grant(olga, "pay", "ann", until=f"{9999 - years}-01-01T00:00:00Z")
+                        for years in range(50)])
+    call(*grant(ann, "pay", "bo"))
+    fill(ann, "pay", "cy")
+    assert any(exchange(connect(), olga, "POST", f"/grants/{source['id']}/revoke", None)[0] != 200
+               for source in sources)
+    answer = call(bo, "GET", "/me/access", None, 200)
+    time.sleep(2)
+    check_unchanged([answer], bo)
