@@ -3,6 +3,11 @@
 ## Open questions about the spec
 Each has the answer that the program gives today.
 
+14. **Should an owner's repeated shortening be refused for memory too?** It isn't, and nor is an administrator's. So rule 8 doesn't cover an owner's revocations, though question 1 counts an owner as a manager. A few rounds on a full server use up the memory, and a large revocation can then fail until it's restarted with more.
+15. **Should reads go on after a change's sync has failed?** They get 503 until the disk syncs again, since a restart could still find that change. That includes a full disk that only says so at the sync, as a network one may.
+
+## Decided questions
+
 1. **Who is a manager?** Whoever owns an entitlement, or holds it with the right to delegate. There is no separate role.
 2. **Does an owner hold the entitlement?** No. An owner may grant it, so one person can own two conflicting duties. An owner may also grant it to themselves, which is checked and recorded like any other grant.
 3. **What happens to an owner's grants when they stop being an owner?** The ownership was their source, so they end, unless that person also holds the entitlement with the right to delegate.
@@ -14,8 +19,8 @@ Each has the answer that the program gives today.
 9. **How far are administrators trusted?** Fully. They hold no access themselves, but they issue tokens, so one could act as anybody. The server's log records whose token they replaced.
 10. **Should a read wait for the disk, so that its answer is final at once?** Yes, for the changes that were under way when it came in. README.md gives the limits.
 11. **Should each manager have a quota?** No. One manager can use up an entitlement's 50,000 grants, or the server's memory, and then nobody can make a grant. Revoking frees the first, but only a restart with more memory frees the second. README.md says what's refused so that the grants can still be ended.
-12. **Should the service distrust a clock that jumps far ahead?** It doesn't. If the clock is a year ahead for one change, or one look at access or a grant, every grant that was due to expire in that year is over for good. Changes are dated at that moment, and earlier expiries are refused, until the clock catches up. A restart doesn't undo it. The alternative is to stop answering after a large jump, until an administrator confirms it.
-13. **Should a refusal show a manager other people's access?** It does, since the spec asks for the paths. So a manager who offers a duty to a large group learns how many of its people hold a rival one, and the grants and groups of 20 of them. Nothing is saved, so an auditor can't see that they asked. The alternative is to show the paths only to auditors and administrators.
+12. **Should the service distrust a clock that jumps far ahead?** No. If the clock is a year ahead for one change, or one look at access or a grant, every grant that was due to expire in that year is over for good. Changes are dated at that moment, and earlier expiries are refused, until the clock catches up. A restart doesn't undo it.
+13. **Should a refusal show a manager other people's access?** Yes, since the spec asks for the paths. So a manager who offers a duty to a large group learns how many of its people hold a rival one, and the grants and groups of 20 of them. Nothing is saved, so an auditor can't see that they asked.
 
 ## Rules that must always hold
 1. Nobody holds two conflicting duties, by any path. A change that would cause it is refused, and shows the paths.
