@@ -5,6 +5,7 @@ Each has the answer that the program gives today.
 
 14. **Should an owner's repeated shortening be refused for memory too?** It isn't, and nor is an administrator's. So rule 8 doesn't cover an owner's revocations, though question 1 counts an owner as a manager. A few rounds on a full server use up the memory, and a large revocation can then fail until it's restarted with more.
 15. **Should reads go on after a change's sync has failed?** They get 503 until the disk syncs again, since a restart could still find that change. That includes a full disk that only says so at the sync, as a network one may.
+16. **Does it matter whether the clock is set back before a crash or after it?** No. The exception to rule 5 covers both, for answers whose moment wasn't saved yet, since the restarted server can't tell them apart. A stop while the disk refuses every write counts as a crash.
 
 ## Decided questions
 

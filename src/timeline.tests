@@ -218,6 +218,8 @@ test "whatever fails, no answer is altered by a change that was under way" {
       during + ask_every_way()
     })
 
+    // A fault may have set the clock back, and a crash just after that is README.md's exception.
+    wait(1100ms)
     expect_final(answers)
   })
 }
