@@ -1,4 +1,3 @@
-import server/saved_state
 import ./history { Stamp }
 import ./state { Cut, Grant }
 
