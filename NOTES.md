@@ -3,9 +3,8 @@
 ## Open questions about the spec
 Each has the answer that the program gives today.
 
-14. **Should an owner's repeated shortening be refused for memory too?** It isn't, and nor is an administrator's. So rule 8 doesn't cover an owner's revocations, though question 1 counts an owner as a manager. A few rounds on a full server use up the memory, and a large revocation can then fail until it's restarted with more.
-15. **Should reads go on after a change's sync has failed?** They get 503 until the disk syncs again, since a restart could still find that change. That includes a full disk that only says so at the sync, as a network one may.
-16. **Does it matter whether the clock is set back before a crash or after it?** No. The exception to rule 5 covers both, for answers whose moment wasn't saved yet, since the restarted server can't tell them apart. A stop while the disk refuses every write counts as a crash.
+17. **What's the status of a grant that a handover or a leaving ends, and doesn't replace?** `lost_source`, even if it was made to the leaver, or its grantor could still make it. Its cut says which route ended it.
+18. **Is a grant that the person made to the successor replaced too?** Yes, like any other, if the successor has the right without it. The successor then holds it by their own grant, which question 2 allows.
 
 ## Decided questions
 
@@ -16,26 +15,32 @@ Each has the answer that the program gives today.
 5. **Who changes groups?** Administrators alone.
 6. **May a group with no people in it have conflicting grants?** Yes, since nobody holds them. Adding a person to it is refused.
 7. **What does "held it on a past date" mean?** At any moment of that day in UTC. An auditor can also ask about one exact moment.
-8. **What happens when someone leaves the company?** There's no single step for it. Withdrawing their token only stops them signing in, so an administrator also removes their memberships and ownerships, and revokes their grants.
+8. **What happens when someone leaves the company?** An administrator ends their token, memberships, ownerships and grants in one change, for good, and may name a successor to take over what they owned and granted. A handover does the second part alone, for a change of job.
 9. **How far are administrators trusted?** Fully. They hold no access themselves, but they issue tokens, so one could act as anybody. The server's log records whose token they replaced.
 10. **Should a read wait for the disk, so that its answer is final at once?** Yes, for the changes that were under way when it came in. README.md gives the limits.
 11. **Should each manager have a quota?** No. One manager can use up an entitlement's 50,000 grants, or the server's memory, and then nobody can make a grant. Revoking frees the first, but only a restart with more memory frees the second. README.md says what's refused so that the grants can still be ended.
 12. **Should the service distrust a clock that jumps far ahead?** No. If the clock is a year ahead for one change, or one look at access or a grant, every grant that was due to expire in that year is over for good. Changes are dated at that moment, and earlier expiries are refused, until the clock catches up. A restart doesn't undo it.
 13. **Should a refusal show a manager other people's access?** Yes, since the spec asks for the paths. So a manager who offers a duty to a large group learns how many of its people hold a rival one, and the grants and groups of 20 of them. Nothing is saved, so an auditor can't see that they asked.
+14. **Should an owner's repeated shortening be refused for memory too?** It isn't, and nor is an administrator's. So rule 8 doesn't cover an owner's revocations, though question 1 counts an owner as a manager. A few rounds on a full server use up the memory, and a large revocation can then fail until it's restarted with more.
+15. **Should reads go on after a change's sync has failed?** They get 503 until the disk syncs again, since a restart could still find that change. That includes a full disk that only says so at the sync, as a network one may.
+16. **Does it matter whether the clock is set back before a crash or after it?** No. The exception to rule 5 covers both, for answers whose moment wasn't saved yet, since the restarted server can't tell them apart. A stop while the disk refuses every write counts as a crash.
 
 ## Rules that must always hold
 1. Nobody holds two conflicting duties, by any path. A change that would cause it is refused, and shows the paths.
-2. Nobody hands out access that they have no right to hand out, or for longer than they have that right.
+2. Nobody hands out access that they have no right to hand out, or for longer than they have that right. A replacement counts as the successor's.
 3. When a source goes, everything that depended solely on it goes too, even if people delegated to each other in a circle.
-4. Access that has independent support stays.
+4. Access that has independent support stays, unless its grant is revoked, its grantor hands over or leaves, or its holder leaves.
 5. The past never changes. An answer about someone's access is final once it's sent, even if a change was under way at the time.
 6. An employee can't do an administrator's work, or look up anyone else's access beyond the grants that they made, own or share, and what a refusal for a conflict shows.
 7. A change that was acknowledged survives a crash, and no change is ever half made.
-8. Nothing that managers do uses up the memory that an owner or an administrator needs to end the grants there are.
+8. Nothing that managers do uses up the memory that an owner or an administrator needs to end the grants there are. Nor do a handover's replacements.
+9. From the moment someone leaves, they hold nothing, own nothing and can't sign in, and no grant of theirs is in force.
+10. A handover gives nobody access that they didn't have, or for longer, and takes none away that the successor has the right to keep up.
+11. A preview changes nothing, and tells the truth.
 
 ## Other rules
 - A grant starts at once, and is over at the moment of its expiry. To renew one, make another.
-- A grant that would outlast its source is refused, and not trimmed to fit.
+- A grant that would outlast its source is refused, and not trimmed to fit. Only a replacement is trimmed.
 - If a grant's remaining sources end sooner than it does, it's shortened to the longest of them.
 - A grant that was ended or shortened stays so, even if its grantor gets the right back.
 - A group can't be inside itself, at any depth.
@@ -43,7 +48,7 @@ Each has the answer that the program gives today.
 - Nothing is renamed or deleted, and history is kept for good, in memory as well as on disk.
 - The memory that's kept for revocations counts the shortenings of every entitlement together, so those of one can get a grant or a shortening refused in another.
 - An entitlement can have 50,000 grants in force, among all of its grantors, so that one change can always revoke them. A grant to a group counts as one.
-- One change may compute for 20 seconds, while other writes wait. That's enough to end about 400,000 grants. If a member's removal needs more time than that, or more memory than is left, it's refused, and some of their entitlements have to be revoked first.
+- One change may compute for 20 seconds, while other writes wait. That's enough to end about 400,000 grants. If a member's removal, a leaving or a handover needs more time than that, or more memory than is left, it's refused, and some of their entitlements have to be revoked first.
 - A refusal for a conflict shows one pair of duties for each of the first 20 people by name. The refused grant is among the paths, under an id that's never saved.
 - A refusal, or a person's list of access, shows the 10 longest-lasting grants of each entitlement, and says how many there are. An auditor's "why" has them all.
 - A path shows one shortest way through the groups, and "why" shows one chain for each grant, even if there are others. For a past moment, they're the same ones each time.
@@ -53,3 +58,10 @@ Each has the answer that the program gives today.
 - Looking up or listing grants waits for changes as a question about access does. The directory, a group's members and `/healthz` don't wait.
 - A change to access that comes in while a read is waiting goes after that read.
 - The service's time never goes back past its latest change, or a moment that it has answered about.
+- A replacement's `expires_at` is the end that it was given, after any trimming, and it starts with no cuts.
+- A path never shows `replaced_by`, since that would alter an answer about the past.
+- A leaving's `groups` are those that the person was directly in, and `ownerless` is drawn from its `ownerships`. Its lists of grants are oldest first, as are a handover's.
+- A leaver keeps their name, and their `is_auditor` stays as it was. `left_at` is left out for everyone else.
+- A leaver's request that was waiting for their leaving to be saved gets 401.
+- A handover or a leaving is refused with 400 if it has a query, so that `?preview=true` is never carried out.
+- A preview takes its turn among the changes, and holds up other requests as the real call would. It leaves its idempotency key unused.
