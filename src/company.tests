@@ -32,6 +32,11 @@ pub fn leave(member: Str, group: Str) -> Reply {
   administrator().delete("/groups/{group}/members/{member}")
 }
 
+// The person leaves the company.
+pub fn let_go(person: Str, body: Str = "\{}") -> Reply {
+  administrator().post("/people/{person}/leave", body)
+}
+
 pub fn add_entitlement(name: Str, owners: List<Text>) {
   body = json.object().put("name", name).put("owners", owners).finish()
   expect administrator().post("/entitlements", body).status() == 201

@@ -128,6 +128,19 @@ fn cut_all(
   }
 }
 
+// Ends each of these grants at once.
+pub fn end_all(
+  edit grants: Grants,
+  edit fallout: Fallout,
+  ids: [Text],
+  cause: Cause,
+  stamp: Stamp,
+) {
+  for id in ids {
+    cut_short(edit grants, edit fallout, id, Cut { made: stamp, ends_at: stamp.at, cause })
+  }
+}
+
 // Whether the grants of all other entitlements have their sources, from `now` on.
 pub spec fn are_others_supported(state: State, entitlements: [Text], now: Moment) -> Bool {
   every id: Text {

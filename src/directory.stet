@@ -19,6 +19,7 @@ pub fn add_owner(edit state: State, person: Text, entitlement: Text, stamp: Stam
 
   state.check_entitlement(entitlement)
   state.check_person(person)
+  state.check_has_not_left(person)
   history.begin_tenure(edit state.ownerships, person, entitlement, stamp)
   prove if is_ready(old state, stamp) { is_sound_change(state, old state, stamp) } by {
     invariants.after_new_owner(state, old state, person, entitlement, stamp)

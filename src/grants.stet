@@ -114,6 +114,12 @@ pub fn of_entitlement(state: State, entitlement: Text, at: Moment) -> List<(Text
   rows.filter(((_, grant)) => grant.is_live(at))
 }
 
+// The ids of the live grants that the person made, oldest first.
+pub fn made_by(state: State, person: Text, at: Moment) -> List<Text> {
+  ids = state.grants.all_with_key(it => it.grantor, person).keys()
+  ids.filter(id => state.grants.get(id) is some(grant) and grant.is_live(at))
+}
+
 pub fn is_owner(state: State, person: Text, entitlement: Text, at: Moment) -> Bool {
   history.tenure_at(state.ownerships, person, entitlement, at) is not none
 }
@@ -191,6 +197,7 @@ pub fn give(edit state: State, id: Text, grant: Grant) {
 
   state.check_entitlement(grant.entitlement)
   state.check_party(grant.holder)
+  state.check_has_not_left(grant.holder)
   if grant.expires_at <= grant.made.at {
     fail error.new(422, "the expiry has already passed", code: "already_expired")
   }

@@ -79,6 +79,7 @@ pub fn join(edit state: State, member: Text, group: Text, stamp: Stamp) {
 
   state.check_group(group)
   state.check_party(member)
+  state.check_has_not_left(member)
   if above(state, [group], stamp.at).has(member) {
     fail error.conflict("a group can't be inside itself", code: "group_cycle")
   }

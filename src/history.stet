@@ -144,6 +144,10 @@ pub fn end_tenure(edit tenures: Tenures, who: Text, place: Text, stamp: Stamp) -
   not keys.is_empty()
 }
 
+pub fn end_tenures(edit tenures: Tenures, who: Text, places: [Text], stamp: Stamp) {
+  for place in places { _ = end_tenure(edit tenures, who, place, stamp) }
+}
+
 spec fn ended(row: Tenure?, stamp: Stamp) -> Tenure? {
   row.map(tenure => Tenure { start: tenure.start, end: stamp })
 }

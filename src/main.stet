@@ -10,6 +10,7 @@ import ./access
 import ./finality { Finality, Ledger }
 import ./routes/audit
 import ./routes/conflicts
+import ./routes/departures
 import ./routes/entitlements
 import ./routes/grants
 import ./routes/groups
@@ -29,6 +30,7 @@ fn add_routes(edit router: http.Router<Text>) {
   // One removal can end tens of thousands of grants, and mustn't be refused for its size.
   router.with(http.Options { cpu: 20s, memory: system.no_limit }, group => {
     people.add_routes(edit group)
+    departures.add_routes(edit group)
     groups.add_routes(edit group)
     entitlements.add_routes(edit group)
     grants.add_routes(edit group)

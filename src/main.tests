@@ -117,7 +117,7 @@ fn set_up_department(name: Str) -> Customer {
     staff_only: [
       "POST /people", "/people/:person/role", "/people/:person/token", "/people/:person/why/*",
       "POST /groups", "/groups/:group/*", "POST /entitlements",
-      "/entitlements/:entitlement/owners/*", "/conflicts/:one/:other",
+      "/entitlements/:entitlement/owners/*", "/conflicts/:one/:other", "/people/:person/leave",
     ],
   }
 }
@@ -132,6 +132,7 @@ const administrators_routes = [
   ("PUT", "/people/ann/role"),
   ("POST", "/people/ann/token"),
   ("DELETE", "/people/ann/token"),
+  ("POST", "/people/ann/leave"),
   ("POST", "/groups"),
   ("PUT", "/groups/team/members/ann"),
   ("DELETE", "/groups/team/members/ann"),

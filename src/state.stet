@@ -21,8 +21,8 @@ fn is_name(text: Str) -> Bool {
     and text.bytes.all(byte => byte is 'a'..='z' | '0'..='9' | '.' | '-' | '_')
 }
 
-// A person with no token can't sign in.
-pub data Person { is_auditor: Bool, token_hash: Text? }
+// A person with no token can't sign in. One with a `left_at` is a *leaver*, for good.
+pub data Person { is_auditor: Bool, token_hash: Text?, left_at: Moment? = none }
 
 pub data PersonIndexes { token_hash: store.Index<Text> }
 
@@ -43,6 +43,7 @@ pub type Cause =
   | source_revoked(grant: Text)
   | member_removed(member: Text, group: Text)
   | owner_removed(person: Text)
+  | person_left(person: Text)
 
 // A change that brought a grant's end forward.
 pub data Cut { made: Stamp, ends_at: Moment, cause: Cause }
@@ -174,6 +175,14 @@ pub fn State.check_person(self, name: Str) {
   if not @people.has(name) { fail error.not_found("nobody has that name") }
 }
 
+pub fn State.has_left(self, name: Text) -> Bool { @people.get(name)?.left_at is not none }
+
+pub fn State.check_has_not_left(self, name: Text) {
+  if @has_left(name) {
+    fail error.conflict("that person has left", code: "has_left")
+  }
+}
+
 pub State is saved_state.Stored {
   fn check_caller(self, user: saved_state.AppUser, _now: Moment) {
     access.check_still_signed_in(self, user)
@@ -234,6 +243,7 @@ pub State is saved_state.Stored {
     tx.guard_rule("no grant outlasts the loss of its source", is_supported)
 
     tx.guard_rule("nobody holds conflicting duties", causes_no_conflict(before, after))
+    tx.guard_rule("a leaver has nothing, for good", gives_leavers_nothing(before, after))
 
     // These never run. They're proved of every route and job, including any that's added later.
     if not tx.skips_proof {
@@ -282,5 +292,30 @@ fn causes_no_conflict(before: State, after: State) -> Bool {
     })
     and after.conflicts.all_changes(before.conflicts, ((duty, _, _), was, _) => {
       was is not none or duties.offenders_holding(after, duty, now).is_empty()
+    })
+}
+
+// A leaver then has no source, so the rules above see to the grants that they made.
+fn gives_leavers_nothing(before: State, after: State) -> Bool {
+  now = after.last_change_at
+  after.people.all_changes(before.people, (name, was, new) => {
+    if was?.left_at is not none { return false }
+    left_at = new?.left_at else return true
+    left_at == now
+      and now > before.last_change_at
+      and new?.token_hash is none
+      and history.places_of(after.memberships, name, now).is_empty()
+      and history.places_of(after.ownerships, name, now).is_empty()
+      and granting.made_to(after, name, now).is_empty()
+  })
+    and after.memberships.all_changes(before.memberships, ((member, _, _), was, _) => {
+      was is not none or not after.has_left(member)
+    })
+    and after.ownerships.all_changes(before.ownerships, ((owner, _, _), was, _) => {
+      was is not none or not after.has_left(owner)
+    })
+    and after.grants.all_changes(before.grants, (_, was, new) => {
+      (none, some(grant)) = (was, new) else return true
+      not after.has_left(grant.holder)
     })
 }

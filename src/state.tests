@@ -8,7 +8,7 @@ fn grant_of(entitlement: Str, holder: Str, made: Stamp, until: Int = 9) -> Grant
 }
 
 // Olga owns three duties, of which "order" and "pay" conflict. She has granted "pay" and "audit" to
-// the team, which Ann is in, and "order" to Cy. Ann has passed "pay" on to Bo.
+// the team, which Ann is in, and "order" to Cy. Ann has passed "pay" on to Bo. Lee has left.
 fn company() -> State {
   var state = State(), tx = saved_state.fake_tx("olga", hour(1))
   stamp = state.begin_change(tx, hour(0))
@@ -16,6 +16,7 @@ fn company() -> State {
     state.people.insert(name, Person { is_auditor: false, token_hash: none })
   }
 
+  state.people.insert("lee", Person { is_auditor: false, token_hash: none, left_at: stamp.at })
   for duty in ["order", "pay", "audit"] {
     history.begin_tenure(edit state.ownerships, "olga", duty, stamp)
   }
@@ -110,5 +111,50 @@ test "nobody holds conflicting duties" {
 
   expect broken_by("admin:root", (state, stamp) => {
     history.begin_tenure(edit state.conflicts, "audit", "pay", stamp)
+  }) == rule
+}
+
+fn mark_as_left(edit state: State, name: Str, at: Moment) {
+  expect state.people.update(name, person => { person.left_at = at })
+}
+
+// Cy's only grant ends, and he's marked as a leaver.
+fn let_cy_go(edit state: State, stamp: Stamp) {
+  cut(edit state, "order", stamp, stamp.at)
+  mark_as_left(edit state, "cy", stamp.at)
+}
+
+test "a leaver has nothing, for good" {
+  rule = "a leaver has nothing, for good"
+  expect broken_by("admin:root", (state, stamp) => let_cy_go(edit state, stamp)) == ""
+  for name in ["olga", "ann", "cy"] {
+    expect broken_by("admin:root", (state, stamp) => mark_as_left(edit state, name, stamp.at))
+      == rule
+  }
+
+  expect broken_by("admin:root", (state, stamp) => {
+    let_cy_go(edit state, stamp)
+    mark_as_left(edit state, "cy", hour(1))
+  }) == rule
+
+  expect broken_by("admin:root", (state, stamp) => {
+    let_cy_go(edit state, stamp)
+    _ = state.people.update("cy", person => { person.token_hash = "hash" })
+  }) == rule
+
+  expect broken_by("admin:root", (state, _) => {
+    _ = state.people.update("lee", person => { person.left_at = none })
+  }) == rule
+
+  expect broken_by("admin:root", (state, stamp) => {
+    history.begin_tenure(edit state.memberships, "lee", "team", stamp)
+  }) == rule
+
+  expect broken_by("admin:root", (state, stamp) => {
+    history.begin_tenure(edit state.ownerships, "lee", "pay", stamp)
+  }) == rule
+
+  expect broken_by("olga", (state, stamp) => {
+    state.grants.insert("new", grant_of("pay", "lee", stamp))
   }) == rule
 }

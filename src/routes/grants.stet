@@ -39,6 +39,7 @@ data CutView is Json {
   member: Text? = none,
   group: Text? = none,
   owner: Text? = none,
+  person: Text? = none,
 }
 
 fn cut_view(cut: Cut) -> CutView {
@@ -48,6 +49,7 @@ fn cut_view(cut: Cut) -> CutView {
     :source_revoked(grant) => CutView { ..revoked, cause: "source_revoked", grant }
     :member_removed(member, group) => CutView { ..revoked, cause: "member_removed", member, group }
     :owner_removed(owner) => CutView { ..revoked, cause: "owner_removed", owner }
+    :person_left(person) => CutView { ..revoked, cause: "person_left", person }
   }
 }
 

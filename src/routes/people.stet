@@ -19,7 +19,7 @@ pub fn add_routes(edit router: http.Router<Text>) {
 }
 
 data NewPerson is Json { name: Name, is_auditor: Bool = false }
-data PersonView is Json { name: Text, is_auditor: Bool }
+data PersonView is Json { name: Text, is_auditor: Bool, left_at: Moment? = none }
 
 fn add(caller: Administrator, request: Request, new: NewPerson) -> Response {
   token = auth.new_token()
@@ -35,7 +35,7 @@ fn list(_: Caller, request: Request, wanted: Wanted) -> Listing<PersonView> {
   query.allow_only(request, paging.parameters)
   database.read(request, state => {
     paging.listing(state.people.all().page(wanted.start(), wanted.limit, (name, person) => {
-      PersonView { name, is_auditor: person.is_auditor }
+      PersonView { name, is_auditor: person.is_auditor, left_at: person.left_at }
     }))
   })
 }
@@ -45,6 +45,7 @@ data Role is Json { is_auditor: Bool }
 fn set_role(caller: Administrator, request: Request, person: Name, role: Role) -> Response {
   database.write(request, caller, (state, _) => {
     state.check_person(person)
+    state.check_has_not_left(person)
     _ = state.people.update(person, row => { row.is_auditor = role.is_auditor })
     http.json_of(200, PersonView { name: person, is_auditor: role.is_auditor })
   })
@@ -54,6 +55,7 @@ fn replace_token(caller: Administrator, request: Request, person: Name) -> Respo
   token = auth.new_token()
   database.write(request, caller, (state, _) => {
     state.check_person(person)
+    state.check_has_not_left(person)
     _ = state.people.update(person, row => { row.token_hash = codec.hex(token.hash) })
     http.json(201, json.object().put("name", person).finish()).with_token("token", token)
   })
