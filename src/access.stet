@@ -41,6 +41,11 @@ pub fn check_still_signed_in(state: State, user: saved_state.AppUser) {
   if state.people.get(user.id)?.token_hash != hash { fail error.new(401, code: "token_revoked") }
 }
 
+// A read that signed in before its caller left may be answered about a moment after that.
+pub fn check_still_here(state: State, caller: Caller) {
+  if state.has_left(caller.id) { fail error.new(401, code: "token_revoked") }
+}
+
 fn may_audit(role: Int) -> Bool { role >= auditor_role }
 
 pub fn permit_asking_about(caller: Caller, person: Str) {

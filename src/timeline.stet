@@ -8,6 +8,7 @@ import tasks
 import server/http { Request, Response }
 import server/rules
 import server/saved_state { Tx }
+import ./access { Caller }
 import ./finality { change_doubted, change_settled, Finality }
 import ./history { Stamp }
 import ./state { database, State }
@@ -19,10 +20,14 @@ const max_read_wait = 25s
 // for the changes that are under way, since they may be dated before that moment.
 pub inline fn read<T: Copy + Owned>(
   request: Request,
+  caller: Caller,
   answer: pure fn(State, Moment) -> T fails error.Error,
 ) -> T {
   clock = final_present()
-  database.read(request, state => answer(state, max(clock, state.last_change_at)))
+  database.read(request, state => {
+    access.check_still_here(state, caller)
+    answer(state, max(clock, state.last_change_at))
+  })
 }
 
 fn becomes_final(at: Moment) -> Bool {

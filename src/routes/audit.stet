@@ -46,7 +46,7 @@ fn read_access(caller: Caller, request: Request, person: Str, when: When) -> Acc
 
   query.allow_only(request, ["at"])
   access.permit_asking_about(caller, person)
-  timeline.read(request, (state, now) => {
+  timeline.read(request, caller, (state, now) => {
     state.check_person(person)
     at = when.at else now
     check_is_past(at, now)
@@ -75,14 +75,14 @@ data Answer { person: Text, entitlement: Text, held: Bool, reasons: List<Reason>
 Answer is Json { writes_null = true }
 
 fn explain(
-  _: Auditor,
+  auditor: Auditor,
   request: Request,
   person: Name,
   entitlement: Name,
   question: Question,
 ) -> Answer {
   query.allow_only(request, ["at", "on", "from", "limit"])
-  timeline.read(request, (state, now) => {
+  timeline.read(request, auditor.caller, (state, now) => {
     state.check_person(person)
     state.check_entitlement(entitlement)
     first_id = paging.position(question.from)

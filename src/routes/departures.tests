@@ -1,5 +1,6 @@
 import json
-import server/scenarios { Reply, TestClient, kill, start }
+import tasks
+import server/scenarios { Reply, TestClient, kill, set_disk_fault, start, wait }
 import ../company {
   add_entitlement, add_group, administrator, give, hire, join, let_go, offer, status_of,
   with_server,
@@ -110,5 +111,24 @@ test "an owner who leaves takes their grants along, and only what they owned alo
       ownerships: ["audit", "order", "pay"],
       ownerless: ["order", "pay"],
     }
+  })
+}
+
+// Until the slow disk has the leaving, the token still signs in.
+test "a leaver's requests that were waiting for the leaving get 401" {
+  with_office(office => {
+    expect administrator().put("/people/ann/role", `{"is_auditor":true}`).status() == 200
+    set_disk_fault(:slow(2s))
+    statuses = tasks.map_index(4, number => {
+      if number == 0 { return let_go("ann").status() }
+      wait(1s)
+      match number {
+        1 => offer(office.ann, "pay", "sam", year(2030)).status()
+        2 => office.ann.get("/me/access").status()
+        else => office.ann.get("/people/bo/why/pay").status()
+      }
+    })
+
+    expect statuses == [200, 401, 401, 401]
   })
 }

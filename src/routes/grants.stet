@@ -116,7 +116,7 @@ fn show(caller: Caller, request: Request, id: Str) -> GrantView {
   }
 
   query.allow_only(request, [])
-  timeline.read(request, (state, now) => {
+  timeline.read(request, caller, (state, now) => {
     view(id, access.visible_grant(state, caller.id, caller.role, id, now), now)
   })
 }
@@ -139,7 +139,7 @@ fn list_by_grantor(
   wanted: Wanted,
 ) -> Listing<GrantView> {
   query.allow_only(request, paging.parameters)
-  timeline.read(request, (state, now) => made_by(state, caller, person, wanted, now))
+  timeline.read(request, caller, (state, now) => made_by(state, caller, person, wanted, now))
 }
 
 spec fn may_see_all(state: State, caller: Caller, views: [GrantView], now: Moment) -> Bool {
@@ -171,7 +171,7 @@ fn list_by_entitlement(
   wanted: Wanted,
 ) -> Listing<GrantView> {
   query.allow_only(request, paging.parameters)
-  timeline.read(request, (state, now) => made_of(state, caller, entitlement, wanted, now))
+  timeline.read(request, caller, (state, now) => made_of(state, caller, entitlement, wanted, now))
 }
 
 fn made_of(
