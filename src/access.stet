@@ -117,6 +117,13 @@ pub fn permit_revoking(state: State, tx: Tx, id: Text, now: Moment) {
   }
 }
 
+// The routes ask for an administrator too, but a proof only sees what the change itself tests.
+pub fn permit_departure(tx: Tx) {
+  claim succeeds == (tx.role == administrator_role)
+
+  if tx.role != administrator_role { fail error.forbidden() }
+}
+
 // Whether each new grant is in the user's own name.
 pub spec fn grants_only_as(after: State, before: State, user: Text) -> Bool {
   every id: Text {

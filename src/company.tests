@@ -37,6 +37,10 @@ pub fn let_go(person: Str, body: Str = "\{}") -> Reply {
   administrator().post("/people/{person}/leave", body)
 }
 
+pub fn hand_over(person: Str, body: Str) -> Reply {
+  administrator().post("/people/{person}/handover", body)
+}
+
 pub fn add_entitlement(name: Str, owners: List<Text>) {
   body = json.object().put("name", name).put("owners", owners).finish()
   expect administrator().post("/entitlements", body).status() == 201

@@ -128,16 +128,18 @@ fn cut_all(
   }
 }
 
-// Ends each of these grants at once.
+// Ends each of these grants at once. `replacements` has the ids of those that take over from them.
 pub fn end_all(
   edit grants: Grants,
   edit fallout: Fallout,
   ids: [Text],
+  replacements: Map<Text, Text>,
   cause: Cause,
   stamp: Stamp,
 ) {
   for id in ids {
-    cut_short(edit grants, edit fallout, id, Cut { made: stamp, ends_at: stamp.at, cause })
+    cut = Cut { made: stamp, ends_at: stamp.at, cause, replaced_by: replacements.get(id) }
+    cut_short(edit grants, edit fallout, id, cut)
   }
 }
 

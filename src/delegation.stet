@@ -11,6 +11,7 @@ pub spec data Network {
   grants: Grants,
   entitlement: Text,
   at: Moment,
+  without: Text? = none,  // someone whose grants don't count
 }
 
 pub spec fn network(state: State, entitlement: Text, at: Moment) -> Network {
@@ -23,12 +24,24 @@ pub spec fn network(state: State, entitlement: Text, at: Moment) -> Network {
   }
 }
 
+pub spec fn network_without(
+  state: State,
+  entitlement: Text,
+  at: Moment,
+  without: Text?,
+) -> Network {
+  Network { ..network(state, entitlement, at), without }
+}
+
 pub spec fn Network.is_owner(self, party: Text) -> Bool {
   is_seated(@ownerships, party, @entitlement, @at)
 }
 
 pub spec fn Network.is_source(self, grant: Grant) -> Bool {
-  grant.entitlement == @entitlement and grant.may_delegate and grant.is_live(@at)
+  grant.entitlement == @entitlement
+    and grant.may_delegate
+    and grant.is_live(@at)
+    and @without != grant.made.by
 }
 
 // Whether the party is an owner, or is at most `depth` links from one. A link is a grant that

@@ -118,6 +118,7 @@ fn set_up_department(name: Str) -> Customer {
       "POST /people", "/people/:person/role", "/people/:person/token", "/people/:person/why/*",
       "POST /groups", "/groups/:group/*", "POST /entitlements",
       "/entitlements/:entitlement/owners/*", "/conflicts/:one/:other", "/people/:person/leave",
+      "/people/:person/handover",
     ],
   }
 }
@@ -133,6 +134,7 @@ const administrators_routes = [
   ("POST", "/people/ann/token"),
   ("DELETE", "/people/ann/token"),
   ("POST", "/people/ann/leave"),
+  ("POST", "/people/ann/handover"),
   ("POST", "/groups"),
   ("PUT", "/groups/team/members/ann"),
   ("DELETE", "/groups/team/members/ann"),

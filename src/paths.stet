@@ -17,6 +17,8 @@ pub data Hop is Json {
   may_delegate: Bool,
   granted_at: Moment,
   ends_at: Moment,
+  replaces: Text? = none,
+  handed_over_by: Text? = none,
 }
 
 // One entitlement that a person holds. `paths` has those that last longest.
@@ -62,6 +64,8 @@ fn WaysDown.hop(self, id: Str, grant: Grant) -> Hop {
     may_delegate: grant.may_delegate,
     granted_at: grant.made.at,
     ends_at: grant.planned_end(@at),
+    replaces: grant.succession?.replaces,
+    handed_over_by: grant.succession?.handed_over_by,
   }
 }
 

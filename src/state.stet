@@ -43,10 +43,14 @@ pub type Cause =
   | source_revoked(grant: Text)
   | member_removed(member: Text, group: Text)
   | owner_removed(person: Text)
+  | handed_over(person: Text)
   | person_left(person: Text)
 
 // A change that brought a grant's end forward.
-pub data Cut { made: Stamp, ends_at: Moment, cause: Cause }
+pub data Cut { made: Stamp, ends_at: Moment, cause: Cause, replaced_by: Text? = none }
+
+// The grant that a *replacement* took over from, and the administrator who handed it over.
+pub data Succession { replaces: Text, handed_over_by: Text }
 
 // `made.by` is the grantor, and the holder is a person or a group.
 pub data Grant {
@@ -56,7 +60,11 @@ pub data Grant {
   made: Stamp,
   expires_at: Moment,
   cuts: List<Cut> = [],
+  succession: Succession? = none,
 }
+
+// The user whose change made the grant.
+pub fn Grant.author(self) -> Text { @succession?.handed_over_by else @made.by }
 
 pub fn Grant.ends_at(self) -> Moment { @cuts.last()?.ends_at else @expires_at }
 
@@ -81,7 +89,8 @@ fn is_grant_step(before: Grant?, after: Grant?, stamp: Stamp) -> Bool {
   claim if result and before is some(was) { after is some(now) and now.ends_at() < was.ends_at() }
 
   now = after else return false
-  was = before else return now.made == stamp and now.cuts.is_empty()
+  was = before
+    else return Stamp { by: now.author(), at: now.made.at } == stamp and now.cuts.is_empty()
   cut = now.cuts.last() else return false
   cut.made == stamp
     and stamp.at <= cut.ends_at < was.ends_at()
@@ -232,8 +241,12 @@ pub State is saved_state.Stored {
 
     tx.guard_rule("the past never changes", is_past_kept)
 
-    is_within_source = grants.all_changes(before.grants, (_, was, now) => {
-      was is not none or (now is some(grant) and granting.is_within_source(before, grant))
+    // A replacement's source may come with it, so the next rule looks for that, once for them all.
+    is_within_source = grants.all_changes(before.grants, (id, was, now) => {
+      if was is not none { return true }
+      grant = now else return false
+      if grant.succession is none { return granting.is_within_source(before, grant) }
+      tx.role == access.administrator_role and is_replacement(before, after, id, grant)
     })
 
     tx.guard_rule("a new grant doesn't outlast or exceed its source", is_within_source)
@@ -257,11 +270,28 @@ pub State is saved_state.Stored {
   }
 }
 
-// The entitlements that a change may have taken a source from.
+// Whether the grant took over from another as that ended, and gives no more than that did.
+fn is_replacement(before: State, after: State, id: Text, grant: Grant) -> Bool {
+  replaces = grant.succession?.replaces else return false
+  was = before.grants.get(replaces) else return false
+  cut = after.grants.get(replaces)?.cuts.last() else return false
+  cut.replaced_by == id
+    and cut.ends_at == grant.made.at
+    and grant.expires_at <= was.ends_at()
+    and grant.entitlement == was.entitlement
+    and grant.holder == was.holder
+    and grant.may_delegate == was.may_delegate
+}
+
+// The entitlements that a change may have taken a source from, or has replaced a grant of.
 fn weakened_entitlements(before: State, after: State) -> Set<Text> {
   var weakened = Set<Text>()
-  _ = after.grants.all_changes(before.grants, (_, was, _) => {
+  _ = after.grants.all_changes(before.grants, (_, was, now) => {
     if was is some(grant) and grant.may_delegate { weakened.add(grant.entitlement) }
+    if now is some(grant) and grant.succession is not none and was is none {
+      weakened.add(grant.entitlement)
+    }
+
     true
   })
 
@@ -285,6 +315,7 @@ fn causes_no_conflict(before: State, after: State) -> Bool {
   now = after.last_change_at
   after.grants.all_changes(before.grants, (_, was, new) => {
     (none, some(grant)) = (was, new) else return true
+    if grant.succession is not none { return true }  // It reaches nobody new.
     duties.offenders(after, [grant.holder], [grant.entitlement], now).is_empty()
   })
     and after.memberships.all_changes(before.memberships, ((member, group, _), was, _) => {

@@ -158,3 +158,34 @@ test "a leaver has nothing, for good" {
     state.grants.insert("new", grant_of("pay", "lee", stamp))
   }) == rule
 }
+
+// The rule that's broken if Ann's grant to Bo is replaced with one from Olga, edited like this.
+fn broken_by_replacing(user: Str, make_edit: fn(edit Grant)) -> Text {
+  broken_by(user, (state, stamp) => {
+    ending = Cut { made: stamp, ends_at: stamp.at, cause: :handed_over("ann"), replaced_by: "new" }
+    expect state.grants.update("leaf", grant => grant.cuts.push(ending))
+    var replacement = grant_of("pay", "bo", Stamp { ..stamp, by: "olga" })
+    replacement.succession = Succession { replaces: "leaf", handed_over_by: user }
+    make_edit(edit replacement)
+    state.grants.insert("new", replacement)
+  })
+}
+
+test "a replacement is an administrator's, has a source, and gives no more than the old grant" {
+  (root, rule) = ("admin:root", "a new grant doesn't outlast or exceed its source")
+  expect broken_by_replacing(root, _ => {}) == ""
+  expect broken_by_replacing("ann", _ => {}) == rule
+  expect broken_by_replacing(root, grant => { grant.expires_at = hour(10) }) == rule
+  expect broken_by_replacing(root, grant => { grant.holder = "cy" }) == rule
+  expect broken_by_replacing(root, grant => { grant.entitlement = "order" }) == rule
+  expect broken_by_replacing(root, grant => { grant.may_delegate = false }) == rule
+  expect broken_by_replacing(root, grant => {
+    grant.succession = Succession { replaces: "root", handed_over_by: root }
+  }) == rule
+
+  expect broken_by_replacing(root, grant => { grant.made.by = "cy" })
+    == "no grant outlasts the loss of its source"
+  expect broken_by_replacing(root, grant => {
+    grant.succession = Succession { replaces: "leaf", handed_over_by: "admin:other" }
+  }) == "the past never changes"
+}

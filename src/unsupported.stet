@@ -1,5 +1,5 @@
 // Finds the grants that would outlast their grantor's right to delegate.
-import ./delegation { may_grant, Network, network }
+import ./delegation { may_grant, network_without }
 import ./grants
 import ./groups
 import ./history { is_in_force, is_seated, TenureKey }
@@ -61,12 +61,31 @@ fn find_for(state: State, entitlement: Text, now: Moment) -> List<(Text, Moment)
   claim if state.is_dated_by(now) { misses_none(state, result, entitlement, now) }
 
   live = grants.of_entitlement(state, entitlement, now)
-  rights = grantors_rights(state, entitlement, live, now)
+  rights = grantors_rights(state, entitlement, live, [], none, now)
   prove if state.is_dated_by(now) {
     every (_, grant) in live { is_limit(state, grant, now, limit_of(rights, grant, now)) }
   }
 
   cut_to(live, rights, now)
+}
+
+// When the party's right ends, counting no chain through a grant that `without` made. That's `now`
+// if they have none.
+pub fn right_ends(
+  state: State,
+  party: Text,
+  entitlement: Text,
+  without: Text,
+  now: Moment,
+) -> Moment {
+  claim every at: Moment {
+    if state.is_dated_by(now) and now <= at < no_expiry {
+      network_without(state, entitlement, at, without).has_right(party) == (at < result)
+    }
+  }
+
+  live = grants.of_entitlement(state, entitlement, now)
+  grantors_rights(state, entitlement, live, [party], without, now).get(party) else now
 }
 
 fn limit_of(rights: Map<Text, Moment>, grant: Grant, now: Moment) -> Moment {
@@ -113,50 +132,57 @@ spec fn outlasts(rights: Map<Text, Moment>, party: Text, at: Moment) -> Bool {
   rights.get(party) is some(end) and at < end
 }
 
-// Only the memberships that lead to a grantor matter, so a large group costs no more than a small
-// one.
+// The rights of the grantors, and of `others`. Only the memberships that lead to one of them
+// matter, so a large group costs no more than a small one.
 fn grantors_rights(
   state: State,
   entitlement: Text,
   live: [(Text, Grant)],
+  others: [Text],
+  without: Text?,
   now: Moment,
 ) -> Map<Text, Moment> {
   proved require lists_live_grants(state, entitlement, live, now)
-  claim every (_, grant) in live {
-    every at: Moment {
-      if state.is_dated_by(now) and now <= at < no_expiry {
-        may_grant(state, grant.made.by, entitlement, at) == outlasts(result, grant.made.by, at)
-      }
+  claim every at: Moment {
+    if state.is_dated_by(now) and now <= at < no_expiry {
+      net = network_without(state, entitlement, at, without)
+      (every (_, grant) in live {
+        net.has_right(grant.made.by) == outlasts(result, grant.made.by, at)
+      }) and every party in others { net.has_right(party) == outlasts(result, party, at) }
     }
   }
 
   owners = history.seated_in(state.ownerships, entitlement, now)
-  members = groups.above(state, live.map(((_, grant)) => grant.made.by), now)
-  found = links(state, live, members, now)
+  members = groups.above(state, live.map(((_, grant)) => grant.made.by) + others, now)
+  found = links(state, live, without, members, now)
   rights = support.rights(owners, found)
 
   // The search follows every chain that leads to a grantor.
   prove every at: Moment {
     if state.is_dated_by(now) and now <= at < no_expiry {
       every party: Text {
-        if members.has(party) and may_grant(state, party, entitlement, at) {
+        if members.has(party)
+            and network_without(state, entitlement, at, without).has_right(party) {
           outlasts(rights, party, at)
         }
       }
     }
   } by {
     prove every owner: Text {
-      if network(state, entitlement, at).is_owner(owner) { outlasts(rights, owner, at) }
+      if network_without(state, entitlement, at, without).is_owner(owner) {
+        outlasts(rights, owner, at)
+      }
     }
 
     prove every id: Text {
-      if state.grants.row(id) is some(grant) and network(state, entitlement, at).is_source(grant) {
+      if state.grants.row(id) is some(grant)
+          and network_without(state, entitlement, at, without).is_source(grant) {
         live.has((id, grant)) and members.has(grant.made.by) and found.has(link_of(grant))
       }
     }
 
     delegation.along_every_chain(
-      network(state, entitlement, at),
+      network_without(state, entitlement, at, without),
       party => not members.has(party) or outlasts(rights, party, at),
     )
   }
@@ -164,17 +190,17 @@ fn grantors_rights(
   prove every at: Moment {
     every party: Text {
       if state.is_dated_by(now) and now <= at and outlasts(rights, party, at) {
-        may_grant(state, party, entitlement, at)
+        network_without(state, entitlement, at, without).has_right(party)
       }
     }
   } by {
     // Each link that the search was given is a real one.
-    delegation.right_flows(network(state, entitlement, at))
+    delegation.right_flows(network_without(state, entitlement, at, without))
     support.rights_come_from_owners(
       owners,
       found,
       rights,
-      each => may_grant(state, each, entitlement, at),
+      each => network_without(state, entitlement, at, without).has_right(each),
       party,
       at,
     )
@@ -187,15 +213,23 @@ spec fn link_of(grant: Grant) -> Link {
   Link { from: grant.made.by, to: grant.holder, until: grant.ends_at() }
 }
 
-// A link for each of these grants that allows delegation, and each membership of these members.
-fn links(state: State, live: [(Text, Grant)], members: Set<Text>, now: Moment) -> List<Link> {
+fn is_link(grant: Grant, without: Text?) -> Bool { grant.may_delegate and without != grant.made.by }
+
+// A link for each of these grants that passes the right on, and each membership of these members.
+fn links(
+  state: State,
+  live: [(Text, Grant)],
+  without: Text?,
+  members: Set<Text>,
+  now: Moment,
+) -> List<Link> {
   claim every link in result {
-    (any (_, grant) in live { grant.may_delegate and link == link_of(grant) })
+    (any (_, grant) in live { is_link(grant, without) and link == link_of(grant) })
       or is_seated(state.memberships, link.to, link.from, now)
   }
 
   claim every (_, grant) in live {
-    if grant.may_delegate { result.has(link_of(grant)) }
+    if is_link(grant, without) { result.has(link_of(grant)) }
   }
 
   claim every key: TenureKey {
@@ -204,7 +238,7 @@ fn links(state: State, live: [(Text, Grant)], members: Set<Text>, now: Moment) -
     }
   }
 
-  sources = live.filter(((_, grant)) => grant.may_delegate)
+  sources = live.filter(((_, grant)) => is_link(grant, without))
   delegations = sources.map(((_, grant)) => Link {
     from: grant.made.by,
     to: grant.holder,

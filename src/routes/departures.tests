@@ -1,9 +1,12 @@
 import json
 import tasks
+import time
 import server/scenarios { Reply, TestClient, kill, set_disk_fault, start, wait }
+import ../departures { Replacement }
+import ../paths { Hop }
 import ../company {
-  add_entitlement, add_group, administrator, give, hire, join, let_go, offer, status_of,
-  with_server,
+  add_entitlement, add_group, administrator, give, hand_over, hire, join, let_go, offer, revoke,
+  status_of, with_server,
 }
 
 with scenarios
@@ -36,8 +39,9 @@ fn with_office(scene: fn(Office)) {
   })
 }
 
-// The lists in a reply.
+// The lists in a reply. `replaced` has each old grant, and when its replacement ends.
 data Lists {
+  replaced: List<(Text, Text)> = [],
   ended: List<Text> = [],
   shortened: List<Text> = [],
   ownerships: List<Text> = [],
@@ -48,6 +52,8 @@ data Lists {
 fn lists(reply: Reply) -> Lists {
   expect reply.status() == 200
   Lists {
+    replaced: json.decode<List<Replacement>>(reply.json_at("replaced"))
+      .map(each => (each.old, "{each.ends_at}")),
     ended: json.decode<List<Text>>(reply.json_at("ended")),
     shortened: json.decode<List<Text>>(reply.json_at("shortened")),
     ownerships: json.decode<List<Text>>(reply.json_at("ownerships")),
@@ -55,6 +61,8 @@ fn lists(reply: Reply) -> Lists {
     ownerless: json.decode<List<Text>>(reply.json_at("ownerless")),
   }
 }
+
+const to_sam = `{"successor":"sam"}`
 
 fn look_up(id: Str) -> Reply { administrator().get("/grants/{id}") }
 
@@ -91,6 +99,9 @@ test "leaving is for good" {
       administrator().post("/people/ann/token", ""),
       administrator().put("/people/ann/role", `{"is_auditor":true}`),
       let_go("ann"),
+      hand_over("ann", to_sam),
+      let_go("bo", `{"successor":"ann"}`),
+      hand_over("bo", `{"successor":"ann"}`),
     ] {
       expect reply.status() == 409 and reply.text_at("error") == "has_left"
     }
@@ -130,5 +141,107 @@ test "a leaver's requests that were waiting for the leaving get 401" {
     })
 
     expect statuses == [200, 401, 401, 401]
+  })
+}
+
+fn chain(why: Reply) -> List<Text> {
+  json.decode<List<Hop>>(why.json_at("reasons.0.chain")).map(hop => hop.grant)
+}
+
+test "a successor takes over a leaver's grants, with no gap" {
+  with_office(office => {
+    Office { bo, sam, ida, a, b, c, .. } = office
+    expect join("sam", "managers").status() == 204
+    earlier = ida.get("/people/cy/access")
+    reply = let_go("ann", to_sam)
+    expect lists(reply) == Lists { replaced: [(b, year(2039))], groups: ["managers"] }
+    expect look_up(c).int_at("cuts.size") == 0
+
+    new = reply.text_at("replaced.0.new")
+    expect status_of(b) == "replaced" and look_up(b).text_at("replaced_by") == new
+    expect look_up(b).text_at("cuts.0.cause") == "person_left"
+    expect status_of(new) == "active" and look_up(new).text_at("from") == "sam"
+    why = "/people/cy/why/pay"
+    for (shown, place) in [
+      (look_up(new), ""),
+      (sam.get("/people/sam/grants"), "items.0."),
+      (bo.get("/me/access"), "holds.0.paths.0."),
+      (ida.get(why), "reasons.0.chain.1."),
+    ] {
+      expect shown.text_at("{place}replaces") == b
+      expect shown.text_at("{place}handed_over_by") == "admin:root"
+    }
+
+    left_at = time.parse(ida.get("/people").text_at("items.0.left_at")) else panic("it's a time")
+    expect chain(ida.get(why)) == [a, new, c]
+      and chain(ida.get("{why}?at={left_at}")) == [a, new, c]
+    expect chain(ida.get("{why}?at={left_at - 1us}")) == [a, b, c]
+    expect ida.get("/people/cy/access?at={earlier.text_at("at")}").body == earlier.body
+    expect json.decode<List<Text>>(revoke(sam, new).json_at("ended")) == [new, c]
+  })
+}
+
+test "a successor whose only right came from the person keeps nothing up" {
+  with_office(office => {
+    Office { ann, bo, b, c, .. } = office
+    d = give(bo, "pay", "ann", year(2038), may_delegate: true)
+    expect lists(hand_over("ann", `{"successor":"bo"}`)) == Lists { ended: [b, c, d] }
+    expect look_up(d).text_at("cuts.0.cause") == "handed_over"
+      and look_up(d).text_at("cuts.0.person") == "ann"
+    expect administrator().get("/groups/managers/members").text_at("items.0.name") == "ann"
+    expect ann.get("/me/access").text_at("holds.0.until") == year(2040)
+  })
+}
+
+test "an owner hands over one entitlement, and later leaves" {
+  with_office(office => {
+    Office { olga, sam, ida, a, .. } = office
+    d = give(olga, "order", "ida", year(2040))
+    e = give(olga, "pay", "olga", year(2036))
+    reply = hand_over("olga", `{"successor":"sam","entitlement":"pay"}`)
+    expect lists(reply)
+      == Lists { replaced: [(a, year(2040)), (e, year(2036))], ownerships: ["pay"] }
+    expect sam.get("/entitlements").json_at("items.1.owners") == `["sam"]`
+    expect sam.get("/me/access").int_at("holds.size") == 0
+
+    expect lists(let_go("olga")) == Lists {
+      ended: [d, reply.text_at("replaced.1.new")],
+      ownerships: ["order"],
+      ownerless: ["order"],
+    }
+
+    for (person, until) in [("ann", 2040), ("bo", 2039), ("cy", 2038)] {
+      expect ida.get("/people/{person}/access").text_at("holds.0.until") == year(until)
+    }
+  })
+}
+
+test "a departure is an administrator's to make, and has to name the right people" {
+  route = each("handover", "leave")
+  with_office(office => {
+    path = "/people/ann/{route}"
+    for client in [office.olga, office.ida, office.ann] {
+      expect client.post(path, to_sam).status() == 403
+    }
+
+    for (successor, status) in [("managers", 404), ("nobody", 404), ("ann", 422)] {
+      expect administrator().post(path, "\{\"successor\":\"{successor}\"}").status() == status
+    }
+
+    for person in ["managers", "nobody"] {
+      expect administrator().post("/people/{person}/{route}", to_sam).status() == 404
+    }
+
+    expect hand_over("ann", `{"successor":"sam","entitlement":"nothing"}`).status() == 404
+    expect hand_over("ann", "\{}").status() == 400
+    expect let_go("ann", `{"successor":"sam","entitlement":"pay"}`).status() == 400
+    expect lists(hand_over("cy", to_sam)) == Lists {}
+    expect status_of(office.b) == "active"
+  })
+}
+
+test "a leaving needs no body" {
+  with_office(office => {
+    expect lists(let_go("cy", "")) == Lists { ended: [office.c] }
   })
 }

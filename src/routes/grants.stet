@@ -22,11 +22,12 @@ pub fn add_routes(edit router: http.Router<Text>) {
   router.read("GET /entitlements/:entitlement/grants", list_by_entitlement)
 }
 
-type Status = active | expired | revoked | lost_source
+type Status = active | expired | revoked | replaced | lost_source
 
 fn status(grant: Grant, now: Moment) -> Status {
   if grant.is_live(now) { return :active }
   cut = grant.cuts.last() else return :expired
+  if cut.replaced_by is not none { return :replaced }
   if cut.cause is :revoked { :revoked } else { :lost_source }
 }
 
@@ -49,6 +50,7 @@ fn cut_view(cut: Cut) -> CutView {
     :source_revoked(grant) => CutView { ..revoked, cause: "source_revoked", grant }
     :member_removed(member, group) => CutView { ..revoked, cause: "member_removed", member, group }
     :owner_removed(owner) => CutView { ..revoked, cause: "owner_removed", owner }
+    :handed_over(person) => CutView { ..revoked, cause: "handed_over", person }
     :person_left(person) => CutView { ..revoked, cause: "person_left", person }
   }
 }
@@ -64,6 +66,9 @@ data GrantView is Json {
   ends_at: Moment,
   status: Status,
   cuts: List<CutView>,
+  replaces: Text?,
+  handed_over_by: Text?,
+  replaced_by: Text?,
 }
 
 fn view(id: Str, grant: Grant, now: Moment) -> GrantView {
@@ -78,6 +83,9 @@ fn view(id: Str, grant: Grant, now: Moment) -> GrantView {
     ends_at: grant.ends_at(),
     status: status(grant, now),
     cuts: grant.cuts.map(cut_view),
+    replaces: grant.succession?.replaces,
+    handed_over_by: grant.succession?.handed_over_by,
+    replaced_by: grant.cuts.last()?.replaced_by,
   }
 }
 
