@@ -49,14 +49,10 @@ fn check(state: State, departure: Departure) {
   }
 }
 
-fn grant_at(state: State, id: Text) -> Grant {
-  state.grants.get(id) else panic("a grant is never deleted")
-}
-
 // The live grants that the departure itself ends, oldest first.
 fn grants_to_end(state: State, departure: Departure, now: Moment) -> List<Text> {
   made = grants.made_by(state, departure.person, now)
-  var ids = Set.of(made.filter(id => departure.covers(grant_at(state, id).entitlement)))
+  var ids = Set.of(made.filter(id => departure.covers(state.grant(id).entitlement)))
   if departure.is_leaving {
     ids.extend(grants.made_to(state, departure.person, now).map(((id, _)) => id))
   }
@@ -68,7 +64,7 @@ fn grants_to_end(state: State, departure: Departure, now: Moment) -> List<Text> 
 fn delegated_by(state: State, ids: [Text]) -> List<Text> {
   var found = Set<Text>()
   for id in ids {
-    grant = grant_at(state, id)
+    grant = state.grant(id)
     if grant.may_delegate { found.add(grant.entitlement) }
   }
 
@@ -86,7 +82,7 @@ fn plan_replacements(
 ) -> List<Replacement> {
   var planned = List<Replacement>(), right_ends = Map<Text, Moment>()
   for id in ending {
-    grant = grant_at(state, id)
+    grant = state.grant(id)
     if departure.is_leaving and grant.holder == departure.person { continue }
     limit = right_ends.get_or_insert_by(grant.entitlement, () => {
       unsupported.right_ends(state, successor, grant.entitlement, departure.person, now)
@@ -102,7 +98,7 @@ fn plan_replacements(
 
 fn add_replacements(edit state: State, planned: [Replacement], successor: Text, stamp: Stamp) {
   for replacement in planned {
-    was = grant_at(state, replacement.old)
+    was = state.grant(replacement.old)
     state.grants.insert(replacement.new, Grant {
       entitlement: was.entitlement,
       holder: was.holder,

@@ -63,7 +63,7 @@ pub fn permit_shortening(state: State, tx: Tx, shortened: [Text], room: Int?, no
 
   if shortened.is_empty() or not is_used_up(state, room, now) { return }
   for id in shortened {
-    grant = state.grants.get(id) else panic("a grant is never deleted")
+    grant = state.grant(id)
     if grant.cuts.size > 1 and not access.is_in_charge(state, tx, grant.entitlement, now) {
       fail error.with_client_message(
         refusal(),

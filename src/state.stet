@@ -159,6 +159,11 @@ pub spec fn State.is_dated_by(self, now: Moment) -> Bool {
     }
 }
 
+// The id has to be a grant's.
+pub fn State.grant(self, id: Text) -> Grant {
+  @grants.get(id) else panic("a grant is never deleted")
+}
+
 // People and groups share one set of names.
 pub fn State.check_name_is_free(self, name: Str) {
   if @people.has(name) or @groups.has(name) {

@@ -3,7 +3,8 @@ import json { Json }
 import server/http { Request, Response }
 import server/verbs { Verbs }
 import ../access { Administrator }
-import ../departures { Departure }
+import ../departures { Departure, Report }
+import ../losses { Loss, Losses }
 import ../state { Name }
 import ../timeline
 import ./query
@@ -13,14 +14,14 @@ pub fn add_routes(edit router: http.Router<Text>) {
   router.write("POST /people/:person/leave", leave)
 }
 
-data Handover is Json { successor: Name, entitlement: Name? }
+data Handover is Json { successor: Name, entitlement: Name?, preview: Bool = false }
 
 fn change_job(caller: Administrator, request: Request, person: Name, body: Handover) -> Response {
-  Handover { successor, entitlement } = body
-  depart(caller, request, Departure { person, successor, entitlement, is_leaving: false })
+  Handover { successor, entitlement, preview } = body
+  depart(caller, request, Departure { person, successor, entitlement, is_leaving: false }, preview)
 }
 
-data Leaving is Json { successor: Name? = none }
+data Leaving is Json { successor: Name? = none, preview: Bool = false }
 
 // Nothing in the body is required, so it may be left out.
 fn leave(
@@ -30,14 +31,60 @@ fn leave(
   sent: http.Body,
   body: http.Later<Leaving>,
 ) -> Response {
-  Leaving { successor } = if sent.bytes.is_empty() { Leaving {} } else { body.read() }
-  depart(caller, request, Departure { person, successor, entitlement: none, is_leaving: true })
+  Leaving { successor, preview } = if sent.bytes.is_empty() { Leaving {} } else { body.read() }
+  depart(
+    caller,
+    request,
+    Departure { person, successor, entitlement: none, is_leaving: true },
+    preview,
+  )
 }
 
-fn depart(caller: Administrator, request: Request, departure: Departure) -> Response {
-  query.allow_only(request, [])
+// A preview makes the real change, and the store checks that and then discards it.
+fn depart(
+  caller: Administrator,
+  request: Request,
+  departure: Departure,
+  is_preview: Bool,
+) -> Response {
+  query.allow_only(request, [])  // Otherwise `?preview=true` would be carried out.
   timeline.write(request, caller, (state, tx, stamp) => {
     tx.allow_when_full()
-    http.json_of(200, departures.carry_out(edit state, edit tx, departure, stamp))
+    before = copy state
+    report = departures.carry_out(edit state, edit tx, departure, stamp)
+    if not is_preview { return http.json_of(200, report) }
+
+    tx.dry_run()
+    http.json_of(
+      200,
+      preview_of(report, losses.find(before, state, report, departure.person, stamp.at)),
+    )
   })
+}
+
+data PlannedReplacement is Json { old: Text, ends_at: Moment }
+
+data Preview is Json {
+  replaced: List<PlannedReplacement>,
+  ended: List<Text>,
+  shortened: List<Text>,
+  ownerships: List<Text>,
+  groups: List<Text>,
+  ownerless: List<Text>,
+  people_affected: Int,
+  losses: List<Loss>,
+}
+
+fn preview_of(report: Report, found: Losses) -> Preview {
+  Report { replaced, ended, shortened, ownerships, groups, ownerless } = report
+  Preview {
+    replaced: replaced.map(each => PlannedReplacement { old: each.old, ends_at: each.ends_at }),
+    ended,
+    shortened,
+    ownerships,
+    groups,
+    ownerless,
+    people_affected: found.people_affected,
+    losses: found.shown,
+  }
 }

@@ -2,7 +2,6 @@ import json
 import tasks
 import time
 import server/scenarios { Reply, TestClient, kill, set_disk_fault, start, wait }
-import ../departures { Replacement }
 import ../paths { Hop }
 import ../company {
   add_entitlement, add_group, administrator, give, hand_over, hire, join, let_go, offer, revoke,
@@ -52,7 +51,7 @@ data Lists {
 fn lists(reply: Reply) -> Lists {
   expect reply.status() == 200
   Lists {
-    replaced: json.decode<List<Replacement>>(reply.json_at("replaced"))
+    replaced: json.decode<List<PlannedReplacement>>(reply.json_at("replaced"))
       .map(each => (each.old, "{each.ends_at}")),
     ended: json.decode<List<Text>>(reply.json_at("ended")),
     shortened: json.decode<List<Text>>(reply.json_at("shortened")),
@@ -63,6 +62,8 @@ fn lists(reply: Reply) -> Lists {
 }
 
 const to_sam = `{"successor":"sam"}`
+
+const preview_to_sam = `{"successor":"sam","preview":true}`
 
 fn look_up(id: Str) -> Reply { administrator().get("/grants/{id}") }
 
@@ -100,6 +101,7 @@ test "leaving is for good" {
       administrator().put("/people/ann/role", `{"is_auditor":true}`),
       let_go("ann"),
       hand_over("ann", to_sam),
+      hand_over("ann", preview_to_sam),
       let_go("bo", `{"successor":"ann"}`),
       hand_over("bo", `{"successor":"ann"}`),
     ] {
@@ -185,6 +187,12 @@ test "a successor whose only right came from the person keeps nothing up" {
   with_office(office => {
     Office { ann, bo, b, c, .. } = office
     d = give(bo, "pay", "ann", year(2038), may_delegate: true)
+    preview = hand_over("ann", `{"successor":"bo","preview":true}`)
+    expect lists(preview) == Lists { ended: [b, c, d] } and preview.int_at("people_affected") == 2
+    expect preview.json_at("losses")
+      == `[{"person":"bo","entitlement":"pay","until":null},`
+        + `{"person":"cy","entitlement":"pay","until":null}]`
+
     expect lists(hand_over("ann", `{"successor":"bo"}`)) == Lists { ended: [b, c, d] }
     expect look_up(d).text_at("cuts.0.cause") == "handed_over"
       and look_up(d).text_at("cuts.0.person") == "ann"
@@ -221,7 +229,7 @@ test "a departure is an administrator's to make, and has to name the right peopl
   with_office(office => {
     path = "/people/ann/{route}"
     for client in [office.olga, office.ida, office.ann] {
-      expect client.post(path, to_sam).status() == 403
+      for body in [to_sam, preview_to_sam] { expect client.post(path, body).status() == 403 }
     }
 
     for (successor, status) in [("managers", 404), ("nobody", 404), ("ann", 422)] {
@@ -243,5 +251,71 @@ test "a departure is an administrator's to make, and has to name the right peopl
 test "a leaving needs no body" {
   with_office(office => {
     expect lists(let_go("cy", "")) == Lists { ended: [office.c] }
+  })
+}
+
+fn losses_in(preview: Reply) -> List<(Text, Text, Text?)> {
+  json.decode<List<Loss>>(preview.json_at("losses")).map(loss => {
+    (loss.person, loss.entitlement, loss.until.map(until => "{until}"))
+  })
+}
+
+test "a preview shows who would lose what when the successor's right ends sooner" {
+  with_office(office => {
+    Office { olga, ann, a, b, c, .. } = office
+    _ = give(olga, "pay", "sam", year(2037), may_delegate: true)
+    preview = let_go("ann", preview_to_sam)
+    expect lists(preview)
+      == Lists { replaced: [(b, year(2037))], shortened: [c], groups: ["managers"] }
+    expect not preview.contains(`"new"`) and preview.int_at("people_affected") == 2
+    expect losses_in(preview) == [("bo", "pay", year(2037)), ("cy", "pay", year(2037))]
+    expect ann.get("/me/access").status() == 200
+    expect [a, b, c].all(id => look_up(id).int_at("cuts.size") == 0)
+
+    real = let_go("ann", to_sam)
+    expect lists(real) == lists(preview) and not real.contains("losses")
+    expect look_up(real.text_at("replaced.0.new")).text_at("expires_at") == year(2037)
+  })
+}
+
+test "a preview counts everyone who'd lose, and shows the first 200 losses" {
+  with_office(office => {
+    names = List.filled_by(110, number => "p{(number * 7 % 110).zero_pad(3)}")
+    for name in names { _ = hire(name) }
+    add_group("staff", names.map(name => name[..]))
+    for duty in ["pay", "order"] { _ = give(office.olga, duty, "staff", year(2030)) }
+
+    preview = let_go("olga", `{"preview":true}`)
+    expect preview.int_at("people_affected") == 113
+    expected = ["ann", "bo", "cy"].map(name => "{name} pay")
+      + names.sorted().flat_map(name => ["{name} order", "{name} pay"])
+    expect losses_in(preview).map(((person, duty, _)) => "{person} {duty}") == expected[..200]
+  })
+}
+
+test "a preview saves nothing, not even its idempotency key, and works on a full disk" {
+  with_office(office => {
+    client = administrator().with_header("idempotency-key", "first")
+    set_disk_fault(:full, optional: true)  // A preview writes nothing, so it never meets this.
+    expect client.post("/people/olga/leave", preview_to_sam).int_at("replaced.size") == 1
+    set_disk_fault(:ok)
+    expect client.post("/people/olga/leave", preview_to_sam).int_at("replaced.size") == 1
+    kill()
+    start([])
+    expect status_of(office.a) == "active" and office.olga.get("/people").status() == 200
+
+    real = client.post("/people/olga/leave", to_sam)
+    expect real.status() == 200 and client.post("/people/olga/leave", to_sam).body == real.body
+  })
+}
+
+test "a preview that's asked for in the wrong way is never carried out" {
+  with_office(office => {
+    expect administrator().post("/people/ann/leave?preview=true", to_sam).status() == 400
+    for body in [`{"preview":"true"}`, `{"preview":null}`, `{"Preview":true}`, "preview"] {
+      expect let_go("ann", body).status() == 400
+    }
+
+    expect status_of(office.b) == "active"
   })
 }
