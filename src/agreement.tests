@@ -3,11 +3,13 @@ import random { Rng }
 import server/saved_state { Tx }
 import ./conflicts { Refused }
 import ./cuts { Fallout }
+import ./departures { Departure, Report }
 import ./directory
 import ./grants
 import ./groups
 import ./history { Stamp }
-import ./model { duties, Given, Model, Outcome, people, Step, teams }
+import ./losses { Losses }
+import ./model { duties, Given, Model, Move, Outcome, people, Step, Summary, teams }
 import ./access
 import ./paths
 import ./reasons { Period, Reason }
@@ -48,11 +50,30 @@ fn random_end(edit rng: Rng, now: Moment) -> Moment {
   now.round_down(beat) + beat * rng.below(9) + if rng.below(4) == 0 { 1us } else { 0s }
 }
 
+// It's mostly someone who has made a grant. At most two leave, so that the rest stay busy.
+fn random_move(edit rng: Rng, model: Model, duty: Text) -> Move {
+  anyone = pick(edit rng, people)
+  person = if rng.below(4) == 0 { anyone } else { rng.choice(model.given)?.from else anyone }
+  successor: Text? = pick(edit rng, people)
+  if model.leavers.size < 2 and rng.below(4) == 0 {
+    // With no successor, an owner would leave nobody who can grant anything.
+    has_successor = rng.below(2) == 0 or model.owners.has((person, "pay"))
+    return Move {
+      person,
+      successor: if has_successor { successor } else { none },
+      duty: none,
+      is_leaving: true,
+    }
+  }
+
+  Move { person, successor, duty: if rng.below(2) == 0 { duty } else { none }, is_leaving: false }
+}
+
 // Most grants are of one duty and may be delegated, so that chains and circles are common.
 pub fn random_step(edit rng: Rng, model: Model, id: Str) -> Step {
   duty: Text = if rng.below(2) == 0 { "pay" } else { pick(edit rng, duties) }
   (person, party) = (pick(edit rng, people), pick(edit rng, people + teams))
-  match rng.below(28) {
+  match rng.below(31) {
     0..=11 => {
       (may_delegate, end) = (rng.below(4) > 0, random_end(edit rng, model.now))
       able = people.filter(each => model.may_delegate(each, duty, model.now))
@@ -69,27 +90,57 @@ pub fn random_step(edit rng: Rng, model: Model, id: Str) -> Step {
     21 => if model.owners.size > 2 { :remove_owner(person, duty) } else { :add_owner(person, duty) }
     22 => :separate(duty, pick(edit rng, duties))
     23..=26 => :join(person, pick(edit rng, teams))
+    27..=29 => :depart(random_move(edit rng, model, duty))
     else => :allow(duty, pick(edit rng, duties))
   }
 }
 
-fn edit_for(edit state: State, step: Step, stamp: Stamp) -> Fallout {
-  match step {
-    :give(Given { id, duty, to, may_delegate, end, .. }) => {
+fn edit_for(edit state: State, edit tx: Tx, edit step: Step, stamp: Stamp) -> Outcome {
+  match edit step {
+    :give(given) => {
+      Given { id, duty, to, may_delegate, end, .. } = given
       grant = Grant { entitlement: duty, holder: to, may_delegate, made: stamp, expires_at: end }
 
       grants.give(edit state, id, grant)
     }
-    :revoke(id) => return revocation.revoke(edit state, id, stamp)
+    :revoke(id) => return outcome_of(revocation.revoke(edit state, id, stamp))
     :join(member, team) => groups.join(edit state, member, team, stamp)
-    :leave(member, team) => return revocation.remove_member(edit state, member, team, stamp)
+    :leave(member, team) =>
+      return outcome_of(revocation.remove_member(edit state, member, team, stamp))
     :add_owner(person, duty) => directory.add_owner(edit state, person, duty, stamp)
-    :remove_owner(person, duty) => return revocation.remove_owner(edit state, person, duty, stamp)
+    :remove_owner(person, duty) =>
+      return outcome_of(revocation.remove_owner(edit state, person, duty, stamp))
     :separate(one, other) => conflicts.declare(edit state, one, other, stamp)
     :allow(one, other) => conflicts.withdraw(edit state, one, other, stamp)
+    :depart(move) => {
+      Move { person, successor, duty, is_leaving, .. } = move
+      (before, departure) =
+        (copy state, Departure { person, successor, entitlement: duty, is_leaving })
+      report = departures.carry_out(edit state, edit tx, departure, stamp)
+      move.new_ids = new_ids(report)
+      return :departed(summary_of(report, losses.find(before, state, report, person, stamp.at)))
+    }
   }
 
-  Fallout {}
+  outcome_of(Fallout {})
+}
+
+pub fn new_ids(report: Report) -> Map<Text, Text> {
+  Map.of(report.replaced, each => (each.old, each.new))
+}
+
+pub fn summary_of(report: Report, found: Losses) -> Summary {
+  Report { replaced, ended, shortened, ownerships, groups, ownerless } = report
+  Summary {
+    replaced: replaced.map(each => (each.old, each.ends_at)),
+    ended,
+    shortened,
+    ownerships,
+    groups,
+    ownerless,
+    people_affected: found.people_affected,
+    losses: found.shown.map(loss => (loss.person, loss.entitlement, loss.until)),
+  }
 }
 
 pub fn outcome_of(fallout: Fallout) -> Outcome {
@@ -98,8 +149,10 @@ pub fn outcome_of(fallout: Fallout) -> Outcome {
   :done(ended, shortened)
 }
 
-// As in the store, a step that fails is undone, and one that doesn't has to pass the rules.
-fn apply(edit state: State, step: Step, now: Moment) -> Outcome {
+// As in the store, a step that fails is undone, and one that doesn't has to pass the rules. A
+// departure is given its replacements' ids. They come from `namer`, since fake changes in the same
+// millisecond would repeat them.
+fn apply(edit state: State, edit namer: Tx, edit step: Step, now: Moment) -> Outcome {
   var after = copy state
   var tx = if step is :give(given) {
     saved_state.fake_tx(given.from, now)
@@ -109,7 +162,7 @@ fn apply(edit state: State, step: Step, now: Moment) -> Outcome {
 
   stamp = after.begin_change(tx, now - 1us)
   expect stamp.at == now
-  fallout = edit_for(edit after, step, stamp) catch e {
+  outcome = edit_for(edit after, edit namer, edit step, stamp) catch e {
     return match e {
       Refused(why) => :conflict(why.clashes.map(clash => clash.person))
       else => :refused
@@ -119,7 +172,7 @@ fn apply(edit state: State, step: Step, now: Moment) -> Outcome {
   saved_state.run_rules(state, after, edit tx)
   expect tx.broken_rule is none
   state = after
-  outcome_of(fallout)
+  outcome
 }
 
 // The chain has to be one that the model has too: unbroken, from an owner to the person.
@@ -150,7 +203,7 @@ fn check_moment(state: State, model: Model, at: Moment) {
       expect until == expected.map(each => each.end).max()
 
       findings = reasons.findings(state, person, duty, Period { first: at, last: at })
-      expect findings.map(each => each.id) == expected.map(each => each.id)
+      expect findings.map(each => each.id) == expected.map(each => each.id).sorted()
       for each in findings {
         check_reason(reasons.reason(state, person, each), model, person, duty)
       }
@@ -179,20 +232,50 @@ fn next_moment(edit rng: Rng, model: Model) -> Moment {
   if rng.below(12) == 0 { end - 1us * rng.below(2) } else { model.now + 1us }
 }
 
-test "the service agrees with the model, now and about every past moment" (seed: u64) {
-  set_time_limit(120s)
+fn check_history(seed: u64, step_count: Int, next_step: fn(edit Rng, Model, Str) -> Step) {
   var rng = random.new(seed), state = new_company()
   var model = Model { now: Moment.from_seconds(1_800_000_000) }, past = List<(Moment, Model)>()
-  for number in 0..100 {
+  var namer = saved_state.fake_tx("admin:root", model.now, access.administrator_role)
+  for number in 0..step_count {
     model.pass_to(next_moment(edit rng, model))
-    step = opening.get(number) else random_step(edit rng, model, number.zero_pad(3))
+    var step = opening.get(number) else next_step(edit rng, model, number.zero_pad(3))
 
-    outcome = model.apply(step)
-    expect apply(edit state, step, model.now) == outcome
+    outcome = apply(edit state, edit namer, edit step, model.now)
+    expect outcome == model.apply(step)
     past.push((model.now, model))
     if number % 10 == 0 { check_moment(state, model, model.now) }
   }
 
   for (at, then) in past { check_moment(state, then, at) }
   for period in past.chunks(25) { check_period(state, period) }
+}
+
+test "the service agrees with the model, now and about every past moment" (seed: u64) {
+  set_time_limit(120s)
+  check_history(seed, 110, (rng, model, id) => random_step(edit rng, model, id))
+}
+
+// `random_step` seldom builds a web of delegation in which a successor's right ends before the
+// person's grants do. These steps delegate one duty, often for as long as the grantor may.
+fn delegating_step(edit rng: Rng, model: Model, id: Str) -> Step {
+  if rng.below(5) == 0 { return :depart(random_move(edit rng, model, "pay")) }
+  if rng.below(12) == 0 { return :join(pick(edit rng, people), pick(edit rng, teams)) }
+  able = people.filter(each => model.may_delegate(each, "pay", model.now))
+  from = rng.choice(able) else return :add_owner(pick(edit rng, people), "pay")
+  to = pick(edit rng, people + people + teams)
+  wanted = Given {
+    id,
+    duty: "pay",
+    from,
+    to,
+    may_delegate: rng.below(6) > 0,
+    end: model.now + beat * (1 + rng.below(40)),
+  }
+
+  :give(Given { ..wanted, end: model.supported_end(wanted) })
+}
+
+test "so it does when people depart from a web of delegation" (seed: u64) {
+  set_time_limit(120s)
+  check_history(seed, 45, (rng, model, id) => delegating_step(edit rng, model, id))
 }

@@ -1,11 +1,32 @@
 // A slow, plain model of SPEC.md, which shares no code with the service. The past is a list of
 // copies, and support is worked out again for each moment at which a grant ends.
 
-pub const people: List<Text> = ["ann", "bo", "cy", "di"]
+pub const people: List<Text> = ["ann", "bo", "cy", "di", "ed"]
 pub const teams: List<Text> = ["red", "green", "blue"]
 pub const duties: List<Text> = ["order", "pay", "audit"]
 
 pub data Given { id: Text, duty: Text, from: Text, to: Text, may_delegate: Bool, end: Moment }
+
+// The service chooses the replacements' ids, so the model is told them, by the old ones.
+pub data Move {
+  person: Text,
+  successor: Text?,
+  duty: Text?,
+  is_leaving: Bool,
+  new_ids: Map<Text, Text> = Map(),
+}
+
+// All that a preview says. A loss is a person, a duty and when their access would end.
+pub data Summary {
+  replaced: List<(Text, Moment)>,
+  ended: List<Text>,
+  shortened: List<Text>,
+  ownerships: List<Text>,
+  groups: List<Text>,
+  ownerless: List<Text>,
+  people_affected: Int,
+  losses: List<(Text, Text, Moment?)>,
+}
 
 pub type Step =
   | give(Given)
@@ -16,9 +37,11 @@ pub type Step =
   | remove_owner(person: Text, duty: Text)
   | separate(Text, Text)
   | allow(Text, Text)
+  | depart(Move)
 
 pub type Outcome =
   | done(ended: Set<Text>, shortened: Set<Text>)
+  | departed(Summary)
   | refused
   | conflict(people: List<Text>)
 
@@ -28,6 +51,7 @@ pub data Model {
   members: Set<(Text, Text)> = Set(),
   owners: Set<(Text, Text)> = Set(),
   separated: Set<(Text, Text)> = Set(),
+  leavers: Set<Text> = Set(),
 }
 
 fn Model.is_in(self, party: Text, holder: Text) -> Bool {
@@ -58,7 +82,7 @@ pub fn Model.next_end(self, after: Moment) -> Moment? {
   @given.map(each => each.end).filter(end => end > after).min()
 }
 
-fn Model.supported_end(self, given: Given) -> Moment {
+pub fn Model.supported_end(self, given: Given) -> Moment {
   var end = @now
   while end < given.end and @may_delegate(given.from, given.duty, end) {
     end = min(@next_end(end) else given.end, given.end)
@@ -72,20 +96,86 @@ pub fn Model.pass_to(edit self, now: Moment) {
   @given = @given.filter(each => each.end > now)
 }
 
+// Returns false if it's refused.
+fn Model.depart(edit self, move: Move) -> Bool {
+  Move { person, successor, is_leaving, .. } = move
+  if @leavers.has(person) or successor == person { return false }
+  if successor is some(name) and @leavers.has(name) { return false }
+
+  handed = duties.filter(duty => move.duty is none or move.duty == duty)
+  for duty in handed {
+    if @owners.swap_remove((person, duty)) and successor is some(name) { @owners.add((name, duty)) }
+  }
+
+  if is_leaving {
+    @leavers.add(person)
+    @members.retain(((member, _)) => member != person)
+    @given.retain(each => each.to != person)
+  }
+
+  theirs = @given.filter(each => each.from == person and handed.has(each.duty))
+  @given.retain(each => not theirs.has(each))
+  from = successor else return true
+  replacements = theirs.map(each => Given {
+    ..each,
+    id: move.new_ids.get(each.id) else "none was made",
+    from,
+    end: @supported_end(Given { ..each, from }),
+  })
+
+  @given.extend(replacements.filter(each => each.end > @now))
+  true
+}
+
+fn Model.until(self, person: Text, duty: Text) -> Moment? {
+  @reaching(person, duty).map(each => each.end).max()
+}
+
+fn Model.summary(self, next: Model, move: Move, ended: Set<Text>, shortened: Set<Text>) -> Summary {
+  replaced = ended.keys().sorted().filter_map(id => {
+    next.given.first_where(each => move.new_ids.get(id) == each.id).map(each => (id, each.end))
+  })
+
+  var losses = List<(Text, Text, Moment?)>()
+  for person in people {
+    for duty in duties.sorted() {
+      (was, until) = (@until(person, duty), next.until(person, duty))
+      expect (until else @now) <= (was else @now)  // Nobody gains any access.
+      if person != move.person and until != was { losses.push((person, duty, until)) }
+    }
+  }
+
+  ownerships = @owners.difference(next.owners).map(((_, duty)) => duty).sorted()
+  Summary {
+    replaced,
+    ended: ended.filter(id => not replaced.any(((old, _)) => old == id)).keys().sorted(),
+    shortened: shortened.keys().sorted(),
+    ownerships,
+    groups: @members.difference(next.members).map(((_, team)) => team).sorted(),
+    ownerless: ownerships.filter(duty => not people.any(each => next.owners.has((each, duty)))),
+    people_affected: people.count(person => losses.any(loss => loss.0 == person)),
+    losses,
+  }
+}
+
 // Returns false if the step makes no sense, or has no source.
 fn Model.edit_for(edit self, step: Step) -> Bool {
   match step {
     :give(given) => {
+      if @leavers.has(given.to) { return false }
       if given.end <= @now or @supported_end(given) < given.end { return false }
       @given.push(given)
     }
     :revoke(id) => _ = @given.remove(@given.find_where(each => each.id == id) else return false)
     :join(member, team) => {
-      if @is_in(team, member) { return false }
+      if @is_in(team, member) or @leavers.has(member) { return false }
       @members.add((member, team))
     }
     :leave(member, team) => return @members.swap_remove((member, team))
-    :add_owner(person, duty) => @owners.add((person, duty))
+    :add_owner(person, duty) => {
+      if @leavers.has(person) { return false }
+      @owners.add((person, duty))
+    }
     :remove_owner(person, duty) => return @owners.swap_remove((person, duty))
     :separate(one, other) => {
       if one == other { return false }
@@ -94,6 +184,7 @@ fn Model.edit_for(edit self, step: Step) -> Bool {
     :allow(one, other) => {
       return @separated.swap_remove((one, other)) and @separated.swap_remove((other, one))
     }
+    :depart(move) => return @depart(move)
   }
 
   true
@@ -118,6 +209,11 @@ pub fn Model.apply(edit self, step: Step) -> Outcome {
     }
   }
 
+  outcome: Outcome = match step {
+    :depart(move) => :departed(@summary(next, move, ended, shortened))
+    else => :done(ended, shortened)
+  }
+
   self = next
-  :done(ended, shortened)
+  outcome
 }

@@ -3,14 +3,16 @@
 import json { Json }
 import random { Rng }
 import server/scenarios { Reply, TestClient, move_clock, power_loss, start, wait }
-import ../agreement { beat, check_reason, opening, outcome_of, random_step }
+import ../agreement { beat, check_reason, new_ids, opening, outcome_of, random_step, summary_of }
 import ../company {
-  add_entitlement, add_group, administrator, hire, join, leave, offer, revoke, separate,
-  with_server,
+  add_entitlement, add_group, administrator, hand_over, hire, join, leave, let_go, offer, revoke,
+  separate, with_server,
 }
 import ../conflicts { Clash }
 import ../cuts { Fallout }
-import ../model { duties, Given, Model, Outcome, people, Step, teams }
+import ../departures { Report }
+import ../losses { Loss, Losses }
+import ../model { duties, Given, Model, Move, Outcome, people, Step, teams }
 import ../paths { Holding }
 import ../reasons { Reason }
 
@@ -36,7 +38,34 @@ fn Run.send(self, step: Step) -> Reply {
     :remove_owner(person, duty) => administrator().delete("/entitlements/{duty}/owners/{person}")
     :separate(one, other) => separate(one, other)
     :allow(one, other) => administrator().delete("/conflicts/{one}/{other}")
+    :depart(move) => send_move(move, preview: false)
   }
+}
+
+data MoveBody is Json { successor: Text?, entitlement: Text?, preview: Bool }
+
+fn send_move(move: Move, preview: Bool) -> Reply {
+  body = json.encode(MoveBody { successor: move.successor, entitlement: move.duty, preview })
+  if move.is_leaving { let_go(move.person, body) } else { hand_over(move.person, body) }
+}
+
+// Asks for a preview first, which has to say all that the real call does.
+fn Run.depart(edit self, move: Move) {
+  preview = send_move(move, preview: true)
+  reply = @send(:depart(move))
+  if reply.status() != 200 {
+    expect preview.body == reply.body and outcome(reply) == @model.apply(:depart(move))
+    return
+  }
+
+  report = json.decode<Report>(reply.body)
+  var unnamed = copy reply.body
+  for each in report.replaced { unnamed = unnamed.replace("\"new\":\"{each.new}\",", "") }
+  expect preview.body.starts_with(unnamed.trim_suffix("}"))
+
+  shown = json.decode<List<Loss>>(preview.json_at("losses"))
+  summary = summary_of(report, Losses { people_affected: preview.int_at("people_affected"), shown })
+  expect @model.apply(:depart(Move { ..move, new_ids: new_ids(report) })) == :departed(summary)
 }
 
 fn outcome(reply: Reply) -> Outcome {
@@ -48,7 +77,13 @@ fn outcome(reply: Reply) -> Outcome {
 }
 
 fn Run.take_step(edit self, step: Step) {
+  if step is :depart(move) { return @depart(move) }
   reply = @send(step)
+  if step is :give(given) and @model.leavers.has(given.from) {
+    expect reply.status() == 401
+    return
+  }
+
   named: Step = match step {
     :give(given) if reply.status() == 201 => :give(Given { ..given, id: reply.text_at("id") })
     else => step
@@ -59,7 +94,12 @@ fn Run.take_step(edit self, step: Step) {
 
 // Compares what the person holds, and why, with the model. `query` is empty for the present.
 fn Run.check(edit self, person: Text, query: Str) {
-  access = @client(person).get("/me/access{query}")
+  access = if @model.leavers.has(person) {
+    administrator().get("/people/{person}/access{query}")
+  } else {
+    @client(person).get("/me/access{query}")
+  }
+
   at = "?at={access.text_at("at")}"
   @answers.push(("/people/{person}/access{at}", access.body))
 
@@ -123,7 +163,7 @@ test "the routes agree with the model, and never change a word about the past" (
     for duty in duties { add_entitlement(duty, []) }
 
     var run = Run { clients, model: Model { now: Clock.now() } }
-    for number in 0..60 {
+    for number in 0..66 {
       disturb(edit rng)
       run.pass_near_beats()
       run.take_step(opening.get(number) else random_step(edit rng, run.model, "unknown"))
