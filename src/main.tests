@@ -5,8 +5,8 @@ import server/request_search
 import server/scenarios { as_user, day, move_clock, power_loss, start }
 import server/two_worlds
 import ./company {
-  add_entitlement, add_group, administrator, give, hire, join, june, leave, may, offer, revoke,
-  separate, status_of, with_server,
+  add_entitlement, add_group, administrator, give, hand_over, hire, join, june, leave, let_go, may,
+  offer, revoke, separate, status_of, with_server,
 }
 
 test "of three changes that together would cause a conflict, exactly one is refused"
@@ -55,6 +55,68 @@ test "whatever fails, a revocation is all or nothing, and is kept once acknowled
     for id in circle {
       expect status_of(id) == if is_revoked { "lost_source" } else { "active" }
     }
+  })
+}
+
+test "whatever races with a leaving, the leaver ends up with nothing" with scenarios {
+  with_server(() => {
+    (olga, ann, bo) = (hire("olga"), hire("ann"), hire("bo"))
+    add_entitlement("pay", ["olga"])
+    add_group("team")
+    _ = (give(olga, "pay", "ann", june, may_delegate: true), give(olga, "pay", "team", june))
+    statuses = simulate(only: [], () => tasks.map_index(5, number => match number {
+      0 => let_go("ann").status()
+      1 => offer(ann, "pay", "bo", may).status()
+      2 => offer(olga, "pay", "ann", may).status()
+      3 => join("ann", "team").status()
+      else => hand_over("olga", `{"successor":"ann"}`).status()
+    }))
+
+    expect statuses[0] == 200 and statuses[1] is 201 | 401 and statuses[2] is 201 | 403 | 409
+    expect statuses[3] is 204 | 409 and statuses[4] is 200 | 409
+    expect administrator().get("/people/ann/access").int_at("holds.size") == 0
+    expect bo.get("/me/access").int_at("holds.size") == 0
+    expect bo.get("/entitlements").json_at("items.0.owners")
+      == if statuses[4] == 200 { "[]" } else { `["olga"]` }
+  })
+}
+
+test "of two people who leave at once, each naming the other, one stays with everything"
+    with scenarios {
+  with_server(() => {
+    (olga, ann, bo) = (hire("olga"), hire("ann"), hire("bo"))
+    add_entitlement("order", ["olga"])
+    add_entitlement("pay", ["ann"])
+    _ = (give(olga, "order", "bo", june), give(ann, "pay", "bo", june))
+    statuses = simulate(only: [], () => tasks.map_index(2, number => match number {
+      0 => let_go("olga", `{"successor":"ann"}`).status()
+      else => let_go("ann", `{"successor":"olga"}`).status()
+    }))
+
+    expect statuses.sorted() == [200, 409]
+    access = bo.get("/me/access")
+    for place in ["holds.0", "holds.1"] {
+      expect access.text_at("{place}.paths.0.from")
+        == if statuses[0] == 200 { "ann" } else { "olga" }
+    }
+  })
+}
+
+test "whatever fails, a leaving is all or nothing, and a preview is nothing" with scenarios {
+  is_preview = each(false, true)
+  with_server(() => {
+    (olga, _, bo) = (hire("olga"), hire("ann"), hire("bo"))
+    add_entitlement("pay", ["olga"])
+    (own, to_bo) = (give(olga, "pay", "olga", june), give(olga, "pay", "bo", june))
+    reply = simulate(() => let_go("olga", "\{\"successor\":\"ann\",\"preview\":{is_preview}}"))
+
+    has_left = status_of(to_bo) == "replaced"
+    if is_preview or reply.end is :status(200) { expect has_left == not is_preview }
+    expect status_of(own) == if has_left { "lost_source" } else { "active" }
+    expect olga.get("/people").status() == if has_left { 401 } else { 200 }
+    owner = if has_left { "ann" } else { "olga" }
+    expect bo.get("/entitlements").json_at("items.0.owners") == "[\"{owner}\"]"
+    expect bo.get("/me/access").text_at("holds.0.paths.0.from") == owner
   })
 }
 
@@ -110,6 +172,11 @@ fn set_up_department(name: Str) -> Customer {
   ] {
     _ = client.get("{list}?from={client.get("{list}?limit=1").text_at("next")}")
   }
+
+  // The clerk takes over from a colleague, who then leaves.
+  _ = hire("{name}-leaver")
+  _ = hand_over("{name}-leaver", "\{\"successor\":\"{clerk}\",\"entitlement\":\"{pay}\"}")
+  _ = let_go("{name}-leaver", "\{\"successor\":\"{clerk}\",\"preview\":false}")
 
   Customer {
     people: [owning, clerking],

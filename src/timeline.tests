@@ -5,8 +5,8 @@ import server/scenarios {
   program_is_running, send_sigterm, set_disk_fault, start, wait,
 }
 import ./company {
-  add_entitlement, add_group, administrator, april, give, hire, join, june, leave, offer, revoke,
-  separate, status_of, with_server,
+  add_entitlement, add_group, administrator, april, give, hand_over, hire, join, june, leave,
+  let_go, offer, revoke, separate, status_of, with_server,
 }
 
 with scenarios
@@ -29,7 +29,7 @@ fn is_unchanged(answer: Reply) -> Bool {
   administrator().get("/people/ann/access?at={answer.text_at("at")}").body == answer.body
 }
 
-type Change = revoking | granting | leaving | joining | removing_owner
+type Change = revoking | granting | leaving | joining | removing_owner | departing | handing_over
 
 fn make(change: Change, olga: TestClient, id: Str) {
   match change {
@@ -38,6 +38,8 @@ fn make(change: Change, olga: TestClient, id: Str) {
     :leaving => _ = leave("ann", "team")
     :joining => _ = join("ann", "other")
     :removing_owner => _ = administrator().delete("/entitlements/pay/owners/olga")
+    :departing => _ = let_go("ann")
+    :handing_over => _ = hand_over("olga", `{"successor":"ann"}`)
   }
 }
 
