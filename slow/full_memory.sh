@@ -5,4 +5,5 @@ project=$(cd "$(dirname "$0")/.." && pwd)
 folder=$(mktemp -d)
 trap 'rm -rf "$folder"' EXIT
 export PROGRAM="$project/tmp/main" PORT="${PORT:-8099}"
-cd "$folder" && "$project/test/full_memory.py" 512 && "$project/test/hostile_managers.py" 512
+cd "$folder" && "$project/test/full_memory.py" 512 && "$project/test/hostile_managers.py" 512 &&
+  "$project/test/handover_memory.py" 512 && "$project/test/handover_memory.py" 1024

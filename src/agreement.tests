@@ -13,6 +13,7 @@ import ./model { duties, Given, Model, Move, Outcome, people, Step, Summary, tea
 import ./access
 import ./paths
 import ./reasons { Period, Reason }
+import ./reserve { Reading }
 import ./revocation
 import ./state { Entitlement, Grant, Group, Person, State }
 
@@ -116,7 +117,8 @@ fn edit_for(edit state: State, edit tx: Tx, edit step: Step, stamp: Stamp) -> Ou
       Move { person, successor, duty, is_leaving, .. } = move
       (before, departure) =
         (copy state, Departure { person, successor, entitlement: duty, is_leaving })
-      report = departures.carry_out(edit state, edit tx, departure, stamp)
+      unlimited = Reading { room: none, grant_count: 0 }
+      report = departures.carry_out(edit state, edit tx, departure, unlimited, stamp)
       move.new_ids = new_ids(report)
       return :departed(summary_of(report, losses.find(before, state, report, person, stamp.at)))
     }

@@ -10,6 +10,7 @@ import ./cuts { Fallout }
 import ./directory
 import ./grants
 import ./history { Stamp }
+import ./reserve { Reading }
 import ./state { Cause, Grant, State, Succession }
 import ./unsupported
 
@@ -110,7 +111,13 @@ fn add_replacements(edit state: State, planned: [Replacement], successor: Text, 
   }
 }
 
-pub fn carry_out(edit state: State, edit tx: Tx, departure: Departure, stamp: Stamp) -> Report {
+pub fn carry_out(
+  edit state: State,
+  edit tx: Tx,
+  departure: Departure,
+  memory: Reading,
+  stamp: Stamp,
+) -> Report {
   access.permit_departure(tx)
   check(state, departure)
   (person, now) = (departure.person, stamp.at)
@@ -128,6 +135,7 @@ pub fn carry_out(edit state: State, edit tx: Tx, departure: Departure, stamp: St
   if departure.successor is some(successor) {
     for each in ownerships { directory.add_owner(edit state, successor, each, stamp) }
     replaced = plan_replacements(state, edit tx, departure, successor, ending, now)
+    reserve.permit_replacements(state, replaced.size, memory, now)
     add_replacements(edit state, replaced, successor, stamp)
   }
 

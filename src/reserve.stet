@@ -6,7 +6,7 @@ import serving
 import server/saved_state { Tx }
 import ./access
 import ./grants { max_live_grants }
-import ./state { State }
+import ./state { database, State }
 import ./history
 
 // The bytes that the saved state may still grow by, or none if memory has no limit. A change can't
@@ -15,11 +15,19 @@ pub fn room() -> Int? {
   serving.Split.full.of(try runtime.read(:memory_limit)) - try runtime.read(:memory_long_lived)
 }
 
+// The room, and how many grants there were when it was measured.
+pub data Reading { room: Int?, grant_count: Int }
+
+pub fn reading() -> Reading {
+  grant_count = database.state().grants.size()
+  Reading { room: room(), grant_count }
+}
+
 // Enough memory to end every grant, one entitlement at a time. Ending one rewrites all of its cuts.
 // Its first shortening is never refused, so that's allowed for from the start. The sizes were
 // measured with the longest names, and the scripts in test/ try them.
-fn bytes_to_end_all(state: State, now: Moment) -> Int {
-  count = state.grants.size()
+fn bytes_to_end_all(state: State, now: Moment, added: Int = 0) -> Int {
+  count = state.grants.size() + added
   while_running = 8_000_000 + 5_500 * min(count, max_live_grants) + 2_000 * live_recuts(state, now)
   for_good = 800 * count  // Each keeps its first and last cuts, and an idempotency key.
   while_running + for_good
@@ -48,6 +56,22 @@ fn is_used_up(state: State, room: Int?, now: Moment) -> Bool {
 
 pub fn permit_grant(state: State, room: Int?, now: Moment) {
   if is_used_up(state, room, now) { fail refusal() }
+}
+
+// Ask before making the replacements, since there may be no memory even to try.
+pub fn permit_replacements(state: State, count: Int, reading: Reading, now: Moment) {
+  claim if count == 0 { succeeds }
+
+  if count == 0 { return }
+  room = reading.room else return
+
+  // Another handover may have been saved while this one waited for its turn.
+  unmeasured = state.grants.size() - reading.grant_count + count
+  afterwards = 1_200 * unmeasured + bytes_to_end_all(state, now, added: count)
+  while_running = 8_000_000 + 7_500 * count  // This is more only if several entitlements are large.
+  if room <= max(afterwards, while_running) {
+    fail error.with_client_message(refusal(), "there's no memory for the replacements")
+  }
 }
 
 // `state` has a revocation's cuts in it already, and failing undoes them.

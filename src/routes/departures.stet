@@ -5,6 +5,7 @@ import server/verbs { Verbs }
 import ../access { Administrator }
 import ../departures { Departure, Report }
 import ../losses { Loss, Losses }
+import ../reserve
 import ../state { Name }
 import ../timeline
 import ./query
@@ -48,10 +49,11 @@ fn depart(
   is_preview: Bool,
 ) -> Response {
   query.allow_only(request, [])  // Otherwise `?preview=true` would be carried out.
+  memory = reserve.reading()
   timeline.write(request, caller, (state, tx, stamp) => {
     tx.allow_when_full()
     before = copy state
-    report = departures.carry_out(edit state, edit tx, departure, stamp)
+    report = departures.carry_out(edit state, edit tx, departure, memory, stamp)
     if not is_preview { return http.json_of(200, report) }
 
     tx.dry_run()
