@@ -11,6 +11,7 @@ import ./delegation { may_grant }
 import ./grants
 import ./groups
 import ./history { is_seated }
+import ./invariants
 import ./state { database, Grant, State }
 
 pub const employee_role = 0
@@ -124,17 +125,26 @@ pub fn permit_departure(tx: Tx) {
   if tx.role != administrator_role { fail error.forbidden() }
 }
 
-// Whether each new grant is in the user's own name.
-pub spec fn grants_only_as(after: State, before: State, user: Text) -> Bool {
+// Whether each new grant is in the user's own name, or else is a replacement that the user handed
+// over as an administrator, and gives no more than the grant that it replaces.
+pub spec fn grants_only_as(after: State, before: State, user: Text, role: Int) -> Bool {
   every id: Text {
     if before.grants.row(id) is none and after.grants.row(id) is some(grant) {
-      grant.made.by == user
+      match grant.succession {
+        none => grant.made.by == user
+        some(succession) => {
+          role == administrator_role
+            and succession.handed_over_by == user
+            and invariants.is_within_another(grant, before.grants)
+        }
+      }
     }
   }
 }
 
 // Whether each grant has kept all the time for which its grantor still has the right, unless it was
-// itself revoked, by someone who may.
+// itself revoked, by someone who may, or an administrator's departure of its grantor or holder
+// ended it.
 pub spec fn takes_only_by_right(after: State, before: State, user: Text, role: Int) -> Bool {
   every id: Text {
     every at: Moment {
@@ -144,6 +154,7 @@ pub spec fn takes_only_by_right(after: State, before: State, user: Text, role: I
         cuts.is_live(after.grants, id, at)
           or (cuts.is_revoked(after.grants, id)
             and may_revoke(before, user, role, was, after.last_change_at))
+          or (role == administrator_role and cuts.is_ended_by_departure(after.grants, id))
       }
     }
   }

@@ -16,6 +16,15 @@ pub spec fn is_revoked(grants: Grants, id: Text) -> Bool {
   grants.row(id) is some(grant) and grant.cuts.last() is some(cut) and cut.cause is :revoked
 }
 
+// Whether its grantor handed it over, or its grantor or its holder left.
+pub spec fn is_ended_by_departure(grants: Grants, id: Text) -> Bool {
+  grants.row(id) is some(grant) and grant.cuts.last() is some(cut) and match cut.cause {
+    :handed_over(person) => person == grant.made.by
+    :person_left(person) => person == grant.made.by or person == grant.holder
+    else => false
+  }
+}
+
 // Whether these are the same grants, except that some end sooner, though not before `now`.
 pub spec fn are_cut_from(after: Grants, before: Grants, now: Moment) -> Bool {
   every id: Text {
@@ -34,6 +43,7 @@ pub spec fn has_same_terms(grant: Grant, was: Grant) -> Bool {
     and grant.holder == was.holder
     and grant.may_delegate == was.may_delegate
     and grant.made == was.made
+    and grant.succession == was.succession
 }
 
 // Whether they also had the same end in view at each moment before `now`.
@@ -128,6 +138,28 @@ fn cut_all(
   }
 }
 
+// Whether just these grants were cut, each to end `now`, for that cause.
+pub spec fn are_ended(
+  after: Grants,
+  before: Grants,
+  ids: [Text],
+  cause: Cause,
+  now: Moment,
+) -> Bool {
+  every id: Text {
+    if ids.has(id) {
+      before.row(id) is some(was)
+        and after.row(id) is some(grant)
+        and has_same_past(grant, was, now)
+        and grant.cuts.last() is some(cut)
+        and cut.ends_at == now
+        and cut.cause == cause
+    } else {
+      after.row(id) == before.row(id)
+    }
+  }
+}
+
 // Ends each of these grants at once. `replacements` has the ids of those that take over from them.
 pub fn end_all(
   edit grants: Grants,
@@ -137,7 +169,11 @@ pub fn end_all(
   cause: Cause,
   stamp: Stamp,
 ) {
-  for id in ids {
+  claim are_ended(grants, old grants, ids, cause, stamp.at)
+
+  for done, id in ids {
+    invariant are_ended(grants, old grants, ids[..done], cause, stamp.at)
+
     cut = Cut { made: stamp, ends_at: stamp.at, cause, replaced_by: replacements.get(id) }
     cut_short(edit grants, edit fallout, id, cut)
   }

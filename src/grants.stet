@@ -116,6 +116,11 @@ pub fn of_entitlement(state: State, entitlement: Text, at: Moment) -> List<(Text
 
 // The ids of the live grants that the person made, oldest first.
 pub fn made_by(state: State, person: Text, at: Moment) -> List<Text> {
+  claim every id: Text {
+    result.has(id)
+      == (state.grants.row(id) is some(grant) and grant.made.by == person and grant.is_live(at))
+  }
+
   ids = state.grants.all_with_key(it => it.grantor, person).keys()
   ids.filter(id => state.grants.get(id) is some(grant) and grant.is_live(at))
 }

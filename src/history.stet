@@ -145,10 +145,30 @@ pub fn end_tenure(edit tenures: Tenures, who: Text, place: Text, stamp: Stamp) -
 }
 
 pub fn end_tenures(edit tenures: Tenures, who: Text, places: [Text], stamp: Stamp) {
-  for place in places { _ = end_tenure(edit tenures, who, place, stamp) }
+  claim are_ended(tenures, old tenures, who, places, stamp)
+
+  for done, place in places {
+    invariant are_ended(tenures, old tenures, who, places[..done], stamp)
+
+    _ = end_tenure(edit tenures, who, place, stamp)
+  }
 }
 
-spec fn ended(row: Tenure?, stamp: Stamp) -> Tenure? {
+// Whether the only difference is that they've lost these seats, as of the stamp.
+pub spec fn are_ended(
+  after: Tenures,
+  before: Tenures,
+  who: Text,
+  places: [Text],
+  stamp: Stamp,
+) -> Bool {
+  every key: TenureKey {
+    is_theirs = key.0 == who and places.has(key.1) and is_in_force(before, key, stamp.at)
+    after.row(key) == if is_theirs { ended(before.row(key), stamp) } else { before.row(key) }
+  }
+}
+
+pub spec fn ended(row: Tenure?, stamp: Stamp) -> Tenure? {
   row.map(tenure => Tenure { start: tenure.start, end: stamp })
 }
 

@@ -51,15 +51,68 @@ pub spec fn has_sound_names(state: State) -> Bool {
     }
 }
 
+pub spec fn has_left_by(state: State, name: Text, at: Moment) -> Bool {
+  state.people.row(name) is some(person) and person.left_at is some(left_at) and left_at <= at
+}
+
+// Whether a leaver has no token, and from their leaving on no seat and no grant of their own.
+pub spec fn are_leavers_gone(state: State) -> Bool {
+  (every name: Text {
+    if state.people.row(name) is some(person) and person.left_at is some(left_at) {
+      left_at <= state.last_change_at and person.token_hash is none
+    }
+  })
+    and (every key: TenureKey {
+      every at: Moment {
+        if is_in_force(state.memberships, key, at) or is_in_force(state.ownerships, key, at) {
+          not has_left_by(state, key.0, at)
+        }
+      }
+    })
+    and every id: Text {
+      every at: Moment {
+        if state.grants.row(id) is some(grant) and grant.is_live(at) {
+          not has_left_by(state, grant.holder, at)
+        }
+      }
+    }
+}
+
 pub spec fn is_valid(state: State) -> Bool {
   opaque
   state.is_dated_by(state.last_change_at)
     and has_sound_names(state)
+    and are_leavers_gone(state)
     and (every at: Moment { has_no_conflict(state, at) })
     and every at: Moment { is_supported(state, at) }
 }
 
 pub proof fn new_state_is_valid() { claim is_valid(State.new()) }
+
+// From the moment someone leaves, they hold nothing, own nothing and have no token, and no grant of
+// theirs is in force.
+pub proof fn leavers_have_nothing(state: State, name: Text, duty: Text, at: Moment) {
+  require is_valid(state), has_left_by(state, name, at)
+  claim not holds(state, name, duty, at) and not history.is_seated(state.ownerships, name, duty, at)
+  claim state.people.row(name)?.token_hash is none
+  claim every id: Text {
+    if state.grants.row(id) is some(grant) and grant.made.by == name and grant.entitlement == duty {
+      not grant.is_live(at)
+    }
+  }
+
+  groups.along_every_path(state, party => party == name, name, at)
+  delegation.along_every_chain(network(state, duty, at), party => party != name)
+}
+
+// Whether each leaver still is one, since the same moment.
+pub spec fn keeps_leavers(after: State, before: State) -> Bool {
+  every name: Text {
+    if before.people.row(name)?.left_at is some(left_at) {
+      after.people.row(name)?.left_at == left_at
+    }
+  }
+}
 
 spec fn has_same_spells(after: Tenures, before: Tenures, at: Moment) -> Bool {
   every key: TenureKey {

@@ -13,13 +13,13 @@ spec fn has_no_more_than(less: State, at: Moment, more: State, then: Moment) -> 
     }
 }
 
-spec fn has_no_more_seats(less: Tenures, at: Moment, more: Tenures, then: Moment) -> Bool {
+pub spec fn has_no_more_seats(less: Tenures, at: Moment, more: Tenures, then: Moment) -> Bool {
   every key: TenureKey {
     if is_in_force(less, key, at) { is_in_force(more, key, then) }
   }
 }
 
-proof fn paths_remain(less: State, at: Moment, more: State, then: Moment) {
+pub proof fn paths_remain(less: State, at: Moment, more: State, then: Moment) {
   require has_no_more_seats(less.memberships, at, more.memberships, then)
   claim every inner: Text {
     every outer: Text {
@@ -58,6 +58,7 @@ spec fn is_orderly(after: State, before: State, stamp: Stamp) -> Bool {
     and after.last_change_at == stamp.at
     and after.is_dated_by(stamp.at)
     and has_sound_names(after)
+    and are_leavers_gone(after)
     and identical(after.people, before.people)
     and every at: Moment {
       if at < stamp.at { looks_the_same(after, before, at) }
@@ -129,7 +130,9 @@ pub proof fn after_removal(after: State, before: State, stamp: Stamp) {
 }
 
 pub proof fn after_new_owner(after: State, before: State, person: Text, duty: Text, stamp: Stamp) {
-  require is_ready(before, stamp), is_person(before, person)
+  require is_ready(before, stamp),
+    is_person(before, person),
+    not has_left_by(before, person, stamp.at)
   require is_same_but_for_history(after, before),
     identical(after.grants, before.grants),
     identical(after.memberships, before.memberships),
@@ -197,6 +200,7 @@ proof fn only_gains_matter(after: State, before: State, at: Moment) {
 
 pub proof fn after_joining(after: State, before: State, member: Text, group: Text, stamp: Stamp) {
   require is_ready(before, stamp), is_party(before, member), is_group(before, group)
+  require not has_left_by(before, member, stamp.at)
   require is_same_but_for_history(after, before),
     identical(after.grants, before.grants),
     identical(after.conflicts, before.conflicts),
@@ -241,14 +245,19 @@ pub proof fn after_joining(after: State, before: State, member: Text, group: Tex
   present_is_enough(after, before, stamp)
 }
 
+pub spec fn is_same_but_for_grants(after: State, before: State) -> Bool {
+  is_same_but_for_history(after, before)
+    and identical(after.memberships, before.memberships)
+    and identical(after.conflicts, before.conflicts)
+    and identical(after.ownerships, before.ownerships)
+}
+
 pub proof fn after_grant(after: State, before: State, id: Text, grant: Grant) {
   require is_ready(before, grant.made),
     is_party(before, grant.holder),
+    not has_left_by(before, grant.holder, grant.made.at),
     grants.has_source(before, grant)
-  require is_same_but_for_history(after, before),
-    identical(after.memberships, before.memberships),
-    identical(after.conflicts, before.conflicts),
-    identical(after.ownerships, before.ownerships)
+  require is_same_but_for_grants(after, before)
   require before.grants.row(id) is none,
     after.grants.row(id) == grant,
     after.grants.differs_only_at(before.grants, id)
@@ -284,11 +293,59 @@ proof fn source_is_a_chain(state: State, grant: Grant, at: Moment) {
   }
 }
 
+// Whether the grant gives no more than one that's in force as it's made.
+pub spec fn is_within_another(grant: Grant, before: Grants) -> Bool {
+  grant.succession is some(succession)
+    and before.row(succession.replaces) is some(was)
+    and was.is_live(grant.made.at)
+    and grant.entitlement == was.entitlement
+    and grant.holder == was.holder
+    and grant.may_delegate == was.may_delegate
+    and grant.ends_at() <= was.ends_at()
+}
+
+pub proof fn after_replacements(after: State, before: State, stamp: Stamp) {
+  require is_ready(before, stamp)
+  require is_same_but_for_grants(after, before)
+  require every id: Text {
+    after.grants.row(id) == before.grants.row(id)
+      or (before.grants.row(id) is none
+        and after.grants.row(id) is some(grant)
+        and grant.made.at == stamp.at
+        and is_within_another(grant, before.grants))
+  }
+
+  require every id: Text {
+    every at: Moment {
+      if before.grants.row(id) is none
+          and after.grants.row(id) is some(grant)
+          and grant.is_live(at) {
+        may_grant(before, grant.made.by, grant.entitlement, at)
+      }
+    }
+  }
+
+  claim is_sound_change(after, before, stamp)
+
+  prove are_leavers_gone(after)
+  prove is_orderly(after, before, stamp)
+  prove every at: Moment { is_supported(after, at) } by { more_keeps_rights(before, after, at) }
+  prove every person: Text {
+    every duty: Text {
+      if holds(after, person, duty, stamp.at) { holds(before, person, duty, stamp.at) }
+    }
+  }
+
+  only_gains_matter(after, before, stamp.at)
+  present_is_enough(after, before, stamp)
+}
+
 // A name that was free has no grants and is in no group.
 pub proof fn after_new_person(after: State, before: State, name: Text) {
   require is_valid(before),
     not is_party(before, name),
-    after.people.differs_only_at(before.people, name)
+    after.people.differs_only_at(before.people, name),
+    after.people.row(name)?.left_at is none
   require identical(after.groups, before.groups),
     after.last_change_at == before.last_change_at,
     identical(after.grants, before.grants),

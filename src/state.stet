@@ -161,6 +161,8 @@ pub spec fn State.is_dated_by(self, now: Moment) -> Bool {
 
 // The id has to be a grant's.
 pub fn State.grant(self, id: Text) -> Grant {
+  claim @grants.row(id) == result
+
   @grants.get(id) else panic("a grant is never deleted")
 }
 
@@ -267,7 +269,11 @@ pub State is saved_state.Stored {
     if not tx.skips_proof {
       proved require if is_valid(before) { is_valid(after) }
       proved require if is_valid(before) { invariants.keeps_the_past(after, before) }
-      proved require if is_valid(before) { access.grants_only_as(after, before, tx.user_id) }
+      proved require if is_valid(before) {
+        access.grants_only_as(after, before, tx.user_id, tx.role)
+      }
+
+      proved require if is_valid(before) { invariants.keeps_leavers(after, before) }
       proved require if is_valid(before) {
         access.takes_only_by_right(after, before, tx.user_id, tx.role)
       }
