@@ -171,9 +171,7 @@ pub fn end_all(
 ) {
   claim are_ended(grants, old grants, ids, cause, stamp.at)
 
-  for done, id in ids {
-    invariant are_ended(grants, old grants, ids[..done], cause, stamp.at)
-
+  for id in ids {
     cut = Cut { made: stamp, ends_at: stamp.at, cause, replaced_by: replacements.get(id) }
     cut_short(edit grants, edit fallout, id, cut)
   }

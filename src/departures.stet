@@ -130,7 +130,6 @@ pub fn carry_out(
   prove if is_ready(old state, stamp) { is_sound_change(state, old state, stamp) }
   prove if is_ready(old state, stamp) { moves_seats(state, old state, departure, stamp.at) }
   prove if is_ready(old state, stamp) { ends_and_cuts(state, doubled, departure, stamp.at) }
-  prove if is_ready(old state, stamp) { ends_and_cuts(state, old state, departure, stamp.at) }
   prove if is_ready(old state, stamp) {
     adds_only_replacements(state.grants, (old state).grants, departure, stamp)
   }
@@ -169,18 +168,7 @@ fn make_owner(edit state: State, successor: Text, entitlements: [Text], stamp: S
     adds_owner(state.ownerships, (old state).ownerships, successor, entitlements, stamp)
   }
 
-  for done, each in entitlements {
-    invariant if is_ready(old state, stamp) { is_sound_change(state, old state, stamp) }
-    invariant adds_owner(
-      state.ownerships,
-      (old state).ownerships,
-      successor,
-      entitlements[..done],
-      stamp,
-    )
-
-    directory.add_owner(edit state, successor, each, stamp)
-  }
+  for each in entitlements { directory.add_owner(edit state, successor, each, stamp) }
 }
 
 // Which of the person's grants the successor can keep up, and for how long, oldest first.
@@ -275,7 +263,6 @@ fn step_down(
   history.end_tenures(edit state.ownerships, person, ownerships, stamp)
   history.end_tenures(edit state.memberships, person, groups, stamp)
   cuts.end_all(edit state.grants, edit fallout, ending, new_ids, departure.cause(), stamp)
-  prove ends_seats(state, old state, departure, stamp)
   prove are_cut_from(state.grants, (old state).grants, now)
   prove if is_sound { state.is_dated_by(now) }
   prove if is_sound { cuts.are_others_supported(state, weakened, now) } by {
@@ -283,8 +270,6 @@ fn step_down(
   }
 
   cuts.cut_unsupported(edit state, edit fallout, weakened, departure.cause(), stamp)
-  prove if is_sound { are_cut_from(state.grants, (old state).grants, now) }
-  prove if is_sound { ends_and_cuts(state, old state, departure, now) }
   prove if is_sound { is_sound_change(state, old state, stamp) } by {
     invariants.after_removal(state, old state, stamp)
   }

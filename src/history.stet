@@ -147,11 +147,7 @@ pub fn end_tenure(edit tenures: Tenures, who: Text, place: Text, stamp: Stamp) -
 pub fn end_tenures(edit tenures: Tenures, who: Text, places: [Text], stamp: Stamp) {
   claim are_ended(tenures, old tenures, who, places, stamp)
 
-  for done, place in places {
-    invariant are_ended(tenures, old tenures, who, places[..done], stamp)
-
-    _ = end_tenure(edit tenures, who, place, stamp)
-  }
+  for place in places { _ = end_tenure(edit tenures, who, place, stamp) }
 }
 
 // Whether the only difference is that they've lost these seats, as of the stamp.

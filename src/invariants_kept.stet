@@ -327,9 +327,10 @@ pub proof fn after_replacements(after: State, before: State, stamp: Stamp) {
 
   claim is_sound_change(after, before, stamp)
 
-  prove are_leavers_gone(after)
   prove is_orderly(after, before, stamp)
   prove every at: Moment { is_supported(after, at) } by { more_keeps_rights(before, after, at) }
+
+  // A replacement reaches nobody new, so it can't cause a conflict.
   prove every person: Text {
     every duty: Text {
       if holds(after, person, duty, stamp.at) { holds(before, person, duty, stamp.at) }
