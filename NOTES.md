@@ -3,8 +3,8 @@
 ## Open questions about the spec
 Each has the answer that the program gives today.
 
-17. **What's the status of a grant that a handover or a leaving ends, and doesn't replace?** `lost_source`, even if it was made to the leaver, or its grantor could still make it. Its cut says which route ended it.
-18. **Is a grant that the person made to the successor replaced too?** Yes, like any other, if the successor has the right without it. The successor then holds it by their own grant, which question 2 allows.
+19. **Should a revocation's preview tell a grantor who would lose access?** Only if they own the entitlement or are an auditor, or if every grant that it cuts was made to them. The ticket asks for it always, but that breaks rule 6: a manager could grant a duty to anyone, preview revoking that, and learn whether they hold it otherwise, and until when. Even the count tells. So other grantors get just `ended` and `shortened`, as from the real call, with no `people_affected` or `losses`.
+20. **Should an owner's preview name the people in a group?** Yes, those who would lose the entitlement, since they hold it by grants that the owner owns. So an owner can learn who is in a group, though only an auditor can list its members.
 
 ## Decided questions
 
@@ -24,6 +24,8 @@ Each has the answer that the program gives today.
 14. **Should an owner's repeated shortening be refused for memory too?** It isn't, and nor is an administrator's. So rule 8 doesn't cover an owner's revocations, though question 1 counts an owner as a manager. A few rounds on a full server use up the memory, and a large revocation can then fail until it's restarted with more.
 15. **Should reads go on after a change's sync has failed?** They get 503 until the disk syncs again, since a restart could still find that change. That includes a full disk that only says so at the sync, as a network one may.
 16. **Does it matter whether the clock is set back before a crash or after it?** No. The exception to rule 5 covers both, for answers whose moment wasn't saved yet, since the restarted server can't tell them apart. A stop while the disk refuses every write counts as a crash.
+17. **What's the status of a grant that a handover or a leaving ends, and doesn't replace?** `lost_source`, even if it was made to the leaver, or its grantor could still make it. Its cut says which route ended it.
+18. **Is a grant that the person made to the successor replaced too?** Yes, like any other, if the successor has the right without it. The successor then holds it by their own grant, which question 2 allows.
 
 ## Rules that must always hold
 1. Nobody holds two conflicting duties, by any path. A change that would cause it is refused, and shows the paths.
@@ -36,7 +38,7 @@ Each has the answer that the program gives today.
 8. Nothing that managers do uses up the memory that an owner or an administrator needs to end the grants there are. Nor do a handover's replacements.
 9. From the moment someone leaves, they hold nothing, own nothing and can't sign in, and no grant of theirs is in force.
 10. A handover gives nobody access that they didn't have, or for longer, and takes none away that the successor has the right to keep up.
-11. A preview changes nothing, and tells the truth.
+11. A preview changes nothing, and tells the truth. If nothing else changes in between, the real call ends and shortens just the grants that its preview named.
 
 ## Other rules
 - A grant starts at once, and is over at the moment of its expiry. To renew one, make another.
@@ -63,5 +65,6 @@ Each has the answer that the program gives today.
 - A leaving's `groups` are those that the person was directly in, and `ownerless` is drawn from its `ownerships`. Its lists of grants are oldest first, as are a handover's.
 - A leaver keeps their name, and their `is_auditor` stays as it was. `left_at` is left out for everyone else.
 - A leaver's request that was waiting for their leaving to be saved gets 401.
-- A handover or a leaving is refused with 400 if it has a query, so that `?preview=true` is never carried out.
+- A revocation, a handover or a leaving is refused with 400 if it has a query, so that `?preview=true` is never carried out.
 - A preview takes its turn among the changes, and holds up other requests as the real call would. It leaves its idempotency key unused.
+- A preview gets the refusal that the real call would, including one for memory. It saves nothing, so it works on a full disk, where the real call doesn't.
