@@ -6,7 +6,7 @@ import server/config
 import server/http
 import server/saved_state { Tx }
 import server/verbs
-import ./cuts
+import ./cuts { Fallout }
 import ./delegation { may_grant }
 import ./grants
 import ./groups
@@ -116,6 +116,20 @@ pub fn permit_revoking(state: State, tx: Tx, id: Text, now: Moment) {
       code: "not_allowed",
     )
   }
+}
+
+// Whether a preview may say who would lose the entitlement if these grants of it were cut. Even a
+// count would tell a grantor whether a colleague holds it by a grant that they can't see.
+pub fn may_see_losses(
+  state: State,
+  tx: Tx,
+  entitlement: Text,
+  fallout: Fallout,
+  now: Moment,
+) -> Bool {
+  may_audit(tx.role)
+    or grants.is_owner(state, tx.user_id, entitlement, now)
+    or (fallout.ended + fallout.shortened).all(id => state.grant(id).holder == tx.user_id)
 }
 
 // The routes ask for an administrator too, but a proof only sees what the change itself tests.

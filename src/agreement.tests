@@ -120,7 +120,9 @@ fn edit_for(edit state: State, edit tx: Tx, edit step: Step, stamp: Stamp) -> Ou
       unlimited = Reading { room: none, grant_count: 0 }
       report = departures.carry_out(edit state, edit tx, departure, unlimited, stamp)
       move.new_ids = new_ids(report)
-      return :departed(summary_of(report, losses.find(before, state, report, person, stamp.at)))
+      return :departed(
+        summary_of(report, losses.of_departure(before, state, report, person, stamp.at))
+      )
     }
   }
 

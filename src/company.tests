@@ -2,6 +2,7 @@
 // starts on 2027-03-01, just after 09:00 UTC.
 import json
 import server/scenarios { Reply, TestClient, as_user }
+import ./losses { Loss }
 import ./main
 
 const administrator_token = "a-token-for-the-tests-administrator"
@@ -51,6 +52,8 @@ pub const april = "2027-04-01T00:00:00.000Z"
 pub const may = "2027-05-01T00:00:00.000Z"
 pub const june = "2027-06-01T00:00:00.000Z"
 
+pub fn year(number: Int) -> Text { "{number}-01-01T00:00:00.000Z" }
+
 pub fn offer(
   from: TestClient,
   entitlement: Str,
@@ -75,7 +78,17 @@ pub fn give(
   reply.text_at("id")
 }
 
-pub fn revoke(by: TestClient, id: Str) -> Reply { by.post("/grants/{id}/revoke", "") }
+pub fn revoke(by: TestClient, id: Str, body: Str = "") -> Reply {
+  by.post("/grants/{id}/revoke", body)
+}
+
+pub fn preview_revoking(by: TestClient, id: Str) -> Reply { revoke(by, id, `{"preview":true}`) }
+
+pub fn losses_in(preview: Reply) -> List<(Text, Text, Text?)> {
+  json.decode<List<Loss>>(preview.json_at("losses")).map(loss => {
+    (loss.person, loss.entitlement, loss.until.map(until => "{until}"))
+  })
+}
 
 pub fn status_of(id: Str) -> Text { administrator().get("/grants/{id}").text_at("status") }
 

@@ -1,5 +1,6 @@
-// Whose access a departure makes end sooner. This compares the state before it with the one after.
+// Whose access a change makes end sooner. This compares the state before it with the one after.
 import json { Json }
+import ./cuts { Fallout }
 import ./departures { Report }
 import ./grants
 import ./groups
@@ -15,10 +16,25 @@ pub data Losses { people_affected: Int, shown: List<Loss> }
 
 const max_losses_shown = 200
 
+pub fn of_revocation(before: State, after: State, fallout: Fallout, now: Moment) -> Losses {
+  find(before, after, fallout.ended + fallout.shortened, left_out: none, now)
+}
+
 // It leaves out the person who departs.
-pub fn find(before: State, after: State, report: Report, departing: Text, now: Moment) -> Losses {
+pub fn of_departure(
+  before: State,
+  after: State,
+  report: Report,
+  departing: Text,
+  now: Moment,
+) -> Losses {
+  find(before, after, report.ended + report.shortened + trimmed(before, report), departing, now)
+}
+
+// `cut_ids` has each grant whose holder may have lost something.
+fn find(before: State, after: State, cut_ids: [Text], left_out: Text?, now: Moment) -> Losses {
   var holders = Set<Text>(), entitlements = Set<Text>()
-  for id in report.ended + report.shortened + trimmed(before, report) {
+  for id in cut_ids {
     grant = before.grant(id)
     holders.add(grant.holder)
     entitlements.add(grant.entitlement)
@@ -26,7 +42,7 @@ pub fn find(before: State, after: State, report: Report, departing: Text, now: M
 
   // Nobody else's groups change, so these serve for both states.
   reached = groups.below(before, holders.keys(), now).keys()
-  people = Set.of(reached.filter(party => before.people.has(party) and party != departing))
+  people = Set.of(reached.filter(party => before.people.has(party) and left_out != party))
   members = ways_down_to(before, people.keys(), now)
 
   var affected = Set<Text>(), shown = List<Loss>()

@@ -6,7 +6,7 @@ import server/scenarios { as_user, day, move_clock, power_loss, start }
 import server/two_worlds
 import ./company {
   add_entitlement, add_group, administrator, give, hand_over, hire, join, june, leave, let_go, may,
-  offer, revoke, separate, status_of, with_server,
+  offer, preview_revoking, revoke, separate, status_of, with_server,
 }
 
 test "of three changes that together would cause a conflict, exactly one is refused"
@@ -248,5 +248,18 @@ test "an employee can't tell that a colleague was given something" with scenario
     // He learns nothing from a refusal either, since he has no right to grant the rival duty.
     _ = offer(bo, "order", "ann", may)
     worlds.also_get(["/people/ann/access", "/people/ann/why/pay", "/entitlements/pay/grants"])
+  })
+}
+
+test "nor by previewing the revocation of their own grant to that colleague" with scenarios {
+  to = each("ann", "team")
+  two_worlds.run(with_server, worlds => {
+    (olga, _, bo) = (hire("olga"), hire("ann"), hire("bo"))
+    add_entitlement("pay", ["olga"])
+    add_group("team", ["ann"])
+    _ = give(olga, "pay", "bo", june, may_delegate: true)
+    probe = give(bo, "pay", to, may)
+    _ = worlds.secretly(owner: olga, outsiders: [bo], () => offer(olga, "pay", "ann", june))
+    expect preview_revoking(bo, probe).status() == 200
   })
 }

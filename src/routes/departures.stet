@@ -59,7 +59,7 @@ fn depart(
     tx.dry_run()
     http.json_of(
       200,
-      preview_of(report, losses.find(before, state, report, departure.person, stamp.at)),
+      preview_of(report, losses.of_departure(before, state, report, departure.person, stamp.at)),
     )
   })
 }

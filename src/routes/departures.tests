@@ -4,13 +4,11 @@ import time
 import server/scenarios { Reply, TestClient, kill, set_disk_fault, start, wait }
 import ../paths { Hop }
 import ../company {
-  add_entitlement, add_group, administrator, give, hand_over, hire, join, let_go, offer, revoke,
-  status_of, with_server,
+  add_entitlement, add_group, administrator, give, hand_over, hire, join, let_go, losses_in, offer,
+  revoke, status_of, with_server, year,
 }
 
 with scenarios
-
-fn year(number: Int) -> Text { "{number}-01-01T00:00:00.000Z" }
 
 // Olga owns "pay" and "order", Ann is in "managers", and Ida is an auditor. `a` grants "pay" from
 // Olga to the managers until 2040, `b` from Ann to Bo until 2039, and `c` from Bo to Cy until 2038.
@@ -251,12 +249,6 @@ test "a departure is an administrator's to make, and has to name the right peopl
 test "a leaving needs no body" {
   with_office(office => {
     expect lists(let_go("cy", "")) == Lists { ended: [office.c] }
-  })
-}
-
-fn losses_in(preview: Reply) -> List<(Text, Text, Text?)> {
-  json.decode<List<Loss>>(preview.json_at("losses")).map(loss => {
-    (loss.person, loss.entitlement, loss.until.map(until => "{until}"))
   })
 }
 

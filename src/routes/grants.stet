@@ -1,10 +1,13 @@
 // Making grants, looking them up and revoking them.
 import json { Json }
 import server/http { Request, Response }
+import server/saved_state { Tx }
 import server/verbs { Verbs }
 import ../access { Caller }
 import ../conflicts { Refused }
+import ../cuts { Fallout }
 import ../grants
+import ../losses { Loss }
 import ../reserve
 import ../revocation
 import ../state { Cut, database, Grant, Name, State }
@@ -129,15 +132,56 @@ fn show(caller: Caller, request: Request, id: Str) -> GrantView {
   })
 }
 
-fn revoke(caller: Caller, request: Request, id: Str) -> Response {
+data Revocation is Json { preview: Bool = false }
+
+// The body may be left out. A preview makes the real change, and the store checks that and then
+// discards it.
+fn revoke(
+  caller: Caller,
+  request: Request,
+  id: Str,
+  sent: http.Body,
+  body: http.Later<Revocation>,
+) -> Response {
+  query.allow_only(request, [])  // Otherwise `?preview=true` would be carried out.
+  is_preview = not sent.bytes.is_empty() and body.read().preview
   room = reserve.room()
   timeline.write(request, caller, (state, tx, stamp) => {
     tx.allow_when_full()
     access.permit_revoking(state, tx, id, stamp.at)
+    before = copy state
     fallout = revocation.revoke(edit state, id, stamp)
     reserve.permit_shortening(state, tx, fallout.shortened, room, stamp.at)
-    http.json_of(200, fallout)
+    if not is_preview { return http.json_of(200, fallout) }
+
+    tx.dry_run()
+    http.json_of(200, preview_of(before, state, tx, id, fallout, stamp.at))
   })
+}
+
+// The last two fields are left out for a caller who may not see them.
+data Preview is Json {
+  ended: List<Text>,
+  shortened: List<Text>,
+  people_affected: Int? = none,
+  losses: List<Loss>? = none,
+}
+
+fn preview_of(
+  before: State,
+  after: State,
+  tx: Tx,
+  id: Text,
+  fallout: Fallout,
+  now: Moment,
+) -> Preview {
+  Fallout { ended, shortened } = fallout
+  if not access.may_see_losses(before, tx, before.grant(id).entitlement, fallout, now) {
+    return Preview { ended, shortened }
+  }
+
+  found = losses.of_revocation(before, after, fallout, now)
+  Preview { ended, shortened, people_affected: found.people_affected, losses: found.shown }
 }
 
 fn list_by_grantor(
