@@ -9,7 +9,7 @@ import ./grants
 import ./groups
 import ./history { Stamp }
 import ./losses { Losses }
-import ./model { duties, Given, Model, Move, Outcome, people, Step, Summary, teams }
+import ./model { duties, Given, Lost, Model, Move, Outcome, people, Step, Summary, teams }
 import ./access
 import ./paths
 import ./reasons { Period, Reason }
@@ -104,7 +104,11 @@ fn edit_for(edit state: State, edit tx: Tx, edit step: Step, stamp: Stamp) -> Ou
 
       grants.give(edit state, id, grant)
     }
-    :revoke(id) => return outcome_of(revocation.revoke(edit state, id, stamp))
+    :revoke(id) => {
+      before = copy state
+      fallout = revocation.revoke(edit state, id, stamp)
+      return revocation_of(fallout, losses.of_revocation(before, state, fallout, stamp.at))
+    }
     :join(member, team) => groups.join(edit state, member, team, stamp)
     :leave(member, team) =>
       return outcome_of(revocation.remove_member(edit state, member, team, stamp))
@@ -142,9 +146,20 @@ pub fn summary_of(report: Report, found: Losses) -> Summary {
     ownerships,
     groups,
     ownerless,
+    lost: lost_of(found),
+  }
+}
+
+fn lost_of(found: Losses) -> Lost {
+  Lost {
     people_affected: found.people_affected,
     losses: found.shown.map(loss => (loss.person, loss.entitlement, loss.until)),
   }
+}
+
+pub fn revocation_of(fallout: Fallout, found: Losses) -> Outcome {
+  :done(ended, shortened) = outcome_of(fallout) else panic("it has no other case")
+  :revoked(ended, shortened, lost_of(found))
 }
 
 pub fn outcome_of(fallout: Fallout) -> Outcome {
@@ -282,4 +297,12 @@ fn delegating_step(edit rng: Rng, model: Model, id: Str) -> Step {
 test "so it does when people depart from a web of delegation" (seed: u64) {
   set_time_limit(120s)
   check_history(seed, 45, (rng, model, id) => delegating_step(edit rng, model, id))
+}
+
+test "and when grants in such a web are revoked" (seed: u64) {
+  set_time_limit(120s)
+  check_history(seed, 45, (rng, model, id) => {
+    if rng.below(5) == 0 and rng.choice(model.given) is some(given) { return :revoke(given.id) }
+    delegating_step(edit rng, model, id)
+  })
 }

@@ -16,7 +16,10 @@ pub data Move {
   new_ids: Map<Text, Text> = Map(),
 }
 
-// All that a preview says. A loss is a person, a duty and when their access would end.
+// A loss is a person, a duty and when their access would end.
+pub data Lost { people_affected: Int, losses: List<(Text, Text, Moment?)> }
+
+// All that a departure's preview says.
 pub data Summary {
   replaced: List<(Text, Moment)>,
   ended: List<Text>,
@@ -24,8 +27,7 @@ pub data Summary {
   ownerships: List<Text>,
   groups: List<Text>,
   ownerless: List<Text>,
-  people_affected: Int,
-  losses: List<(Text, Text, Moment?)>,
+  lost: Lost,
 }
 
 pub type Step =
@@ -41,6 +43,7 @@ pub type Step =
 
 pub type Outcome =
   | done(ended: Set<Text>, shortened: Set<Text>)
+  | revoked(ended: Set<Text>, shortened: Set<Text>, lost: Lost)
   | departed(Summary)
   | refused
   | conflict(people: List<Text>)
@@ -131,19 +134,23 @@ fn Model.until(self, person: Text, duty: Text) -> Moment? {
   @reaching(person, duty).map(each => each.end).max()
 }
 
+fn Model.lost(self, next: Model, among: [Text]) -> Lost {
+  var losses = List<(Text, Text, Moment?)>()
+  for person in among {
+    for duty in duties.sorted() {
+      (was, until) = (@until(person, duty), next.until(person, duty))
+      expect (until else @now) <= (was else @now)  // Nobody gains any access.
+      if until != was { losses.push((person, duty, until)) }
+    }
+  }
+
+  Lost { people_affected: people.count(person => losses.any(loss => loss.0 == person)), losses }
+}
+
 fn Model.summary(self, next: Model, move: Move, ended: Set<Text>, shortened: Set<Text>) -> Summary {
   replaced = ended.keys().sorted().filter_map(id => {
     next.given.first_where(each => move.new_ids.get(id) == each.id).map(each => (id, each.end))
   })
-
-  var losses = List<(Text, Text, Moment?)>()
-  for person in people {
-    for duty in duties.sorted() {
-      (was, until) = (@until(person, duty), next.until(person, duty))
-      expect (until else @now) <= (was else @now)  // Nobody gains any access.
-      if person != move.person and until != was { losses.push((person, duty, until)) }
-    }
-  }
 
   ownerships = @owners.difference(next.owners).map(((_, duty)) => duty).sorted()
   Summary {
@@ -153,8 +160,7 @@ fn Model.summary(self, next: Model, move: Move, ended: Set<Text>, shortened: Set
     ownerships,
     groups: @members.difference(next.members).map(((_, team)) => team).sorted(),
     ownerless: ownerships.filter(duty => not people.any(each => next.owners.has((each, duty)))),
-    people_affected: people.count(person => losses.any(loss => loss.0 == person)),
-    losses,
+    lost: @lost(next, people.filter(person => person != move.person)),
   }
 }
 
@@ -210,6 +216,7 @@ pub fn Model.apply(edit self, step: Step) -> Outcome {
   }
 
   outcome: Outcome = match step {
+    :revoke(_) => :revoked(ended, shortened, @lost(next, people))
     :depart(move) => :departed(@summary(next, move, ended, shortened))
     else => :done(ended, shortened)
   }

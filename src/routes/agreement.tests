@@ -3,10 +3,12 @@
 import json { Json }
 import random { Rng }
 import server/scenarios { Reply, TestClient, move_clock, power_loss, start, wait }
-import ../agreement { beat, check_reason, new_ids, opening, outcome_of, random_step, summary_of }
+import ../agreement {
+  beat, check_reason, new_ids, opening, outcome_of, random_step, revocation_of, summary_of,
+}
 import ../company {
-  add_entitlement, add_group, administrator, hand_over, hire, join, leave, let_go, offer, revoke,
-  separate, with_server,
+  add_entitlement, add_group, administrator, hand_over, hire, join, leave, let_go, offer,
+  preview_revoking, revoke, separate, with_server,
 }
 import ../conflicts { Clash }
 import ../cuts { Fallout }
@@ -63,9 +65,27 @@ fn Run.depart(edit self, move: Move) {
   for each in report.replaced { unnamed = unnamed.replace("\"new\":\"{each.new}\",", "") }
   expect preview.body.starts_with(unnamed.trim_suffix("}"))
 
-  shown = json.decode<List<Loss>>(preview.json_at("losses"))
-  summary = summary_of(report, Losses { people_affected: preview.int_at("people_affected"), shown })
+  summary = summary_of(report, losses_of(preview))
   expect @model.apply(:depart(Move { ..move, new_ids: new_ids(report) })) == :departed(summary)
+}
+
+// So does a revocation's.
+fn Run.revoke(edit self, id: Text) {
+  preview = preview_revoking(administrator(), id)
+  reply = @send(:revoke(id))
+  if reply.status() != 200 {
+    expect preview.body == reply.body and outcome(reply) == @model.apply(:revoke(id))
+    return
+  }
+
+  expect preview.body.starts_with(reply.body.trim_suffix("}"))
+  expect @model.apply(:revoke(id))
+    == revocation_of(json.decode<Fallout>(reply.body), losses_of(preview))
+}
+
+fn losses_of(preview: Reply) -> Losses {
+  shown = json.decode<List<Loss>>(preview.json_at("losses"))
+  Losses { people_affected: preview.int_at("people_affected"), shown }
 }
 
 fn outcome(reply: Reply) -> Outcome {
@@ -78,6 +98,7 @@ fn outcome(reply: Reply) -> Outcome {
 
 fn Run.take_step(edit self, step: Step) {
   if step is :depart(move) { return @depart(move) }
+  if step is :revoke(id) { return @revoke(id) }
   reply = @send(step)
   if step is :give(given) and @model.leavers.has(given.from) {
     expect reply.status() == 401
