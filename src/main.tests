@@ -5,8 +5,8 @@ import server/request_search
 import server/scenarios { as_user, day, move_clock, power_loss, start }
 import server/two_worlds
 import ./company {
-  add_entitlement, add_group, administrator, give, hand_over, hire, join, june, leave, let_go, may,
-  offer, preview_revoking, revoke, separate, status_of, with_server,
+  add_entitlement, add_group, administrator, give, hand_over, hire, join, june, leave, let_go,
+  losses_in, may, offer, preview_revoking, revoke, separate, status_of, with_server,
 }
 
 test "of three changes that together would cause a conflict, exactly one is refused"
@@ -55,6 +55,48 @@ test "whatever fails, a revocation is all or nothing, and is kept once acknowled
     for id in circle {
       expect status_of(id) == if is_revoked { "lost_source" } else { "active" }
     }
+  })
+}
+
+test "whatever fails, a revocation's preview changes nothing, and leaves its key unused"
+    with scenarios {
+  with_server(() => {
+    (olga, ann, _) = (hire("olga"), hire("ann"), hire("bo"))
+    add_entitlement("pay", ["olga"])
+    root = give(olga, "pay", "ann", june, may_delegate: true)
+    _ = give(ann, "pay", "bo", may)
+    (before, keyed) =
+      (olga.get("/entitlements/pay/grants"), olga.with_header("idempotency-key", "first"))
+    _ = simulate(() => preview_revoking(keyed, root))
+
+    expect olga.get("/entitlements/pay/grants").body == before.body
+    expect revoke(keyed, root).int_at("ended.size") == 2
+  })
+}
+
+test "previews that race with changes neither undo them nor are saved with them" with scenarios {
+  with_server(() => {
+    (olga, ann, _, _) = (hire("olga"), hire("ann"), hire("bo"), hire("cy"))
+    add_entitlement("pay", ["olga"])
+    root = give(olga, "pay", "ann", june, may_delegate: true)
+    to_bo = give(ann, "pay", "bo", may)
+    replies = simulate(only: [], () => tasks.map_index(4, number => match number {
+      0 => offer(ann, "pay", "cy", may)
+      1 => revoke(ann, to_bo)
+      else => preview_revoking(olga, root)
+    }))
+
+    to_cy = replies[0].text_at("id")
+    for preview in replies[2..] {
+      losers = losses_in(preview).map(((person, _, _)) => person)
+      for (id, holder) in [(root, "ann"), (to_bo, "bo"), (to_cy, "cy")] {
+        expect preview.contains(id) == losers.has(holder)
+      }
+    }
+
+    power_loss()
+    start([])
+    expect [root, to_bo, to_cy].map(id => status_of(id)) == ["active", "revoked", "active"]
   })
 }
 
@@ -159,7 +201,7 @@ fn set_up_department(name: Str) -> Customer {
   _ = separate(order, pay)
   _ = give(owning, pay, team, june, may_delegate: true)
   _ = revoke(clerking, give(clerking, pay, owner, may))
-  _ = give(clerking, pay, clerk, may, may_delegate: true)
+  _ = preview_revoking(clerking, give(clerking, pay, clerk, may, may_delegate: true))
   _ = give(owning, order, owner, june)
   auditor = hire("{name}-auditor", is_auditor: true)
   _ = auditor.get("/people/{clerk}/why/{pay}")
