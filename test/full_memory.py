@@ -36,7 +36,9 @@ def check(way, name_size):
             "leave": (leave, made[duty], 0),
             "disown": ((ADMIN, "DELETE", f"/entitlements/{duty}/owners/{olga}"), made[duty] + 1, 0),
         }[way]
+        preview = call(*revoke, {"preview": True}, 200) if request == revoke else None
         fallout = call(*request, None, 200)
+        assert preview is None or fallout.items() <= preview.items()
         assert (len(fallout["ended"]), len(fallout["shortened"])) == (ended, shortened)
 
     if way.startswith("shorten"):

@@ -71,6 +71,14 @@ class Managers:
         with ThreadPoolExecutor(40) as pool:
             list(pool.map(in_turn, range(40), list(self.sources)))
 
+    def preview_at_once(self):
+        longest = max(self.sources, key=self.sources.get)
+        request = self.ann, "POST", f"/grants/{longest}/revoke", {"preview": True}
+
+        with ThreadPoolExecutor(12) as pool:
+            assert all(pool.map(lambda _: attempt(connect(), *request, key=str(uuid.uuid4())),
+                                range(12)))
+
     def revoke_singly(self):
         def share(first):
             connection = connect()
@@ -83,7 +91,7 @@ class Managers:
 
 
 for steps in [
-    [Managers.give, Managers.shorten, Managers.revoke_singly],
+    [Managers.give, Managers.preview_at_once, Managers.shorten, Managers.revoke_singly],
     [Managers.give_few, Managers.shorten, Managers.give, Managers.shorten],
     [Managers.give_many, Managers.shorten_at_once, Managers.shorten, Managers.give],
 ]:

@@ -37,7 +37,7 @@ try:
     assert call(*grant(owner, "pay", names[0], 409))["error"] == "too_many_grants"
     call_all([join(inner, outer) for inner, outer in zip(levels, levels[1:])], callers=1)
 
-    call(*grant(owner, "read", levels[-1]))
+    to_everyone = call(*grant(owner, "read", levels[-1]))["id"]
     assert call(*grant(owner, "order", levels[-1], 409))["people_affected"] == PEOPLE
     assert call(ADMIN, "PUT", "/conflicts/pay/read", None, 409)["people_affected"] == PEOPLE
     own = call(tokens[-1], "GET", "/me/access", None, 200)
@@ -51,6 +51,10 @@ try:
     assert call(*join("staff", "auditors", 409))["people_affected"] == PEOPLE
     call(*join("staff", "level1"))
     assert call(ADMIN, "DELETE", "/groups/level1/members/staff", None, 200)["ended"] == []
+
+    for id in [root, to_everyone]:
+        preview = call(owner, "POST", f"/grants/{id}/revoke", {"preview": True}, 200)
+        assert preview["people_affected"] == PEOPLE
 
     assert len(call(owner, "POST", f"/grants/{root}/revoke", None, 200)["ended"]) == MAX_GRANTS
     server.kill()

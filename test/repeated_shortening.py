@@ -17,10 +17,11 @@ def check(source_count, grant_count, asks_for_help=False):
     root = call(*grant(olga, "pay", "ann"))["id"]
     ends = [f"{date(9999, 1, 1) - timedelta(days)}T00:00:00Z" for days in range(source_count)]
     sources = [made["id"] for made in call_all([grant(ann, "pay", "bo", until=end) for end in ends])]
-    if grant_count:
-        call_all([grant(bo, "pay", "cy")] * grant_count)
-    else:
+    is_full = not grant_count
+    if is_full:
         grant_count = fill(bo, "pay", "cy")
+    else:
+        call_all([grant(bo, "pay", "cy")] * grant_count)
 
     def bos_grants():
         return call(bo, "GET", "/people/bo/grants", None, 200)
@@ -28,7 +29,13 @@ def check(source_count, grant_count, asks_for_help=False):
     replies, helpers = [], [olga, ADMIN] if asks_for_help else []
     for source in sources:
         before = bos_grants()
-        status, text = exchange(connect(), ann, "POST", f"/grants/{source}/revoke", None)
+        revoke = connect(), ann, "POST", f"/grants/{source}/revoke"
+        preview = exchange(*revoke, {"preview": True})
+        status, text = exchange(*revoke, None)
+
+        # The memory in use wavers, so near the limit any two calls can get different answers.
+        if is_full or preview[0] == status:
+            assert preview == (status, text), (preview[0], status)
         replies.append(json.loads(text))
         if status != 200:
             assert (status, replies[-1]["error"]) == (507, "memory"), (len(replies), status, text)
