@@ -7,6 +7,7 @@ import ../access { Caller }
 import ../conflicts { Refused }
 import ../cuts { Fallout }
 import ../grants
+import ../history { Stamp }
 import ../losses { Loss }
 import ../reserve
 import ../revocation
@@ -134,8 +135,7 @@ fn show(caller: Caller, request: Request, id: Str) -> GrantView {
 
 data Revocation is Json { preview: Bool = false }
 
-// The body may be left out. A preview makes the real change, and the store checks that and then
-// discards it.
+// The body may be left out.
 fn revoke(
   caller: Caller,
   request: Request,
@@ -147,16 +147,32 @@ fn revoke(
   is_preview = not sent.bytes.is_empty() and body.read().preview
   room = reserve.room()
   timeline.write(request, caller, (state, tx, stamp) => {
-    tx.allow_when_full()
-    access.permit_revoking(state, tx, id, stamp.at)
-    before = copy state
-    fallout = revocation.revoke(edit state, id, stamp)
-    reserve.permit_shortening(state, tx, fallout.shortened, room, stamp.at)
-    if not is_preview { return http.json_of(200, fallout) }
-
-    tx.dry_run()
-    http.json_of(200, preview_of(before, state, tx, id, fallout, stamp.at))
+    revoke_or_preview(edit state, edit tx, id, is_preview, room, stamp)
   })
+}
+
+// A preview makes the real change, and the store checks that and then discards it.
+inline fn revoke_or_preview(
+  edit state: State,
+  edit tx: Tx,
+  id: Text,
+  is_preview: Bool,
+  room: Int?,
+  stamp: Stamp,
+) -> Response {
+  claim if succeeds {
+    tx.saves_nothing() == (is_preview or (old tx).saves_nothing())
+  }
+
+  tx.allow_when_full()
+  access.permit_revoking(state, tx, id, stamp.at)
+  before = copy state
+  fallout = revocation.revoke(edit state, id, stamp)
+  reserve.permit_shortening(state, tx, fallout.shortened, room, stamp.at)
+  if not is_preview { return http.json_of(200, fallout) }
+
+  tx.dry_run()
+  http.json_of(200, preview_of(before, state, tx, id, fallout, stamp.at))
 }
 
 // The last two fields are left out for a caller who may not see them.
@@ -175,6 +191,22 @@ fn preview_of(
   fallout: Fallout,
   now: Moment,
 ) -> Preview {
+  claim result.ended == fallout.ended and result.shortened == fallout.shortened
+
+  // It only shows losses to a caller who can look up all of the entitlement's grants, or who holds
+  // each one that was cut.
+  claim if result.people_affected is not none or result.losses is not none {
+    (every each: Text {
+      if before.grants.row(each) is some(grant)
+          and grant.entitlement == before.grants.row(id)?.entitlement {
+        access.may_see(before, tx.user_id, tx.role, grant, now)
+      }
+    })
+      or every each in fallout.ended + fallout.shortened {
+        before.grants.row(each)?.holder == tx.user_id
+      }
+  }
+
   Fallout { ended, shortened } = fallout
   if not access.may_see_losses(before, tx, before.grant(id).entitlement, fallout, now) {
     return Preview { ended, shortened }
