@@ -3,8 +3,10 @@
 ## Open questions about the spec
 Each has the answer that the program gives today.
 
-19. **Should a revocation's preview tell a grantor who would lose access?** Only if they own the entitlement or are an auditor, or if every grant that it cuts was made to them. The ticket asks for it always, but that breaks rule 6: a manager could grant a duty to anyone, preview revoking that, and learn whether they hold it otherwise, and until when. Even the count tells. So other grantors get just `ended` and `shortened`, as from the real call, with no `people_affected` or `losses`.
+19. **Should a revocation's preview tell a grantor who would lose access?** Only if they own the entitlement or are an auditor, or if every grant that it cuts was made to them. The ticket asks for it always, but that breaks rule 6: a manager could grant a duty to anyone, preview revoking that, and learn whether they hold it otherwise, and until when. Even the count tells. So other grantors get just `ended` and `shortened`, as from the real call, with no `people_affected` or `losses`. Those ids do tell them, without revoking anything, which grants depend on theirs.
 20. **Should an owner's preview name the people in a group?** Yes, those who would lose the entitlement, since they hold it by grants that the owner owns. So an owner can learn who is in a group, though only an auditor can list its members.
+21. **Should rule 8 cover replies that a manager leaves unread?** It doesn't. With 96 MB and a full store, about 115 connections that never read a large preview made an owner's revocation fail, as about 340 that never read a page of grants already did. A lower `max_body_memory` doesn't stop it, since smaller replies do the same, so it's left to the proxy.
+22. **Should a manager's previews be rationed?** No, as question 11 has no quota. One with 50,000 grants under them can repeat a preview that takes over a second. Forty at once made a read get 503, and held an owner's revocation up for 27 seconds.
 
 ## Decided questions
 
