@@ -1,5 +1,61 @@
 # Reviews
 
+## 2027-01-07, at 2f3e466
+A second look, where the review below didn't go. The code is the same, so its bug and its questions are still open. I found three more bugs. The first two stop revocations on a server with `STET_MEMORY` set, and the third takes a very large directory. I found no wrong answer about who holds what, and no lost change.
+
+### Tried, on the built server
+- Failing writes and syncs, a clock that jumped both ways, and eight kills, among six callers who retried with keys. Of about 3,000 grants, none that was acknowledged was lost or made twice, and no revocation was undone. All 2,358 answers were the same afterwards.
+- A full disk, a clock that's a year ahead, and "why" for each day around an expiry at midnight and a break in a membership. The clock, and the disk's faults and size, were faked at the system calls, so no real disk was filled.
+- Data from two earlier releases (e2de0f4 and 7dd97a8). With each, 900 answers about the past and a stored response were the same after the upgrade. After a leaving, the old release refused to start, and did the data no harm.
+- The data folder reached by a link, and swapped or deleted while in use. A second server was refused, and no write was acknowledged once the files had gone.
+- Odd bodies for a handover and a leaving, names such as `null`, `me` and `a..b`, lists at several page sizes, paging "why" during revocations, and one key used by two callers or for two requests.
+- Large directories, and not just many grants: up to 1,500,000 memberships, conflicts and removals in a group of 20,000 with 1,000 entitlements, and "why" through a chain of 2,000.
+
+### Bug 1: if managers are in many groups, their grants can make an entitlement's delegations impossible to revoke
+**Input.** `STET_MEMORY=96M`. Olga owns `pay`, and grants it to `managers` (A). Ann, who is in it, grants it to Bo (B), and he to Cy (C). A and B may be delegated. There are 3,000 more people in `managers`, and each is also directly in 100 of 1,000 other groups, which have no grants. So far Olga can preview revoking A. Each of the 3,000 then grants `pay` to the next, with no right to delegate, and they go on until one gets 507, at about 4,200 grants. Olga sends `POST /grants/B/revoke`.
+
+**Right answer.** 200, with B and C in `ended`. Rule 8 says that nothing managers do uses up the memory that's needed to end the grants, and README.md that "enough memory is kept for an owner or an administrator to end every grant". If there's no room for that, it's the managers' grants that should have been refused.
+
+**What it did.** 507 `over_memory`, "ask for less at a time", though it would end only two grants. Bo kept `pay`. These got the same:
+- Revoking A, by Olga or an administrator, also after a restart.
+- Removing Olga as an owner, or removing from `managers` someone who had granted nothing.
+- Ann's leaving, and Olga's, with no successor.
+
+The previews already failed after the first 3,000 grants, while new grants were still accepted. Revoking C, which can't be delegated, still worked. After a restart with twice the memory, so did revoking A.
+
+| Memory | Managers | Other groups each | Grants at 507 | Revoking A or B |
+|-|-|-|-|-|
+| 96 MB | 5,000 | 30 | 5,500 | 200 |
+| 96 MB | 4,000 | 40 | 5,300 | 200 |
+| 96 MB | 5,000 | 50 | 4,200 | 507 |
+| 96 MB | 2,000 | 100 | 5,100 | 507 |
+| 96 MB | 3,000 | 100 | 4,200 | 507 |
+| 512 MB | 15,000 | 100 | 32,700 | 507 |
+
+In the third and fourth rows, the managers' grants could be delegated, and the server was restarted before the revocations.
+
+### Bug 2: adding people uses up the memory that's kept for revocations, with no warning
+**Input.** `STET_MEMORY=96M`, with A, B and C as above, and none of the 3,000. Ann grants `pay` to Cy until she gets 507, at about 8,300 grants. An administrator then adds 160,000 people, and puts each in one group that has no grants. Olga revokes A.
+
+**Right answer.** 200, or else 507 for the people who no longer fit. Rule 8 is only about managers, but README.md's promise is broader, and its exceptions are just repeated shortening and unread replies.
+
+**What it did.** Every person and membership was accepted. Olga and an administrator then each got 503, "the service is low on memory right now", and Cy kept `pay`. At 140,000 people, the preview still worked. That's a lot of people for so small a server, so this is less likely than bug 1.
+
+### Bug 3: "why" for a date times out if thousands of a person's groups were joined that day
+**Input.** Ann holds `pay` by one grant, to `managers`. She's also in `all`. On one day, as in a first import, an administrator puts `all` in 10,000 groups that have no grants. An auditor sends `GET /people/ann/why/pay?on=` with that date. `STET_MEMORY` isn't set.
+
+**Right answer.** 200, with `held: true` and her one reason, in a second or so. SPEC.md lets an auditor ask about a past date, and no limit on groups is given. Without `on`, that answer took 0.08 s.
+
+**What it did.** 504, "the request took too long", after 30 s, on both tries. It took 0.5 s with 1,000 groups, 6 to 9 s with 4,000, and about 20 s with 7,000. At 4,000, with the person directly in the groups, other callers weren't held up.
+
+### For the owner to decide
+I saw each of these.
+
+1. **A membership or an ownership ignores an expiry, and is made for good.** `PUT /groups/managers/members/cy` with `{"expires_at": "2028-01-01T00:00:00Z"}` got 204, as did naming an owner. No expiry is promised there, but grants take that field, and refuse any that they don't know. Should a route that takes no body give 400 for one? That would also refuse the `{"preview": true}` in the earlier review's first question.
+2. **A question about the past that's sent in a body is answered about the present.** `GET /people/sam/why/pay` with `{"on": "2020-01-01"}` got 200 and `held: true`, though his grant was made in 2027. `at` did the same for his access. NOTES.md guards against this mistake in a query alone.
+3. **`/healthz` says `ok` while nothing can be saved.** It did with every write or sync failing, and with the data folder deleted, while revocations got 503. A monitor wouldn't notice that access can't be taken away.
+4. **On a full disk, an owner can only make small revocations.** Ending one grant worked. Ending about 300 got Olga 507 `full`, and then worked for an administrator. NOTES.md just says that the real call doesn't work on a full disk, so nobody is told to ask one.
+
 ## 2027-01-07, at b877e73
 One bug, which takes a very large company. I found no wrong answer about who holds what, and no lost change.
 
