@@ -1,5 +1,5 @@
 """Starts the built server and calls it, for the scripts beside this file."""
-import contextlib, http.client, json, os, subprocess, tempfile, time
+import asyncio, contextlib, http.client, json, os, re, subprocess, tempfile, time
 from concurrent.futures import ThreadPoolExecutor
 
 ADMIN = "a-token-for-this-script-only"
@@ -18,10 +18,19 @@ def start(**settings):
 
 @contextlib.contextmanager
 def empty_server(memory_mb):
+    """Gives a function that kills the server and starts it again."""
     with tempfile.TemporaryDirectory(dir=".") as data:
-        server = start(STET_MEMORY=f"{memory_mb}M", DATA=data)
+        settings = dict(STET_MEMORY=f"{memory_mb}M", DATA=data)
+        server = start(**settings)
+
+        def restart():
+            nonlocal server
+            server.kill()
+            server.wait()
+            server = start(**settings)
+
         try:
-            yield
+            yield restart
         finally:
             server.kill()
             server.wait()
@@ -87,3 +96,79 @@ def fill(token, entitlement, holder):
 
     with ThreadPoolExecutor(CALLERS) as pool:
         return sum(pool.map(share, range(CALLERS)))
+
+
+def call_until_full(requests, callers=64):
+    """Sends the requests until one gets 507 `memory`, and returns the replies before that.
+
+    It's several times as fast as `call_all`, for a directory of hundreds of thousands of rows.
+    """
+    requests, replies = enumerate(requests), {}
+
+    async def share():
+        nonlocal requests
+        reader, writer = await asyncio.open_connection("127.0.0.1", PORT)
+        while each := next(requests, None):
+            number, (token, method, path, body, expected) = each
+            text = json.dumps(body) if body else ""
+            writer.write(f"{method} {path} HTTP/1.1\r\nhost: 127.0.0.1\r\nauthorization: Bearer {token}\r\n"
+                         f"content-type: application/json\r\ncontent-length: {len(text)}\r\n\r\n{text}".encode())
+            head = await reader.readuntil(b"\r\n\r\n")
+            status, size = int(head[9:12]), re.search(rb"content-length: (\d+)", head, re.I)
+            reply = json.loads(await reader.readexactly(int(size[1]))) if size else None
+            if status == expected:
+                replies[number] = reply
+            else:
+                assert (status, reply["error"]) == (507, "memory"), (method, path, status, reply)
+                requests = iter([])
+        writer.close()
+
+    async def run():
+        await asyncio.gather(*[share() for _ in range(callers)])
+
+    asyncio.run(run())
+    return [replies[number] for number in sorted(replies)]
+
+
+def call_many(requests):
+    """Sends the requests, which all have to be accepted, and returns the replies in order."""
+    replies = call_until_full(requests)
+    assert len(replies) == len(requests), f"memory was full after {len(replies)} of {len(requests)}"
+    return replies
+
+
+def add_person(name):
+    return ADMIN, "POST", "/people", {"name": name}, 201
+
+
+def add_group(name):
+    return ADMIN, "POST", "/groups", {"name": name}, 201
+
+
+def add_entitlement(name, owners):
+    return ADMIN, "POST", "/entitlements", {"name": name, "owners": owners}, 201
+
+
+def plain_grant(token, entitlement, to):
+    """One that can't be delegated, and ends before those of `small_company` do."""
+    return token, "POST", "/grants", {"entitlement": entitlement, "to": to, "expires_at": year(9038)}, 201
+
+
+def year(number):
+    return f"{number}-01-01T00:00:00Z"
+
+
+def small_company():
+    """Olga grants pay to managers, who are Ann and Sam. Ann grants it to Bo, and he to Cy.
+
+    Returns their tokens by name, and the ids of the three grants.
+    """
+    names = ["olga", "ann", "sam", "bo", "cy"]
+    tokens = {name: call(*add_person(name))["token"] for name in names}
+    call_many([add_entitlement("pay", ["olga"]), add_group("managers")])
+    call_many([join("ann", "managers"), join("sam", "managers")])
+    return tokens, [call(*request)["id"] for request in [
+        grant(tokens["olga"], "pay", "managers", until=year(9040)),
+        grant(tokens["ann"], "pay", "bo", until=year(9039)),
+        plain_grant(tokens["bo"], "pay", "cy"),
+    ]]
