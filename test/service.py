@@ -98,7 +98,7 @@ def fill(token, entitlement, holder):
         return sum(pool.map(share, range(CALLERS)))
 
 
-def call_until_full(requests, callers=64):
+def call_until_full(requests, callers=32):
     """Sends the requests until one gets 507 `memory`, and returns the replies before that.
 
     It's several times as fast as `call_all`, for a directory of hundreds of thousands of rows.
