@@ -149,22 +149,10 @@ fn search(state: State, parties: [Text], direction: Direction, at: Moment) -> Se
       }
     }
 
-    next = newest.flat_map(party => neighbors(state, party, direction, at))
-    prove every key: TenureKey {
-      if is_in_force(state.memberships, key, at) and newest.has(near(key, direction)) {
-        next.has(far(key, direction))
-      }
-    }
-
-    prove if direction is :up {
-      every group in next {
-        any member in newest { history.is_seated(state.memberships, member, group, at) }
-      }
-    }
-
+    added = add_neighbors(state, edit found, newest, direction, at)
     prove every inner in parties {
       every member in newest {
-        every group in next {
+        every group in added {
           if is_inside(state, inner, member, at)
               and history.is_seated(state.memberships, member, group, at) {
             is_inside(state, inner, group, at)
@@ -175,7 +163,7 @@ fn search(state: State, parties: [Text], direction: Direction, at: Moment) -> Se
       one_group_further(state, inner, member, group, at)
     }
 
-    newest = add_new(edit found, next)
+    newest = added
   }
 
   prove is_closed(state, found, direction, at)
@@ -190,18 +178,36 @@ fn search(state: State, parties: [Text], direction: Direction, at: Moment) -> Se
   found
 }
 
-// Returns those that weren't there before.
-fn add_new(edit found: Set<Text>, parties: [Text]) -> List<Text> {
-  claim every party in result { parties.has(party) }
+// Returns those that weren't there before. Parties tend to share their neighbors, so a list of them
+// all could be far longer than that.
+fn add_neighbors(
+  state: State,
+  edit found: Set<Text>,
+  parties: [Text],
+  direction: Direction,
+  at: Moment,
+) -> List<Text> {
   claim every party: Text {
-    found.has(party) == ((old found).has(party) or parties.has(party))
+    found.has(party) == ((old found).has(party) or result.has(party))
   }
 
-  claim every party in parties { (old found).has(party) or result.has(party) }
+  claim every key: TenureKey {
+    if is_in_force(state.memberships, key, at) and parties.has(near(key, direction)) {
+      found.has(far(key, direction))
+    }
+  }
+
+  claim if direction is :up {
+    every group in result {
+      any member in parties { history.is_seated(state.memberships, member, group, at) }
+    }
+  }
 
   var added = List<Text>()
   for party in parties {
-    if found.add(party) { added.push(party) }
+    for neighbor in neighbors(state, party, direction, at) {
+      if found.add(neighbor) { added.push(neighbor) }
+    }
   }
 
   added

@@ -51,14 +51,18 @@ pub fn places_of(tenures: Tenures, who: Text, at: Moment) -> List<Text> {
     if key.0 == who and is_in_force(tenures, key, at) { result.has(key.1) }
   }
 
-  rows = tenures.all().under(who).to_list()
-  prove every key: TenureKey {
-    if key.0 == who and tenures.row(key) is some(tenure) { rows.has((key, tenure)) }
+  var places = List<Text>()
+  for row in tenures.all().under(who) {
+    invariant every key: TenureKey {
+      if key.0 == who and is_in_force(tenures, key, at) {
+        places.has(key.1) or _rest.rows_left().has(key)
+      }
+    }
+
+    if row.value().covers(at) { places.push(row.key().1) }
   }
 
-  keys = covering(rows, at)
-  prove every key in keys { key.0 == who and is_in_force(tenures, key, at) }
-  keys.map(key => key.1)
+  places
 }
 
 pub fn seated_in(tenures: Tenures, place: Text, at: Moment) -> List<Text> {
@@ -67,26 +71,12 @@ pub fn seated_in(tenures: Tenures, place: Text, at: Moment) -> List<Text> {
     if key.1 == place and is_in_force(tenures, key, at) { result.has(key.0) }
   }
 
-  rows = tenures.all_with_key(it => it.place, place).to_list()
-  prove every key: TenureKey {
-    if key.1 == place and tenures.row(key) is some(tenure) { rows.has((key, tenure)) }
+  var seated = List<Text>()
+  for row in tenures.all_with_key(it => it.place, place) {
+    if row.value().covers(at) { seated.push(row.key().0) }
   }
 
-  keys = covering(rows, at)
-  prove every key in keys { key.1 == place and is_in_force(tenures, key, at) }
-  keys.map(key => key.0)
-}
-
-fn covering(rows: [(TenureKey, Tenure)], at: Moment) -> List<TenureKey> {
-  claim every key in result {
-    any row in rows { row.0 == key and row.1.covers(at) }
-  }
-
-  claim every (key, tenure) in rows {
-    if tenure.covers(at) { result.has(key) }
-  }
-
-  rows.filter(((_, tenure)) => tenure.covers(at)).map(((key, _)) => key)
+  seated
 }
 
 pub fn tenure_at(tenures: Tenures, who: Text, place: Text, at: Moment) -> Tenure? {
@@ -192,8 +182,18 @@ fn current_spells(tenures: Tenures, who: Text, place: Text, at: Moment) -> List<
     if key.0 == who and key.1 == place and is_in_force(tenures, key, at) { result.has(key) }
   }
 
-  rows = tenures.all().under((who, place)).to_list()
-  covering(rows, at)
+  var keys = List<TenureKey>()
+  for row in tenures.all().under((who, place)) {
+    invariant every key: TenureKey {
+      if key.0 == who and key.1 == place and is_in_force(tenures, key, at) {
+        keys.has(key) or _rest.rows_left().has(key)
+      }
+    }
+
+    if row.value().covers(at) { keys.push(row.key()) }
+  }
+
+  keys
 }
 
 // Whether a change made with `stamp` may edit a tenure like this. It may begin one or end one, as

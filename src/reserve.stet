@@ -30,8 +30,11 @@ fn bytes_to_end_all(state: State, now: Moment, added: Int = 0) -> Int {
   count = state.grants.size() + added
   while_running = 8_000_000 + 5_500 * min(count, max_live_grants) + 2_000 * live_recuts(state, now)
   for_good = 800 * count  // Each keeps its first and last cuts, and an idempotency key.
-  while_running + for_good
+  while_running + for_good + bytes_to_search(state)
 }
+
+// Finding what has lost its source goes through the grantors' groups, which could be all there are.
+fn bytes_to_search(state: State) -> Int { 700 * state.groups.size() + 8 * state.memberships.size() }
 
 // How many cuts the live grants have, apart from each one's first. It visits no rows.
 fn live_recuts(state: State, now: Moment) -> Int {
@@ -68,7 +71,9 @@ pub fn permit_replacements(state: State, count: Int, reading: Reading, now: Mome
   // Another handover may have been saved while this one waited for its turn.
   unmeasured = state.grants.size() - reading.grant_count + count
   afterwards = 1_200 * unmeasured + bytes_to_end_all(state, now, added: count)
-  while_running = 8_000_000 + 7_500 * count  // This is more only if several entitlements are large.
+
+  // This is more only if several entitlements are large.
+  while_running = 8_000_000 + 7_500 * count + bytes_to_search(state)
   if room <= max(afterwards, while_running) {
     fail error.with_client_message(refusal(), "there's no memory for the replacements")
   }

@@ -10,53 +10,79 @@ pub const no_expiry: Moment = Moment.checked_from_micros(1 << 59) else panic("it
 // A grant that allows delegation, or a group's link to one of its members.
 pub data Link { from: Text, to: Text, until: Moment }
 
+// Parties can have many more memberships than grants. So a group's links are kept as the positions
+// of its members among the parties, and only written out as they're followed.
+pub data Links {
+  delegations: Map<Text, List<Link>>,  // by grantor
+  parties: List<Text> = [],
+  members: Map<Text, List<u32>> = Map(),  // by group
+}
+
+pub spec fn Links.has(self, link: Link) -> Bool {
+  (@delegations.get(link.from) is some(made) and made.has(link))
+    or (link.until == no_expiry and is_member(@members, @parties, link.to, link.from))
+}
+
+pub spec fn is_member(
+  members: Map<Text, List<u32>>,
+  parties: [Text],
+  party: Text,
+  group: Text,
+) -> Bool {
+  members.get(group) is some(positions) and any at in positions { parties.get(at) == party }
+}
+
+fn Links.from(self, party: Text) -> List<Link> {
+  claim every link: Link { result.has(link) == (link.from == party and @has(link)) }
+
+  made = (@delegations.get(party) else []).filter(link => link.from == party)
+  positions = @members.get(party) else return made
+  made + positions.map(at => Link { from: party, to: @parties[at], until: no_expiry })
+}
+
 // Whether the party's right lasts at least that long.
 pub spec fn lasts(rights: Map<Text, Moment>, party: Text, until: Moment) -> Bool {
   rights.get(party) is some(end) and end >= until
 }
 
 // Whether these parties have no owner among them, and nothing from outside that lasts that long.
-pub spec fn is_cut_off(
-  circle: SpecSet<Text>,
-  until: Moment,
-  owners: [Text],
-  links: [Link],
-) -> Bool {
-  (every owner in owners { not circle.has(owner) }) and every link in links {
-    if circle.has(link.to) and link.until >= until { circle.has(link.from) }
+pub spec fn is_cut_off(circle: SpecSet<Text>, until: Moment, owners: [Text], links: Links) -> Bool {
+  (every owner in owners { not circle.has(owner) }) and every link: Link {
+    if links.has(link) and circle.has(link.to) and link.until >= until { circle.has(link.from) }
   }
 }
 
 data Offer { to: Text, until: Moment }
 
-spec fn is_offered(offers: [Offer], party: Text, until: Moment) -> Bool {
-  any offer in offers { offer.to == party and offer.until >= until }
-}
-
 fn lasts_longer(a: Offer, b: Offer) -> Bool { a.until > b.until }
 
-fn pass_on(edit offers: Heap<Offer>, links: [Link], end: Moment) {
+// An offer is only kept if it's the party's best so far, or there'd be one for every membership.
+fn pass_on(edit found: Map<Text, Moment>, edit offers: Heap<Offer>, links: [Link], end: Moment) {
   claim every offer in (old offers).items() { offers.items().has(offer) }
-  claim every link in links {
-    offers.items().has(Offer { to: link.to, until: min(end, link.until) })
-  }
-
-  claim every offer in offers.items() {
-    (old offers).items().has(offer)
-      or any link in links { offer == Offer { to: link.to, until: min(end, link.until) } }
+  claim every party, was in old found { lasts(found, party, was) }
+  claim every link in links { lasts(found, link.to, min(end, link.until)) }
+  claim every party, until in found {
+    (old found).get(party) == until
+      or (offers.items().has(Offer { to: party, until })
+        and any link in links { link.to == party and until == min(end, link.until) })
   }
 
   for link in links {
-    offers.push(Offer { to: link.to, until: min(end, link.until) }, lasts_longer)
+    until = min(end, link.until)
+    if found.get(link.to) is some(best) and best >= until { continue }
+    found[link.to] = until
+    offers.push(Offer { to: link.to, until }, lasts_longer)
   }
 }
 
 // Returns when each party's right ends. A party that has no right isn't in the result.
-pub fn rights(owners: [Text], links: [Link]) -> Map<Text, Moment> {
+pub fn rights(owners: [Text], links: Links) -> Map<Text, Moment> {
   // Support stays: an owner keeps the right, and each link passes it on for as long as both last.
   claim every owner in owners { lasts(result, owner, no_expiry) }
-  claim every link in links {
-    if result.get(link.from) is some(end) { lasts(result, link.to, min(end, link.until)) }
+  claim every link: Link {
+    if links.has(link) and result.get(link.from) is some(end) {
+      lasts(result, link.to, min(end, link.until))
+    }
   }
 
   // Parties that are cut off can't keep the right alive, whatever links they have to each other.
@@ -66,47 +92,31 @@ pub fn rights(owners: [Text], links: [Link]) -> Map<Text, Moment> {
     }
   }
 
-  links_from = links.group_by(link => link.from)
   var found = Map<Text, Moment>(), offers = Heap<Offer>()
   for owner in owners {
+    found[owner] = no_expiry
     offers.push(Offer { to: owner, until: no_expiry }, lasts_longer)
   }
 
   // The longest offer goes first, so each party's links are followed only once.
   while offers.pop(lasts_longer) is some(offer) {
-    invariant every owner in owners {
-      lasts(found, owner, no_expiry) or is_offered(offers.items(), owner, no_expiry)
-    }
-
-    invariant every link in links {
-      if found.get(link.from) is some(end) {
+    invariant every owner in owners { lasts(found, owner, no_expiry) }
+    invariant every link: Link {
+      if links.has(link) and found.get(link.from) is some(end) {
         lasts(found, link.to, min(end, link.until))
-          or is_offered(offers.items(), link.to, min(end, link.until))
+          or offers.items().has(Offer { to: link.from, until: end })
       }
     }
 
-    // Neither a right nor an offer ever lands in a circle that's cut off.
+    // A right never lands in a circle that's cut off.
     invariant every circle: SpecSet<Text> {
       every party, end in found {
         if is_cut_off(circle, end, owners, links) { not circle.has(party) }
       }
     }
 
-    invariant every circle: SpecSet<Text> {
-      every each in offers.items() {
-        if is_cut_off(circle, each.until, owners, links) { not circle.has(each.to) }
-      }
-    }
-
-    if found.get(offer.to) is some(end) and end >= offer.until { continue }
-    found[offer.to] = offer.until
-    onward = links_from.get(offer.to) else continue
-    prove every link in links {
-      if link.from == offer.to { onward.has(link) }
-    }
-
-    prove every link in onward { link.from == offer.to and links.has(link) }
-    pass_on(edit offers, onward, offer.until)
+    if found.get(offer.to) != offer.until { continue }
+    pass_on(edit found, edit offers, links.from(offer.to), offer.until)
   }
 
   found
@@ -116,7 +126,7 @@ pub fn rights(owners: [Text], links: [Link]) -> Map<Text, Moment> {
 // is passed on by each link that outlasts a moment, is true of a party whose right outlasts it.
 pub proof fn rights_come_from_owners(
   owners: [Text],
-  links: [Link],
+  links: Links,
   found: Map<Text, Moment>,
   is_true_of: fn(Text) -> Bool,
   party: Text,
@@ -129,13 +139,13 @@ pub proof fn rights_come_from_owners(
   }
 
   require every owner in owners { is_true_of(owner) }
-  require every link in links {
-    if at < link.until and is_true_of(link.from) { is_true_of(link.to) }
+  require every link: Link {
+    if links.has(link) and at < link.until and is_true_of(link.from) { is_true_of(link.to) }
   }
 
   claim if found.get(party) is some(end) and at < end { is_true_of(party) }
 
-  others =
-    SpecSet.of(links.map(link => link.from)).with_key(party).filter(each => not is_true_of(each))
+  senders = SpecSet.of(links.delegations.keys()).union(SpecSet.of(links.members.keys()))
+  others = senders.with_key(party).filter(each => not is_true_of(each))
   if found.get(party) is some(end) and at < end { prove is_cut_off(others, end, owners, links) }
 }

@@ -4,7 +4,7 @@ import ./grants
 import ./groups
 import ./history { is_in_force, is_seated, TenureKey }
 import ./state { Grant, State }
-import ./support { Link, no_expiry }
+import ./support { Link, Links, no_expiry }
 
 // Whether the grantor has the right from `now` until `limit`, and for none of the rest of the
 // grant.
@@ -152,9 +152,9 @@ fn grantors_rights(
     }
   }
 
-  owners = history.seated_in(state.ownerships, entitlement, now)
   members = groups.above(state, live.map(((_, grant)) => grant.made.by) + others, now)
   found = links(state, live, without, members, now)
+  owners = found.parties.filter(party => grants.is_owner(state, party, entitlement, now))
   rights = support.rights(owners, found)
 
   // The search follows every chain that leads to a grantor.
@@ -169,7 +169,7 @@ fn grantors_rights(
     }
   } by {
     prove every owner: Text {
-      if network_without(state, entitlement, at, without).is_owner(owner) {
+      if members.has(owner) and network_without(state, entitlement, at, without).is_owner(owner) {
         outlasts(rights, owner, at)
       }
     }
@@ -222,10 +222,13 @@ fn links(
   without: Text?,
   members: Set<Text>,
   now: Moment,
-) -> List<Link> {
-  claim every link in result {
-    (any (_, grant) in live { is_link(grant, without) and link == link_of(grant) })
-      or is_seated(state.memberships, link.to, link.from, now)
+) -> Links {
+  claim every party in members { result.parties.has(party) }
+  claim every link: Link {
+    if result.has(link) {
+      (any (_, grant) in live { is_link(grant, without) and link == link_of(grant) })
+        or is_seated(state.memberships, link.to, link.from, now)
+    }
   }
 
   claim every (_, grant) in live {
@@ -245,17 +248,50 @@ fn links(
     until: grant.ends_at(),
   })
 
-  delegations + members.keys().flat_map(member => links_to(state, member, now))
+  parties = members.keys()
+  Links {
+    delegations: delegations.group_by(link => link.from),
+    members: positions_by_group(state, parties, now),
+    parties,
+  }
 }
 
-fn links_to(state: State, member: Text, now: Moment) -> List<Link> {
-  claim every link in result { is_seated(state.memberships, link.to, link.from, now) }
-  claim every key: TenureKey {
-    if is_in_force(state.memberships, key, now) and key.0 == member {
-      result.has(Link { from: key.1, to: key.0, until: no_expiry })
+// For each group that one of the parties is directly in, the positions of those that are.
+fn positions_by_group(state: State, parties: [Text], now: Moment) -> Map<Text, List<u32>> {
+  claim every group, positions in result {
+    every at in positions {
+      at < parties.size and is_seated(state.memberships, parties[at], group, now)
     }
   }
 
-  history.places_of(state.memberships, member, now)
-    .map(group => Link { from: group, to: member, until: no_expiry })
+  claim every key: TenureKey {
+    if is_in_force(state.memberships, key, now) and parties.has(key.0) {
+      support.is_member(result, parties, key.0, key.1)
+    }
+  }
+
+  var members = Map<Text, List<u32>>()
+  for at, party in parties {
+    invariant every key: TenureKey {
+      if is_in_force(state.memberships, key, now) and parties[..at].has(key.0) {
+        support.is_member(members, parties, key.0, key.1)
+      }
+    }
+
+    add_to_each(edit members, history.places_of(state.memberships, party, now), u32(at))
+  }
+
+  members
+}
+
+fn add_to_each(edit members: Map<Text, List<u32>>, places: [Text], position: u32) {
+  claim every group: Text {
+    every at: u32 {
+      (members.get(group) is some(positions) and positions.has(at))
+        == (((old members).get(group) is some(was) and was.has(at))
+          or (at == position and places.has(group)))
+    }
+  }
+
+  for group in places { members.get_or_insert(group, []).push(position) }
 }
