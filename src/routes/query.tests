@@ -1,6 +1,8 @@
-import server/scenarios { served_routes }
+import json
+import server/scenarios { served_routes, TestClient }
 import ../company {
-  add_entitlement, add_group, administrator, give, hire, june, separate, with_server,
+  add_entitlement, add_group, administrator, april, give, hire, june, may, separate, status_of,
+  with_server,
 }
 
 with scenarios
@@ -92,5 +94,75 @@ test "why leaves out no reasons for the sake of another list's `next`" {
       next = administrator().get("{path}?limit=1").text_at("next")
       expect administrator().get("{why}?from={next}").status() == 400
     }
+  })
+}
+
+data Company { olga: TestClient, ann: TestClient, cy: TestClient, ida: TestClient, ids: List<Text> }
+
+// Olga grants pay to the managers, Ann grants it to Bo, and he to Cy.
+fn set_up_company() -> Company {
+  (olga, ann, _, bo, cy) = (hire("olga"), hire("ann"), hire("sam"), hire("bo"), hire("cy"))
+  add_entitlement("pay", ["olga"])
+  add_group("managers", ["ann", "sam"])
+  ids: List<Text> = [
+    give(olga, "pay", "managers", june, may_delegate: true),
+    give(ann, "pay", "bo", may, may_delegate: true),
+    give(bo, "pay", "cy", april),
+  ]
+
+  Company { olga, ann, cy, ida: hire("ida", is_auditor: true), ids }
+}
+
+// Everything that an administrator can list of that company.
+fn listed() -> List<Text> {
+  [
+    "/people", "/groups", "/groups/managers/members", "/entitlements", "/conflicts",
+    "/entitlements/pay/grants",
+  ].map(path => administrator().get(path).body)
+}
+
+test "a removal that asks for a preview isn't carried out" {
+  with_server(() => {
+    Company { ann, ids, .. } = set_up_company()
+    membership = "/groups/managers/members/ann"
+    for path in [membership, "/entitlements/pay/owners/olga"] {
+      expect administrator().delete("{path}?preview=true").status() == 400
+      expect administrator().call("DELETE", path, `{"preview":true}`).status() == 400
+    }
+
+    expect ids.all(id => status_of(id) == "active")
+    expect ann.delete("{membership}?preview=true").status() == 403
+    removal = administrator().call("DELETE", membership, "\{}")
+    expect json.decode<List<Text>>(removal.json_at("ended")).sorted() == ids[1..]
+  })
+}
+
+test "nor is a change that asks for an expiry, or has a query" {
+  with_server(() => {
+    Company { olga, cy, .. } = set_up_company()
+    (before, expiry) = (listed(), `{"expires_at":"2038-01-01T00:00:00Z"}`)
+    for reply in [
+      administrator().put("/groups/managers/members/cy", expiry),
+      administrator().put("/entitlements/pay/owners/cy", expiry),
+      administrator().post("/people/cy/token", expiry),
+      administrator().delete("/people/cy/token?preview=true"),
+      administrator().post("/people?is_auditor=true", `{"name":"di"}`),
+      olga.post("/grants?preview=true", sound_grant),
+    ] {
+      expect reply.status() == 400
+    }
+
+    expect listed() == before and cy.get("/me/access").status() == 200
+  })
+}
+
+const sound_grant = `{"entitlement":"pay","to":"cy","expires_at":"2038-01-01T00:00:00Z"}`
+
+test "a question about the past that's sent in a body isn't answered about the present" {
+  with_server(() => {
+    ida = set_up_company().ida
+    expect ida.call("GET", "/people/sam/why/pay", `{"on":"2020-01-01"}`).status() == 400
+    expect ida.call("GET", "/people/sam/access", `{"at":"2020-01-01T00:00:00Z"}`).status() == 400
+    expect ida.get("/people/sam/why/pay?on=2020-01-01").json_at("held") == "false"
   })
 }
