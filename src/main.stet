@@ -15,8 +15,14 @@ import ./routes/entitlements
 import ./routes/grants
 import ./routes/groups
 import ./routes/people
+import ./routes/query
 import ./state { database }
 import ./timeline
+
+// The library ignores a query's unknown parameters, so every route has to look for them itself.
+claim before http.route_answers(_, _, answer) inside http.run_route {
+  answer is :refused(_) or query.allow_only returned _
+}
 
 fn add_routes(edit router: http.Router<Text>) {
   // Granting and revoking are the only writes that aren't for administrators alone.

@@ -262,7 +262,10 @@ test "neither an owner nor an auditor can do an administrator's work" with scena
     forger = as_user("forger").with_header("authorization", "Bearer [REDACTED]")
     for (method, path) in administrators_routes {
       expect forger.call(method, path, "").status() == 401
-      for client in [ann, ida] { expect client.call(method, path, "").status() == 403 }
+      for client in [ann, ida] {
+        expect client.call(method, path, "").status() == 403
+        expect client.call(method, "{path}?x=1", `{"x":1}`).status() == 403
+      }
     }
   })
 }

@@ -1,5 +1,5 @@
 import json
-import server/scenarios { served_routes, TestClient }
+import server/scenarios { anonymous, served_routes, TestClient }
 import ../company {
   add_entitlement, add_group, administrator, april, give, hire, june, may, separate, status_of,
   with_server,
@@ -164,5 +164,108 @@ test "a question about the past that's sent in a body isn't answered about the p
     expect ida.call("GET", "/people/sam/why/pay", `{"on":"2020-01-01"}`).status() == 400
     expect ida.call("GET", "/people/sam/access", `{"at":"2020-01-01T00:00:00Z"}`).status() == 400
     expect ida.get("/people/sam/why/pay?on=2020-01-01").json_at("held") == "false"
+  })
+}
+
+// A request that's sound, and the names that its route takes.
+data Sound { method: Text, path: Text, body: Text = "", query: Text = "", fields: Text = "" }
+
+// They all succeed, in this order.
+fn sound_requests(grant: Str) -> List<Sound> {
+  [
+    Sound { method: "GET", path: "/people", query: "from limit" },
+    Sound { method: "GET", path: "/groups", query: "from limit" },
+    Sound { method: "GET", path: "/groups/managers/members", query: "from limit" },
+    Sound { method: "GET", path: "/entitlements", query: "from limit" },
+    Sound { method: "GET", path: "/conflicts", query: "from limit" },
+    Sound { method: "GET", path: "/grants/{grant}" },
+    Sound { method: "GET", path: "/people/ann/grants", query: "from limit" },
+    Sound { method: "GET", path: "/entitlements/pay/grants", query: "from limit" },
+    Sound { method: "GET", path: "/me/access", query: "at" },
+    Sound { method: "GET", path: "/people/ann/access", query: "at" },
+    Sound { method: "GET", path: "/people/ann/why/pay", query: "at on from limit" },
+    Sound { method: "POST", path: "/people", body: `{"name":"di"}`, fields: "is_auditor" },
+    Sound { method: "PUT", path: "/people/cy/role", body: `{"is_auditor":true}` },
+    Sound { method: "POST", path: "/people/cy/token" },
+    Sound { method: "DELETE", path: "/people/cy/token" },
+    Sound { method: "POST", path: "/groups", body: `{"name":"team"}` },
+    Sound { method: "PUT", path: "/groups/managers/members/cy" },
+    Sound { method: "DELETE", path: "/groups/managers/members/sam" },
+    Sound {
+      method: "POST",
+      path: "/entitlements",
+      body: `{"name":"order"}`,
+      fields: "description owners",
+    },
+    Sound { method: "PUT", path: "/conflicts/order/pay" },
+    Sound { method: "DELETE", path: "/conflicts/order/pay" },
+    Sound { method: "POST", path: "/grants", body: sound_grant, fields: "may_delegate" },
+    Sound { method: "POST", path: "/grants/{grant}/revoke", fields: "preview" },
+    Sound { method: "PUT", path: "/entitlements/pay/owners/cy" },
+    Sound { method: "DELETE", path: "/entitlements/pay/owners/olga" },
+    Sound {
+      method: "POST",
+      path: "/people/ann/handover",
+      body: `{"successor":"sam"}`,
+      fields: "entitlement preview",
+    },
+    Sound { method: "POST", path: "/people/ann/leave", fields: "successor preview" },
+  ]
+}
+
+fn Sound.is_for(self, method: Str, pattern: Str) -> Bool {
+  (parts, wanted) = (@path.split('/').list(), pattern.split('/').list())
+  @method == method
+    and parts.size == wanted.size
+    and List
+      .filled_by(parts.size, at => wanted[at].starts_with(":") or wanted[at] == parts[at])
+      .all(fits => fits)
+}
+
+// Each of these is taken by some route, with a value that it would accept.
+const known_fields: List<(Text, Text)> = [
+  ("preview", "true"),
+  ("is_auditor", "true"),
+  ("limit", "1"),
+  ("successor", `"sam"`),
+  ("on", `"2020-01-01"`),
+  ("at", `"2020-01-01T00:00:00Z"`),
+  ("expires_at", `"2038-01-01T00:00:00Z"`),
+]
+
+// It fails for a route that has no sound request above, so it covers those that are added later.
+test "every route refuses what it doesn't take, and changes nothing" (drawn: Text) {
+  set_time_limit(120s)
+  with_server(() => {
+    Company { olga, ids, .. } = set_up_company()
+    requests = sound_requests(ids[2])
+    for (method, pattern) in served_routes() {
+      expect pattern == "/healthz" or requests.any(each => each.is_for(method, pattern))
+    }
+
+    for Sound { method, path, body, query, fields } in requests {
+      client = if path is "/grants" | "/me/access" { olga } else { administrator() }
+      before = listed()
+      for (name, value) in known_fields + [("x{drawn}", "null")] {
+        if not query.words().has(name) {
+          target = "{path}?{name.percent_encode()}={value.replace("\"", "")}"
+          expect client.call(method, target, body).status() == 400
+        }
+
+        if not (fields.words().has(name) or body.contains(json.quote(name))) {
+          rest = body.strip_prefix("\{").map(inside => ",{inside}") else "}"
+          expect client.call(method, path, "\{{json.quote(name)}:{value}{rest}").status() == 400
+        }
+      }
+
+      for odd in ["null", "[]", "true", " ", "\{}\{}", "preview=true", "x{drawn}"] {
+        expect client.call(method, path, odd, :form).status() == 400
+      }
+
+      expect anonymous().call(method, "{path}?x=1", `{"x":1}`).status() == 401
+      expect listed() == before
+      expect client.call(method, path, if body.is_empty() { " \{ }\n" } else { body }).status()
+        < 300
+    }
   })
 }
