@@ -41,6 +41,7 @@ Each has the answer that the program gives today.
 9. From the moment someone leaves, they hold nothing, own nothing and can't sign in, and no grant of theirs is in force.
 10. A handover gives nobody access that they didn't have, or for longer, and takes none away that the successor has the right to keep up.
 11. A preview changes nothing, and tells the truth. If nothing else changes in between, the real call ends and shortens just the grants that its preview named.
+12. No signed-in request is carried out or answered with a query parameter or a field that its route doesn't take.
 
 ## Other rules
 - A grant starts at once, and is over at the moment of its expiry. To renew one, make another.
@@ -58,7 +59,6 @@ Each has the answer that the program gives today.
 - A path shows one shortest way through the groups, and "why" shows one chain for each grant, even if there are others. For a past moment, they're the same ones each time.
 - People and entitlements aren't part of the history. A question about a name gets 404 until it's added, and from then on is answered for earlier moments too.
 - An answer about the past shows each grant's end as it stood then. A question about the future is refused.
-- A read is refused with 400 if its query has a parameter that the route doesn't take, so that a question about the past is never answered about the present.
 - Looking up or listing grants waits for changes as a question about access does. The directory, a group's members and `/healthz` don't wait.
 - A change to access that comes in while a read is waiting goes after that read.
 - The service's time never goes back past its latest change, or a moment that it has answered about.
@@ -67,6 +67,5 @@ Each has the answer that the program gives today.
 - A leaving's `groups` are those that the person was directly in, and `ownerless` is drawn from its `ownerships`. Its lists of grants are oldest first, as are a handover's.
 - A leaver keeps their name, and their `is_auditor` stays as it was. `left_at` is left out for everyone else.
 - A leaver's request that was waiting for their leaving to be saved gets 401.
-- A revocation, a handover or a leaving is refused with 400 if it has a query, so that `?preview=true` is never carried out.
 - A preview takes its turn among the changes, and holds up other requests as the real call would. It leaves its idempotency key unused.
 - A preview gets the refusal that the real call would, including one for memory. It saves nothing, so it works on a full disk, where the real call doesn't.

@@ -19,7 +19,7 @@ import ./routes/query
 import ./state { database }
 import ./timeline
 
-// The library ignores a query's unknown parameters, so every route has to look for them itself.
+// No route answers a request without looking for parameters or a body that it doesn't take.
 claim before http.route_answers(_, _, answer) inside http.run_route {
   answer is :refused(_) or query.allow_only returned _
 }

@@ -60,6 +60,7 @@ fn list(_: Caller, request: Request, wanted: Wanted) -> Listing<RuleView> {
 }
 
 fn declare(caller: Administrator, request: Request, one: Name, other: Name) -> Response {
+  query.allow_only(request, [])
   timeline.write(request, caller, (state, _, stamp) => {
     rules.declare(edit state, one, other, stamp) catch Refused(why) { fail refusal(why) }
     http.empty(204)
@@ -67,6 +68,7 @@ fn declare(caller: Administrator, request: Request, one: Name, other: Name) -> R
 }
 
 fn withdraw(caller: Administrator, request: Request, one: Name, other: Name) -> Response {
+  query.allow_only(request, [])
   timeline.write(request, caller, (state, _, stamp) => {
     rules.withdraw(edit state, one, other, stamp)
     http.empty(204)

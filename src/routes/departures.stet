@@ -48,7 +48,7 @@ fn depart(
   departure: Departure,
   is_preview: Bool,
 ) -> Response {
-  query.allow_only(request, [])  // Otherwise `?preview=true` would be carried out.
+  query.allow_only(request, [], reads_body: true)
   memory = reserve.reading()
   timeline.write(request, caller, (state, tx, stamp) => {
     tx.allow_when_full()

@@ -101,6 +101,7 @@ data NewGrant is Json {
 }
 
 fn add(caller: Caller, request: Request, new: NewGrant) -> Response {
+  query.allow_only(request, [], reads_body: true)
   room = reserve.room()
   timeline.write(request, caller, (state, tx, stamp) => {
     // This is inside the write, so that a repeat still gets its first response.
@@ -143,7 +144,7 @@ fn revoke(
   sent: http.Body,
   body: http.Later<Revocation>,
 ) -> Response {
-  query.allow_only(request, [])  // Otherwise `?preview=true` would be carried out.
+  query.allow_only(request, [], reads_body: true)
   is_preview = not sent.bytes.is_empty() and body.read().preview
   room = reserve.room()
   timeline.write(request, caller, (state, tx, stamp) => {

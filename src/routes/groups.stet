@@ -24,6 +24,7 @@ data NewGroup is Json { name: Name }
 data GroupView is Json { name: Text }
 
 fn add(caller: Administrator, request: Request, new: NewGroup) -> Response {
+  query.allow_only(request, [], reads_body: true)
   timeline.write(request, caller, (state, _, stamp) => {
     state.check_name_is_free(new.name)
     state.groups.insert(new.name, Group { created: stamp })
@@ -55,6 +56,7 @@ fn list_members(_: Auditor, request: Request, group: Name, wanted: Wanted) -> Li
 }
 
 fn add_member(caller: Administrator, request: Request, group: Name, member: Name) -> Response {
+  query.allow_only(request, [])
   timeline.write(request, caller, (state, _, stamp) => {
     groups.join(edit state, member, group, stamp) catch Refused(why) { fail refusal(why) }
     http.empty(204)
@@ -62,6 +64,7 @@ fn add_member(caller: Administrator, request: Request, group: Name, member: Name
 }
 
 fn remove_member(caller: Administrator, request: Request, group: Name, member: Name) -> Response {
+  query.allow_only(request, [])
   timeline.write(request, caller, (state, tx, stamp) => {
     tx.allow_when_full()
     http.json_of(200, revocation.remove_member(edit state, member, group, stamp))

@@ -22,6 +22,7 @@ data NewPerson is Json { name: Name, is_auditor: Bool = false }
 data PersonView is Json { name: Text, is_auditor: Bool, left_at: Moment? = none }
 
 fn add(caller: Administrator, request: Request, new: NewPerson) -> Response {
+  query.allow_only(request, [], reads_body: true)
   token = auth.new_token()
   database.write(request, caller, (state, _) => {
     person = Person { is_auditor: new.is_auditor, token_hash: codec.hex(token.hash) }
@@ -43,6 +44,7 @@ fn list(_: Caller, request: Request, wanted: Wanted) -> Listing<PersonView> {
 data Role is Json { is_auditor: Bool }
 
 fn set_role(caller: Administrator, request: Request, person: Name, role: Role) -> Response {
+  query.allow_only(request, [], reads_body: true)
   database.write(request, caller, (state, _) => {
     state.check_person(person)
     state.check_has_not_left(person)
@@ -52,6 +54,7 @@ fn set_role(caller: Administrator, request: Request, person: Name, role: Role) -
 }
 
 fn replace_token(caller: Administrator, request: Request, person: Name) -> Response {
+  query.allow_only(request, [])
   token = auth.new_token()
   database.write(request, caller, (state, _) => {
     state.check_person(person)
@@ -62,6 +65,7 @@ fn replace_token(caller: Administrator, request: Request, person: Name) -> Respo
 }
 
 fn withdraw_token(caller: Administrator, request: Request, person: Name) -> Response {
+  query.allow_only(request, [])
   database.write(request, caller, (state, tx) => {
     tx.allow_when_full()
     state.check_person(person)
