@@ -7,6 +7,7 @@ leaves as much behind as it can.
 import json, sys, time, uuid
 from concurrent.futures import ThreadPoolExecutor
 from datetime import date, timedelta
+from directories import do_everyday_work, grow, many_people
 from service import ADMIN, CALLERS, call, call_all, connect, empty_server, exchange, grant
 
 MEMORY_MB = int(sys.argv[1]) if len(sys.argv) > 1 else 96
@@ -105,6 +106,10 @@ for steps in [
                     step(team)
                 print(f"after {step.__name__}, grants made and sources left:",
                       [(len(team.made), len(team.sources)) for team in teams])
+
+            # That leaves an administrator some room, and using it all does no harm.
+            do_everyday_work()
+            grow(many_people, [], 64)
 
             for team in teams:
                 if is_by_owner:

@@ -1,5 +1,5 @@
 """Starts the built server and calls it, for the scripts beside this file."""
-import asyncio, contextlib, http.client, json, os, re, subprocess, tempfile, time
+import asyncio, contextlib, http.client, json, os, re, subprocess, tempfile, time, uuid
 from concurrent.futures import ThreadPoolExecutor
 
 ADMIN = "a-token-for-this-script-only"
@@ -98,7 +98,7 @@ def fill(token, entitlement, holder):
         return sum(pool.map(share, range(CALLERS)))
 
 
-def call_until_full(requests, callers=32):
+def call_until_full(requests, is_keyed=False):
     """Sends the requests until one gets 507 `memory`, and returns the replies before that.
 
     It's several times as fast as `call_all`, for a directory of hundreds of thousands of rows.
@@ -111,7 +111,8 @@ def call_until_full(requests, callers=32):
         while each := next(requests, None):
             number, (token, method, path, body, expected) = each
             text = json.dumps(body) if body else ""
-            writer.write(f"{method} {path} HTTP/1.1\r\nhost: 127.0.0.1\r\nauthorization: Bearer {token}\r\n"
+            key = f"idempotency-key: {uuid.uuid4()}\r\n" if is_keyed else ""
+            writer.write(f"{method} {path} HTTP/1.1\r\nhost: 127.0.0.1\r\nauthorization: Bearer {token}\r\n{key}"
                          f"content-type: application/json\r\ncontent-length: {len(text)}\r\n\r\n{text}".encode())
             head = await reader.readuntil(b"\r\n\r\n")
             status, size = int(head[9:12]), re.search(rb"content-length: (\d+)", head, re.I)
@@ -124,15 +125,15 @@ def call_until_full(requests, callers=32):
         writer.close()
 
     async def run():
-        await asyncio.gather(*[share() for _ in range(callers)])
+        await asyncio.gather(*[share() for _ in range(32)])
 
     asyncio.run(run())
     return [replies[number] for number in sorted(replies)]
 
 
-def call_many(requests):
+def call_many(requests, is_keyed=False):
     """Sends the requests, which all have to be accepted, and returns the replies in order."""
-    replies = call_until_full(requests)
+    replies = call_until_full(requests, is_keyed)
     assert len(replies) == len(requests), f"memory was full after {len(replies)} of {len(requests)}"
     return replies
 
