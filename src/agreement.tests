@@ -121,7 +121,7 @@ fn edit_for(edit state: State, edit tx: Tx, edit step: Step, stamp: Stamp) -> Ou
       Move { person, successor, duty, is_leaving, .. } = move
       (before, departure) =
         (copy state, Departure { person, successor, entitlement: duty, is_leaving })
-      unlimited = Reading { room: none, grant_count: 0 }
+      unlimited = Reading { room: none, grant_count: 0, directory_size: 0 }
       report = departures.carry_out(edit state, edit tx, departure, unlimited, stamp)
       move.new_ids = new_ids(report)
       return :departed(

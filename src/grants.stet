@@ -170,9 +170,14 @@ pub fn is_within_source(state: State, grant: Grant) -> Bool {
   true
 }
 
+// It visits no rows.
+pub fn count_in_force(state: State, entitlement: Text, now: Moment) -> Int {
+  rows = state.grants.all_by(it => it.entitlement_and_end).under(entitlement)
+  rows.after((entitlement, now)).count()
+}
+
 fn check_room(state: State, grant: Grant) {
-  rows = state.grants.all_by(it => it.entitlement_and_end).under(grant.entitlement)
-  if rows.after((grant.entitlement, grant.made.at)).count() >= max_live_grants {
+  if count_in_force(state, grant.entitlement, grant.made.at) >= max_live_grants {
     fail error.conflict(
       "an entitlement can have {max_live_grants} grants in force",
       code: "too_many_grants",

@@ -11,6 +11,7 @@ import server/saved_state { Tx }
 import ./access { Caller }
 import ./finality { change_doubted, change_settled, Finality }
 import ./history { Stamp }
+import ./reserve
 import ./state { database, State }
 
 // This is longer than a change may compute, and shorter than a request may take.
@@ -46,7 +47,8 @@ fn final_present() -> Moment {
   clock
 }
 
-// Makes a route's change, which `make_edits` dates with the stamp that it's given.
+// Makes a route's change, which `make_edits` dates with the stamp that it's given. It's refused if
+// it adds to the directory when there's no room for that.
 pub inline fn write(
   request: Request,
   caller: any saved_state.Author,
@@ -56,11 +58,15 @@ pub inline fn write(
   // first. If this times out, they've given up.
   _ = becomes_final(Finality.latest())
 
+  memory = reserve.reading()
   pending = Finality.begin()
   floor = pending.floor
   response = database.write(request, caller, (state, tx) => {
     stamp = state.begin_change(tx, floor)
-    make_edits(edit state, edit tx, stamp)
+    size_before = reserve.directory_size(state)
+    answer = make_edits(edit state, edit tx, stamp)
+    reserve.permit_directory(state, size_before, memory, stamp.at)
+    answer
   }) catch failure {
     if failure.had_no_effect() { Finality.settle(pending.number) }
     fail failure

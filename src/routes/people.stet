@@ -6,6 +6,7 @@ import server/http { Request, Response }
 import server/verbs { Verbs }
 import ../access { Administrator, Caller }
 import ../directory
+import ../reserve
 import ../state { database, Name, Person }
 import ./paging { Listing, Wanted }
 import ./query
@@ -24,9 +25,12 @@ data PersonView is Json { name: Text, is_auditor: Bool, left_at: Moment? = none 
 fn add(caller: Administrator, request: Request, new: NewPerson) -> Response {
   query.allow_only(request, [], reads_body: true)
   token = auth.new_token()
-  database.write(request, caller, (state, _) => {
+  memory = reserve.reading()
+  database.write(request, caller, (state, tx) => {
+    size_before = reserve.directory_size(state)
     person = Person { is_auditor: new.is_auditor, token_hash: codec.hex(token.hash) }
     directory.add_person(edit state, new.name, person)
+    reserve.permit_directory(state, size_before, memory, max(tx.now, state.last_change_at))
     view = PersonView { name: new.name, is_auditor: new.is_auditor }
     http.json_of(201, view).with_token("token", token)
   })
