@@ -63,6 +63,13 @@ def call(*request):
     return reply
 
 
+def call_within(seconds, *request):
+    began = time.monotonic()
+    reply = call(*request)
+    assert time.monotonic() - began < seconds, f"{request[2]} took over {seconds} s"
+    return reply
+
+
 def call_all(requests, callers=32):
     """Sends the requests from several callers at once, and returns the replies in order."""
     def share(first):
