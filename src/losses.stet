@@ -1,11 +1,12 @@
 // Whose access a change makes end sooner. This compares the state before it with the one after.
+import bitset { BitSet }
 import json { Json }
 import ./cuts { Fallout }
 import ./departures { Report }
 import ./grants
 import ./groups
-import ./history
-import ./state { State }
+import ./roster { Block, Roster }
+import ./state { Grant, State }
 
 // `until` is none if the access ends at once.
 pub data Loss { person: Text, entitlement: Text, until: Moment? }
@@ -31,32 +32,48 @@ pub fn of_departure(
   find(before, after, report.ended + report.shortened + trimmed(before, report), departing, now)
 }
 
+// A grant as it was before it was cut, or one that's in force afterwards.
+data Span { holder: Text, end: Moment, is_kept: Bool }
+
+fn span_of(grant: Grant, is_kept: Bool) -> Span {
+  Span { holder: grant.holder, end: grant.ends_at(), is_kept }
+}
+
 // `cut_ids` has each grant whose holder may have lost something.
 fn find(before: State, after: State, cut_ids: [Text], left_out: Text?, now: Moment) -> Losses {
-  var holders = Set<Text>(), entitlements = Set<Text>()
+  var holders = Set<Text>(), cut_spans = Map<Text, List<Span>>()
   for id in cut_ids {
     grant = before.grant(id)
     holders.add(grant.holder)
-    entitlements.add(grant.entitlement)
+    cut_spans.get_or_insert(grant.entitlement, []).push(span_of(grant, is_kept: false))
   }
 
   // Nobody else's groups change, so these serve for both states.
-  reached = groups.below(before, holders.keys(), now).keys()
-  people = Set.of(reached.filter(party => before.people.has(party) and left_out != party))
-  members = ways_down_to(before, people.keys(), now)
+  var people = groups.below(before, holders.keys(), now).keys()
+  people.retain(party => before.people.has(party) and left_out != party)
+  reached = Roster(before, people, now)
 
-  var affected = Set<Text>(), shown = List<Loss>()
-  for entitlement in entitlements {
-    ends_after = access_ends(after, entitlement, members, now)
-    for person, was in access_ends(before, entitlement, members, now) {
-      until = ends_after.get(person)
-      if not people.has(person) or until == was { continue }
-      affected.add(person)
-      keep_if_among_first(edit shown, Loss { person, entitlement, until })
+  var affected = BitSet(), shown = List<Loss>()
+  for entitlement, cut in cut_spans {
+    kept = grants.of_entitlement(after, entitlement, now)
+      .map(((_, grant)) => span_of(grant, is_kept: true))
+    losers = losers_among(reached, cut + kept)
+    affected.add_all(losers.positions)
+
+    // There may be a loss for every person and entitlement, which is too many to keep and sort.
+    for position in losers.positions.iter() {
+      person = reached.people[position]
+      place = shown.partition_point(each => {
+        (each.person[..], each.entitlement[..]) < (person[..], entitlement[..])
+      })
+
+      if place >= max_losses_shown { break }
+      shown.insert(place, Loss { person, entitlement, until: losers.until(position) })
+      shown.truncate(max_losses_shown)
     }
   }
 
-  Losses { people_affected: affected.size, shown }
+  Losses { people_affected: affected.count(), shown }
 }
 
 // The grants whose replacements end sooner than they did.
@@ -66,47 +83,35 @@ fn trimmed(before: State, report: Report) -> List<Text> {
     .map(each => each.old)
 }
 
-// For each group that one of the people is in, its members that lead to them.
-fn ways_down_to(state: State, people: [Text], now: Moment) -> Map<Text, List<Text>> {
-  var members = Map<Text, List<Text>>()
-  for party in groups.above(state, people, now) {
-    for group in history.places_of(state.memberships, party, now) {
-      members.get_or_insert(group, []).push(party)
+// Those whose access to one entitlement ends sooner, and the new ends of those who keep some.
+data Losers { positions: BitSet, shortened: List<(Block, Moment)> }
+
+fn Losers.until(self, position: Size) -> Moment? {
+  @shortened.first_where(((block, _)) => block.has(position)).map(((_, end)) => end)
+}
+
+// The longest span goes first, and a kept one wins a tie. So someone loses access just if a span
+// that was cut reaches them before a kept one does.
+fn losers_among(roster: Roster, take spans: List<Span>) -> Losers {
+  spans.sort_by(span => (span.end, span.is_kept))
+  var losing = roster.nobody(), keeping = roster.nobody(), shortened = List<(Block, Moment)>()
+  var seen_by_cut = BitSet(), seen_by_kept = BitSet()
+  for span in reverse spans {
+    if span.is_kept {
+      roster.visit_inside(span.holder, edit seen_by_kept, block => {
+        bits = block.bits & losing[block.index] & ~keeping[block.index]
+        if bits != 0 {
+          shortened.push((Block { index: block.index, bits }, span.end))
+        }
+
+        keeping[block.index] |= block.bits
+      })
+    } else {
+      roster.visit_inside(span.holder, edit seen_by_cut, block => {
+        losing[block.index] |= block.bits & ~keeping[block.index]
+      })
     }
   }
 
-  members
-}
-
-// When each party's access ends. The longest grant goes first, so each party is visited once.
-fn access_ends(
-  state: State,
-  entitlement: Text,
-  members: Map<Text, List<Text>>,
-  now: Moment,
-) -> Map<Text, Moment> {
-  var ends = Map<Text, Moment>()
-  held = grants.of_entitlement(state, entitlement, now)
-    .map(((_, grant)) => (grant.ends_at(), grant.holder))
-  for (end, holder) in held.sorted().reversed() {
-    var waiting: List<Text> = [holder]
-    while waiting.pop() is some(party) {
-      if ends.has(party) { continue }
-      ends[party] = end
-      if members.get(party) is some(inside) { waiting.extend(inside) }
-    }
-  }
-
-  ends
-}
-
-// There may be a loss for every person and entitlement, which is too many to keep and sort.
-fn keep_if_among_first(edit shown: List<Loss>, loss: Loss) {
-  place = shown.partition_point(each => {
-    (each.person[..], each.entitlement[..]) < (loss.person[..], loss.entitlement[..])
-  })
-
-  if place >= max_losses_shown { return }
-  shown.insert(place, loss)
-  shown.truncate(max_losses_shown)
+  Losers { positions: BitSet.of_words(losing), shortened }
 }

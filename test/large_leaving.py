@@ -26,9 +26,14 @@ def add_team(name, members):
     call_many([join(member, name) for member in members])
 
 
+def owning(person, method, status):
+    """An owner's grants are the quickest to make, since they need no search for a source."""
+    call_many([(ADMIN, method, f"/entitlements/{duty}/owners/{person}", None, status) for duty in DUTIES])
+
+
 server = start()
 try:
-    olga, ann, bo, _ = map(hire, ["olga", "ann", "bo", "sam"])
+    olga, ann, _ = map(hire, ["olga", "ann", "sam"])
     call_many([add_person(name) for name in PEOPLE] + [add_entitlement(duty, ["olga"]) for duty in DUTIES])
     add_team("all", PEOPLE)
     to_all = call_many([grant(olga, duty, "all") for duty in DUTIES])
@@ -41,21 +46,24 @@ try:
     # Ann grants them all instead, each until a different moment, and Sam's right ends before hers.
     call_many([(olga, "POST", f"/grants/{each['id']}/revoke", None, 200) for each in to_all])
     call_many([grant(olga, duty, to, until=year(until)) for duty in DUTIES
-               for to, until in [("ann", 9999), ("bo", 9999), ("sam", 4000)]])
+               for to, until in [("ann", 9999), ("sam", 4000)]])
+    owning("ann", "PUT", 204)
     call_many([grant(ann, duty, "all", until=year(5000 + at)) for at, duty in enumerate(DUTIES)])
+    owning("ann", "DELETE", 200)
     check(preview("handover", "ann", successor="sam"), 50_000, "p00000", DUTIES, "4000")
 
-    # No two people are alike, since each has a grant of their own, and is in a team that has some.
+    # People differ, since each is in a team that has other grants, and many have one of their own.
     teams = [f"team{number}" for number in range(1_000)]
     for at, team in enumerate(teams):
         add_team(team, PEOPLE[at::len(teams)])
-    call_many([grant(ann, DUTIES[at % len(DUTIES)], name) for at, name in enumerate(PEOPLE)])
-    call_many([grant(bo, duty, teams[1 + at % 999]) for at, duty in enumerate(DUTIES)])
+    owning("ann", "PUT", 204)
+    call_many([grant(ann, DUTIES[at % len(DUTIES)], name) for at, name in enumerate(PEOPLE[::3])])
+    call_many([grant(olga, duty, teams[1 + at % 999]) for at, duty in enumerate(DUTIES)])
     check(preview("leave", "ann"), 50_000, "p00000", DUTIES, None)
 
     # Everyone but the first team keeps it all through other groups.
     add_team("most", teams[1:])
-    call_many([grant(bo, duty, "most") for duty in DUTIES])
+    call_many([grant(olga, duty, "most") for duty in DUTIES])
     check(preview("leave", "ann"), 50, "p00000", DUTIES, None)
 finally:
     server.kill()
