@@ -6,6 +6,7 @@ import ./groups
 import ./history { Tenure }
 import ./paths { Hop }
 import ./state { Grant, State }
+import ./whereabouts { Whereabouts }
 
 // Both moments are included, and they may be the same.
 pub data Period { first: Moment, last: Moment } where first <= last
@@ -18,51 +19,86 @@ pub data Ownership { person: Text, since: Moment, added_by: Text }
 // The chain starts with the owner's grant, and ends with the one that reached the person.
 pub data Reason is Json { at: Moment, owner: Ownership, chain: List<Hop> }
 
+// A membership that was in force at some moment of a period.
+data Spell { member: Text, group: Text, tenure: Tenure }
+
+// A grant is named by its position among the candidates.
+type Event = left(member: Text, group: Text) | joined(member: Text, group: Text) | granted(Size)
+
 // Each grant of the entitlement that reached the person at some moment of the period, oldest first.
+// It goes through the period once, and follows just what each event changes.
 pub fn findings(state: State, person: Str, entitlement: Str, period: Period) -> List<Finding> {
+  var spells = List<Spell>()
   holders = graph.reachable<Text>([person], member => {
-    spells(state, member, period).map(((group, _)) => group)
+    own = spells_of(state, member, period)
+    spells.extend(own)
+    own.map(spell => spell.group)
   })
 
   candidates = holders.keys()
     .flat_map(holder => grants.ending_after(state, holder, period.first))
-    .filter(((_, grant)) => grant.entitlement == entitlement)
+    .filter(((_, grant)) => grant.entitlement == entitlement and grant.made.at <= period.last)
 
-  var found = Map<Text, Finding>()
-  for part in steady_parts(state, holders.keys(), period) {
-    within = groups.above(state, [person], part.first)
-    for (id, grant) in candidates {
-      at = max(part.first, grant.made.at)
-      if at <= part.last and grant.is_live(at) and within.has(grant.holder) and not found.has(id) {
-        found[id] = Finding { id, grant, at }
+  var found = List<Finding>(), whereabouts = Whereabouts(person)
+  var waiting = Map<Text, List<Size>>()  // by holder, the grants that haven't reached them yet
+  for (at, event) in events(leading_to(candidates, spells), candidates, period) {
+    reached: List<Text> = match event {
+      :left(member, group) => {
+        whereabouts.leave(member, group)
+        continue
       }
+      :joined(member, group) => whereabouts.join(member, group)
+      :granted(position) => {
+        holder = candidates[position].1.holder
+        waiting.get_or_insert(holder, []).push(position)
+        if whereabouts.is_inside(holder) { [holder] } else { [] }
+      }
+    }
+
+    for position in reached.flat_map(holder => waiting.swap_remove(holder) else []) {
+      (id, grant) = candidates[position]
+      if grant.is_live(at) { found.push(Finding { id, grant, at }) }
     }
   }
 
-  found.values().sorted_by(finding => finding.id[..])
+  found.sort_by(finding => finding.id[..])
+  found
 }
 
-// The groups that a party was directly in at some moment of the period.
-fn spells(state: State, member: Str, period: Period) -> List<(Text, Tenure)> {
+fn spells_of(state: State, member: Str, period: Period) -> List<Spell> {
   state.memberships.all().under(member).to_list().filter_map((((_, group, _), tenure)) => {
     overlaps = tenure.start.at <= period.last and tenure.covers(max(tenure.start.at, period.first))
-    if overlaps { (group, tenure) } else { none }
+    if overlaps { Spell { member, group, tenure } } else { none }
   })
 }
 
-// Splits the period wherever one of the parties joined or left a group.
-fn steady_parts(state: State, parties: [Text], period: Period) -> List<Period> {
-  var starts = Set.of([period.first])
-  for (_, tenure) in parties.flat_map(party => spells(state, party, period)) {
-    if tenure.start.at > period.first { starts.add(tenure.start.at) }
-    if tenure.end is some(end) and end.at <= period.last { starts.add(end.at) }
+// The spells that could carry one of the grants.
+fn leading_to(candidates: [(Text, Grant)], spells: [Spell]) -> List<Spell> {
+  by_group = spells.group_by(spell => spell.group)
+  inside = graph.reachable(candidates.map(((_, grant)) => grant.holder), group => {
+    by_group.get(group).map(own => own.map(spell => spell.member)) else []
+  })
+
+  spells.filter(spell => inside.has(spell.group))
+}
+
+// They're in order, and what came before the period is dated at its start. A membership is over at
+// the moment that it ends, so that goes ahead of anything else at the same moment.
+fn events(spells: [Spell], candidates: [(Text, Grant)], period: Period) -> List<(Moment, Event)> {
+  var all = List<(Moment, Event)>()
+  for Spell { member, group, tenure } in spells {
+    all.push((max(tenure.start.at, period.first), :joined(member, group)))
+    if tenure.end is some(end) and end.at <= period.last {
+      all.push((end.at, :left(member, group)))
+    }
   }
 
-  in_order = starts.keys().sorted()
-  List.filled_by(in_order.size, index => Period {
-    first: in_order[index],
-    last: in_order.get(index + 1).map(next => next - 1us) else period.last,
-  })
+  for position, (_, grant) in candidates {
+    all.push((max(grant.made.at, period.first), :granted(position)))
+  }
+
+  all.sort_by(((at, event)) => (at, event is not :left(_, _)))
+  all
 }
 
 // A grant, and the person whom the search came to it from.
