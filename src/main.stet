@@ -24,6 +24,9 @@ claim before http.route_answers(_, _, answer) inside http.run_route {
   answer is :refused(_) or query.allow_only returned _
 }
 
+// Nor does one change anything first.
+claim before saved_state.Database.write inside http.run_route { query.allow_only returned _ }
+
 fn add_routes(edit router: http.Router<Text>) {
   // Granting and revoking are the only writes that aren't for administrators alone.
   claim before http.Router.adds(_, route, _) {
