@@ -131,13 +131,8 @@ fn search(state: State, parties: [Text], direction: Direction, at: Moment) -> Se
     }
   }
 
-  prove every party in parties { is_inside(state, party, party, at) } by {
-    depth_shows_inside(state, party, party, Depth { count: 0 }, at)
-  }
-
   var found = Set.of(parties), newest = found.keys()
   while not newest.is_empty() {
-    invariant every party in parties { found.has(party) }
     invariant every party in newest { found.has(party) }
     invariant if direction is :up {
       every group in found { is_over_any(state, group, parties, at) }

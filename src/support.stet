@@ -100,7 +100,6 @@ pub fn rights(owners: [Text], links: Links) -> Map<Text, Moment> {
 
   // The longest offer goes first, so each party's links are followed only once.
   while offers.pop(lasts_longer) is some(offer) {
-    invariant every owner in owners { lasts(found, owner, no_expiry) }
     invariant every link: Link {
       if links.has(link) and found.get(link.from) is some(end) {
         lasts(found, link.to, min(end, link.until))

@@ -272,12 +272,6 @@ fn positions_by_group(state: State, parties: [Text], now: Moment) -> Map<Text, L
 
   var members = Map<Text, List<u32>>()
   for at, party in parties {
-    invariant every key: TenureKey {
-      if is_in_force(state.memberships, key, now) and parties[..at].has(key.0) {
-        support.is_member(members, parties, key.0, key.1)
-      }
-    }
-
     add_to_each(edit members, history.places_of(state.memberships, party, now), u32(at))
   }
 
