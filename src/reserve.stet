@@ -60,7 +60,11 @@ fn bytes_to_end(state: State, count: Int, recuts: Int) -> Int {
 
   // Each grant keeps its last cut and an idempotency key, and a membership grows as it's ended.
   for_good = 550 * count + 8 * state.memberships.size()
-  while_running + for_good + bytes_to_search(state)
+
+  // What's only needed while a change runs can spill past the point where the store counts as full.
+  // What's saved can't, and no removal is refused, so there has to be room to end every spell too.
+  spells = state.memberships.size() + state.ownerships.size() + state.conflicts.size()
+  max(while_running + bytes_to_search(state), 32 * spells) + for_good
 }
 
 // Managers are stopped sooner than the directory is, by all that they can still use after that, and
