@@ -9,7 +9,7 @@ GROUPS = [f"g{number}" for number in range(10_000)]
 def why(person, limit=50):
     """Asks about the day of the latest change, and returns the ids in each reason's chain."""
     day = call(ADMIN, "GET", "/people/olga/access", None, 200)["at"][:10]
-    answer = call_within(3, ADMIN, "GET", f"/people/{person}/why/pay?on={day}&limit={limit}", None, 200)
+    answer = call_within(3, server, ADMIN, "GET", f"/people/{person}/why/pay?on={day}&limit={limit}", None, 200)
     assert answer["held"]
     return [[hop["grant"] for hop in reason["chain"]] for reason in answer["reasons"]]
 

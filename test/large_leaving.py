@@ -8,7 +8,7 @@ DUTIES = [f"e{number:04}" for number in range(4_000)]
 
 
 def preview(route, person, **body):
-    return call_within(3, ADMIN, "POST", f"/people/{person}/{route}", {"preview": True, **body}, 200)
+    return call_within(3, server, ADMIN, "POST", f"/people/{person}/{route}", {"preview": True, **body}, 200)
 
 
 def check(found, people_affected, person, duties, until):
