@@ -15,6 +15,7 @@ import ./paths
 import ./reasons { Period, Reason }
 import ./reserve { Reading }
 import ./revocation
+import ./samples { pick }
 import ./state { Entitlement, Grant, Group, Person, State }
 
 fn new_company() -> State {
@@ -31,8 +32,6 @@ fn new_company() -> State {
 
   state
 }
-
-fn pick(edit rng: Rng, names: [Text]) -> Text { names[rng.below(names.size)] }
 
 // Each run starts with owners, nested teams and a rule, since chance is slow to set those up.
 pub const opening: List<Step> = [

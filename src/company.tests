@@ -95,3 +95,32 @@ pub fn status_of(id: Str) -> Text { administrator().get("/grants/{id}").text_at(
 pub fn separate(one: Str, other: Str) -> Reply {
   administrator().put("/conflicts/{one}/{other}", "")
 }
+
+// Olga owns "pay", and Ida is an auditor. `a` grants "pay" from Olga to the group "managers" until
+// 2040, `b` from Ann to Bo until 2039, and `c` from Bo to Cy until 2038. The first two may be
+// delegated.
+pub data Office {
+  olga: TestClient,
+  ann: TestClient,
+  sam: TestClient,
+  bo: TestClient,
+  cy: TestClient,
+  ida: TestClient,
+  a: Text,
+  b: Text,
+  c: Text,
+}
+
+// Ann has to be one of the managers.
+pub fn with_office(managers: [Str] = ["ann", "sam"], scene: fn(Office)) {
+  with_server(() => {
+    (olga, ann, sam, bo, cy) = (hire("olga"), hire("ann"), hire("sam"), hire("bo"), hire("cy"))
+    ida = hire("ida", is_auditor: true)
+    add_entitlement("pay", ["olga"])
+    add_group("managers", managers)
+    a = give(olga, "pay", "managers", year(2040), may_delegate: true)
+    b = give(ann, "pay", "bo", year(2039), may_delegate: true)
+    c = give(bo, "pay", "cy", year(2038))
+    scene(Office { olga, ann, sam, bo, cy, ida, a, b, c })
+  })
+}

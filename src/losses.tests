@@ -1,15 +1,12 @@
-import random { Rng }
+import random
 import ./history { Stamp }
+import ./samples { hour, pick }
 import ./state { Cut, Grant, Person }
-
-fn hour(count: Int) -> Moment { Moment.epoch() + 1h * count }
 
 fn until(state: State, person: Text, duty: Text, now: Moment) -> Moment? {
   held = grants.reaching(state, person, now).filter(((_, grant)) => grant.entitlement == duty)
   held.map(((_, grant)) => grant.ends_at()).max()
 }
-
-fn pick(edit rng: Rng, names: [Text]) -> Text { names[rng.below(names.size)] }
 
 // The model's company is too small to have more losses than are shown.
 test "in a crowd, the losses are those that a look at each person would find" (seed: u64) {

@@ -1,9 +1,8 @@
 import ./history { Stamp }
+import ./samples { hour }
 import ./state { Cut, Grant }
 
 type Few = Int where 0 <= it <= 6
-
-fn hour(count: Int) -> Moment { Moment.epoch() + 1h * count }
 
 test "the cuts are counted as a look at every grant would" (cut_counts: List<Few>, now: Few) {
   var state = State()

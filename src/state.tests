@@ -1,7 +1,6 @@
 // These tests break each rule in `State.rules` on purpose. The routes never do, so nothing else
 // would notice if a rule were weakened or removed.
-
-fn hour(count: Int) -> Moment { Moment.epoch() + 1h * count }
+import ./samples { hour }
 
 fn grant_of(entitlement: Str, holder: Str, made: Stamp, until: Int = 9) -> Grant {
   Grant { entitlement, holder, may_delegate: true, made, expires_at: hour(until) }

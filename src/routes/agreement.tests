@@ -17,6 +17,7 @@ import ../losses { Loss, Losses }
 import ../model { duties, Given, Model, Move, Outcome, people, Step, teams }
 import ../paths { Holding }
 import ../reasons { Reason }
+import ../samples { pick }
 
 with scenarios
 
@@ -188,7 +189,7 @@ test "the routes agree with the model, and never change a word about the past" (
       disturb(edit rng)
       run.pass_near_beats()
       run.take_step(opening.get(number) else random_step(edit rng, run.model, "unknown"))
-      run.check(people[rng.below(people.size)], "")
+      run.check(pick(edit rng, people), "")
     }
 
     for (question, answer) in run.answers { expect administrator().get(question).body == answer }

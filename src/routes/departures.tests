@@ -1,38 +1,20 @@
 import json
 import tasks
 import time
-import server/scenarios { Reply, TestClient, kill, set_disk_fault, start, wait }
+import server/scenarios { Reply, kill, set_disk_fault, start, wait }
 import ../paths { Hop }
 import ../company {
   add_entitlement, add_group, administrator, give, hand_over, hire, join, let_go, losses_in, offer,
-  revoke, status_of, with_server, year,
+  Office, revoke, status_of, with_office, year,
 }
 
 with scenarios
 
-// Olga owns "pay" and "order", Ann is in "managers", and Ida is an auditor. `a` grants "pay" from
-// Olga to the managers until 2040, `b` from Ann to Bo until 2039, and `c` from Bo to Cy until 2038.
-data Office {
-  olga: TestClient,
-  ann: TestClient,
-  bo: TestClient,
-  sam: TestClient,
-  ida: TestClient,
-  a: Text,
-  b: Text,
-  c: Text,
-}
-
-fn with_office(scene: fn(Office)) {
-  with_server(() => {
-    (olga, ann, bo, _, sam) = (hire("olga"), hire("ann"), hire("bo"), hire("cy"), hire("sam"))
-    ida = hire("ida", is_auditor: true)
-    for duty in ["pay", "order"] { add_entitlement(duty, ["olga"]) }
-    add_group("managers", ["ann"])
-    a = give(olga, "pay", "managers", year(2040), may_delegate: true)
-    b = give(ann, "pay", "bo", year(2039), may_delegate: true)
-    c = give(bo, "pay", "cy", year(2038))
-    scene(Office { olga, ann, bo, sam, ida, a, b, c })
+// Sam isn't a manager here, so he starts with no right to keep anything up. Olga also owns "order".
+fn with_sam_outside(scene: fn(Office)) {
+  with_office(managers: ["ann"], office => {
+    add_entitlement("order", ["olga"])
+    scene(office)
   })
 }
 
@@ -66,7 +48,7 @@ const preview_to_sam = `{"successor":"sam","preview":true}`
 fn look_up(id: Str) -> Reply { administrator().get("/grants/{id}") }
 
 test "a leaver loses everything at one moment, and auditors can still ask about them" {
-  with_office(office => {
+  with_sam_outside(office => {
     Office { olga, ann, ida, a, b, c, .. } = office
     d = give(olga, "order", "ann", year(2040))
     expect lists(let_go("ann")) == Lists { ended: [b, c, d], groups: ["managers"] }
@@ -83,7 +65,7 @@ test "a leaver loses everything at one moment, and auditors can still ask about 
 
 test "leaving is for good" {
   is_restarted = each(false, true)
-  with_office(office => {
+  with_sam_outside(office => {
     expect let_go("ann").status() == 200
     if is_restarted {
       kill()
@@ -113,7 +95,7 @@ test "leaving is for good" {
 }
 
 test "an owner who leaves takes their grants along, and only what they owned alone is ownerless" {
-  with_office(office => {
+  with_sam_outside(office => {
     Office { olga, a, b, c, .. } = office
     add_entitlement("audit", ["olga", "sam"])
     own = give(olga, "order", "olga", year(2040), may_delegate: true)
@@ -127,7 +109,7 @@ test "an owner who leaves takes their grants along, and only what they owned alo
 
 // Until the slow disk has the leaving, the token still signs in.
 test "a leaver's requests that were waiting for the leaving get 401" {
-  with_office(office => {
+  with_sam_outside(office => {
     expect administrator().put("/people/ann/role", `{"is_auditor":true}`).status() == 200
     set_disk_fault(:slow(2s))
     statuses = tasks.map_index(4, number => {
@@ -149,7 +131,7 @@ fn chain(why: Reply) -> List<Text> {
 }
 
 test "a successor takes over a leaver's grants, with no gap" {
-  with_office(office => {
+  with_sam_outside(office => {
     Office { bo, sam, ida, a, b, c, .. } = office
     expect join("sam", "managers").status() == 204
     earlier = ida.get("/people/cy/access")
@@ -182,7 +164,7 @@ test "a successor takes over a leaver's grants, with no gap" {
 }
 
 test "a successor whose only right came from the person keeps nothing up" {
-  with_office(office => {
+  with_sam_outside(office => {
     Office { ann, bo, b, c, .. } = office
     d = give(bo, "pay", "ann", year(2038), may_delegate: true)
     preview = hand_over("ann", `{"successor":"bo","preview":true}`)
@@ -200,7 +182,7 @@ test "a successor whose only right came from the person keeps nothing up" {
 }
 
 test "an owner hands over one entitlement, and later leaves" {
-  with_office(office => {
+  with_sam_outside(office => {
     Office { olga, sam, ida, a, .. } = office
     d = give(olga, "order", "ida", year(2040))
     e = give(olga, "pay", "olga", year(2036))
@@ -224,7 +206,7 @@ test "an owner hands over one entitlement, and later leaves" {
 
 test "a departure is an administrator's to make, and has to name the right people" {
   route = each("handover", "leave")
-  with_office(office => {
+  with_sam_outside(office => {
     path = "/people/ann/{route}"
     for client in [office.olga, office.ida, office.ann] {
       for body in [to_sam, preview_to_sam] { expect client.post(path, body).status() == 403 }
@@ -247,13 +229,13 @@ test "a departure is an administrator's to make, and has to name the right peopl
 }
 
 test "a leaving needs no body" {
-  with_office(office => {
+  with_sam_outside(office => {
     expect lists(let_go("cy", "")) == Lists { ended: [office.c] }
   })
 }
 
 test "a preview shows who would lose what when the successor's right ends sooner" {
-  with_office(office => {
+  with_sam_outside(office => {
     Office { olga, ann, a, b, c, .. } = office
     _ = give(olga, "pay", "sam", year(2037), may_delegate: true)
     preview = let_go("ann", preview_to_sam)
@@ -271,7 +253,7 @@ test "a preview shows who would lose what when the successor's right ends sooner
 }
 
 test "a preview counts everyone who'd lose, and shows the first 200 losses" {
-  with_office(office => {
+  with_sam_outside(office => {
     names = List.filled_by(110, number => "p{(number * 7 % 110).zero_pad(3)}")
     for name in names { _ = hire(name) }
     add_group("staff", names.map(name => name[..]))
@@ -286,7 +268,7 @@ test "a preview counts everyone who'd lose, and shows the first 200 losses" {
 }
 
 test "a preview saves nothing, not even its idempotency key, and works on a full disk" {
-  with_office(office => {
+  with_sam_outside(office => {
     client = administrator().with_header("idempotency-key", "first")
     set_disk_fault(:full, optional: true)  // A preview writes nothing, so it never meets this.
     expect client.post("/people/olga/leave", preview_to_sam).int_at("replaced.size") == 1
@@ -302,7 +284,7 @@ test "a preview saves nothing, not even its idempotency key, and works on a full
 }
 
 test "a preview that's asked for in the wrong way is never carried out" {
-  with_office(office => {
+  with_sam_outside(office => {
     expect administrator().post("/people/ann/leave?preview=true", to_sam).status() == 400
     for body in [`{"preview":"true"}`, `{"preview":null}`, `{"Preview":true}`, "preview"] {
       expect let_go("ann", body).status() == 400

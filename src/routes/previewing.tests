@@ -1,40 +1,13 @@
 // Previews of a revocation.
 import json
-import server/scenarios { Reply, TestClient, kill, set_disk_fault, start }
+import server/scenarios { Reply, kill, set_disk_fault, start }
 import ../company {
-  add_entitlement, add_group, administrator, give, hire, losses_in, preview_revoking, revoke,
-  status_of, with_server, year,
+  add_entitlement, add_group, administrator, give, hire, losses_in, Office, preview_revoking,
+  revoke, status_of, with_office, year,
 }
 import ../cuts { Fallout }
 
 with scenarios
-
-// Olga owns "pay", Ann and Sam are in "managers", and Ida is an auditor. `a` grants "pay" from Olga
-// to the managers until 2040, `b` from Ann to Bo until 2039, and `c` from Bo to Cy until 2038.
-data Office {
-  olga: TestClient,
-  ann: TestClient,
-  bo: TestClient,
-  cy: TestClient,
-  sam: TestClient,
-  ida: TestClient,
-  a: Text,
-  b: Text,
-  c: Text,
-}
-
-fn with_office(scene: fn(Office)) {
-  with_server(() => {
-    (olga, ann, bo, cy, sam) = (hire("olga"), hire("ann"), hire("bo"), hire("cy"), hire("sam"))
-    ida = hire("ida", is_auditor: true)
-    add_entitlement("pay", ["olga"])
-    add_group("managers", ["ann", "sam"])
-    a = give(olga, "pay", "managers", year(2040), may_delegate: true)
-    b = give(ann, "pay", "bo", year(2039), may_delegate: true)
-    c = give(bo, "pay", "cy", year(2038))
-    scene(Office { olga, ann, bo, cy, sam, ida, a, b, c })
-  })
-}
 
 // The two lists, oldest first.
 fn lists(reply: Reply) -> Fallout {
@@ -43,9 +16,9 @@ fn lists(reply: Reply) -> Fallout {
   Fallout { ended: fallout.ended.sorted(), shortened: fallout.shortened.sorted() }
 }
 
-fn Office.is_untouched(self) -> Bool {
-  [@a, @b, @c].all(id => {
-    status_of(id) == "active" and @ida.get("/grants/{id}").int_at("cuts.size") == 0
+fn is_untouched(office: Office) -> Bool {
+  [office.a, office.b, office.c].all(id => {
+    status_of(id) == "active" and office.ida.get("/grants/{id}").int_at("cuts.size") == 0
   })
 }
 
@@ -57,10 +30,10 @@ test "a preview says how far a revocation would reach, and changes nothing" {
     expect preview.json_at("losses.0") == `{"person":"ann","entitlement":"pay","until":null}`
     expect losses_in(preview)
       == [("ann", "pay", none), ("bo", "pay", none), ("cy", "pay", none), ("sam", "pay", none)]
-    expect office.is_untouched()
+    expect is_untouched(office)
     kill()
     start([])
-    expect office.is_untouched()
+    expect is_untouched(office)
 
     expect revoke(administrator(), a).body
       == "\{\"ended\":{preview.json_at("ended")},\"shortened\":[]}"
@@ -152,7 +125,7 @@ test "a preview that's asked for in the wrong way is never carried out" {
       }
     }
 
-    expect office.is_untouched()
+    expect is_untouched(office)
   })
 }
 
@@ -172,7 +145,7 @@ test "a grantor's preview has just the real call's lists, unless they're an audi
     _ = give(olga, "pay", "bo", year(2037), may_delegate: true)
     add_entitlement("order", ["ann"])  // Owning something else doesn't count.
     expect preview_revoking(ann, b).body == "\{\"ended\":[\"{b}\"],\"shortened\":[\"{c}\"]}"
-    expect office.is_untouched()
+    expect is_untouched(office)
 
     expect administrator().put("/people/ann/role", `{"is_auditor":true}`).status() == 200
     expect losses_in(preview_revoking(ann, b))

@@ -1,8 +1,8 @@
 import json
-import server/scenarios { anonymous, served_routes, TestClient }
+import server/scenarios { anonymous, served_routes }
 import ../company {
-  add_entitlement, add_group, administrator, april, give, hire, june, may, separate, status_of,
-  with_server,
+  add_entitlement, add_group, administrator, give, hire, june, Office, separate, status_of,
+  with_office, with_server,
 }
 
 with scenarios
@@ -97,23 +97,7 @@ test "why leaves out no reasons for the sake of another list's `next`" {
   })
 }
 
-data Company { olga: TestClient, ann: TestClient, cy: TestClient, ida: TestClient, ids: List<Text> }
-
-// Olga grants pay to the managers, Ann grants it to Bo, and he to Cy.
-fn set_up_company() -> Company {
-  (olga, ann, _, bo, cy) = (hire("olga"), hire("ann"), hire("sam"), hire("bo"), hire("cy"))
-  add_entitlement("pay", ["olga"])
-  add_group("managers", ["ann", "sam"])
-  ids: List<Text> = [
-    give(olga, "pay", "managers", june, may_delegate: true),
-    give(ann, "pay", "bo", may, may_delegate: true),
-    give(bo, "pay", "cy", april),
-  ]
-
-  Company { olga, ann, cy, ida: hire("ida", is_auditor: true), ids }
-}
-
-// Everything that an administrator can list of that company.
+// Everything that an administrator can list of the office.
 fn listed() -> List<Text> {
   [
     "/people", "/groups", "/groups/managers/members", "/entitlements", "/conflicts",
@@ -122,24 +106,24 @@ fn listed() -> List<Text> {
 }
 
 test "a removal that asks for a preview isn't carried out" {
-  with_server(() => {
-    Company { ann, ids, .. } = set_up_company()
+  with_office(office => {
+    Office { ann, a, b, c, .. } = office
     membership = "/groups/managers/members/ann"
     for path in [membership, "/entitlements/pay/owners/olga"] {
       expect administrator().delete("{path}?preview=true").status() == 400
       expect administrator().call("DELETE", path, `{"preview":true}`).status() == 400
     }
 
-    expect ids.all(id => status_of(id) == "active")
+    expect [a, b, c].all(id => status_of(id) == "active")
     expect ann.delete("{membership}?preview=true").status() == 403
     removal = administrator().call("DELETE", membership, "\{}")
-    expect json.decode<List<Text>>(removal.json_at("ended")).sorted() == ids[1..]
+    expect json.decode<List<Text>>(removal.json_at("ended")).sorted() == [b, c]
   })
 }
 
 test "nor is a change that asks for an expiry, or has a query" {
-  with_server(() => {
-    Company { olga, cy, .. } = set_up_company()
+  with_office(office => {
+    Office { olga, cy, .. } = office
     (before, expiry) = (listed(), `{"expires_at":"2038-01-01T00:00:00Z"}`)
     for reply in [
       administrator().put("/groups/managers/members/cy", expiry),
@@ -159,8 +143,8 @@ test "nor is a change that asks for an expiry, or has a query" {
 const sound_grant = `{"entitlement":"pay","to":"cy","expires_at":"2038-01-01T00:00:00Z"}`
 
 test "a question about the past that's sent in a body isn't answered about the present" {
-  with_server(() => {
-    ida = set_up_company().ida
+  with_office(office => {
+    ida = office.ida
     expect ida.call("GET", "/people/sam/why/pay", `{"on":"2020-01-01"}`).status() == 400
     expect ida.call("GET", "/people/sam/access", `{"at":"2020-01-01T00:00:00Z"}`).status() == 400
     expect ida.get("/people/sam/why/pay?on=2020-01-01").json_at("held") == "false"
@@ -236,15 +220,14 @@ const known_fields: List<(Text, Text)> = [
 // It fails for a route that has no sound request above, so it covers those that are added later.
 test "every route refuses what it doesn't take, and changes nothing" (drawn: Text) {
   set_time_limit(120s)
-  with_server(() => {
-    Company { olga, ids, .. } = set_up_company()
-    requests = sound_requests(ids[2])
+  with_office(office => {
+    requests = sound_requests(office.c)
     for (method, pattern) in served_routes() {
       expect pattern == "/healthz" or requests.any(each => each.is_for(method, pattern))
     }
 
     for Sound { method, path, body, query, fields } in requests {
-      client = if path is "/grants" | "/me/access" { olga } else { administrator() }
+      client = if path is "/grants" | "/me/access" { office.olga } else { administrator() }
       before = listed()
       for (name, value) in known_fields + [("x{drawn}", "null")] {
         if not query.words().has(name) {
