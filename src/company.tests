@@ -4,6 +4,7 @@ import json
 import server/scenarios { Reply, TestClient, as_user }
 import ./losses { Loss }
 import ./main
+import ./paths { Hop }
 
 const administrator_token = "a-token-for-the-tests-administrator"
 
@@ -88,6 +89,11 @@ pub fn losses_in(preview: Reply) -> List<(Text, Text, Text?)> {
   json.decode<List<Loss>>(preview.json_at("losses")).map(loss => {
     (loss.person, loss.entitlement, loss.until.map(until => "{until}"))
   })
+}
+
+// The ids in the chain of the first reason that "why" gave.
+pub fn first_chain(why: Reply) -> List<Text> {
+  json.decode<List<Hop>>(why.json_at("reasons.0.chain")).map(hop => hop.grant)
 }
 
 pub fn status_of(id: Str) -> Text { administrator().get("/grants/{id}").text_at("status") }

@@ -2,11 +2,20 @@
 import tasks
 import server/access_test { Customer }
 import server/request_search
-import server/scenarios { as_user, day, move_clock, power_loss, start }
+import server/scenarios { anonymous, as_user, day, move_clock, power_loss, start }
 import server/two_worlds
 import ./company {
   add_entitlement, add_group, administrator, give, hand_over, hire, join, june, leave, let_go,
-  losses_in, may, offer, preview_revoking, revoke, separate, status_of, with_server,
+  losses_in, may, offer, preview_revoking, revoke, separate, status_of, with_office, with_server,
+}
+
+test "the health check needs no token, and ignores a query" with scenarios {
+  with_office(_ => {
+    for path in ["/healthz", "/healthz?x=1"] {
+      reply = anonymous().get(path)
+      expect reply.status() == 200 and reply.body == "ok"
+    }
+  })
 }
 
 test "of three changes that together would cause a conflict, exactly one is refused"

@@ -1,6 +1,7 @@
 import server/scenarios { day, move_clock }
 import ../company {
-  add_entitlement, add_group, april, give, hire, join, june, leave, may, revoke, with_server,
+  add_entitlement, add_group, april, first_chain, give, hire, join, june, leave, may, Office,
+  revoke, with_office, with_server, year,
 }
 
 with scenarios
@@ -134,5 +135,32 @@ test "of two equal sources, the past goes on showing the same one, whichever is 
 
     expect revoke(olga, sources[revoked]).status() == 200
     expect questions.map(question => ida.get(question).body) == answers
+  })
+}
+
+test "a list of access has the ten longest paths, and why has every reason" {
+  with_office(office => {
+    Office { olga, cy, ida, a, b, c, .. } = office
+    for until in 2041..=2051 { _ = give(olga, "pay", "cy", year(until)) }
+
+    own = cy.get("/me/access")
+    expect own.text_at("holds.0.until") == year(2051)
+    expect own.int_at("holds.0.path_count") == 12 and own.int_at("holds.0.paths.size") == 10
+    for at in 0..10 {
+      expect own.text_at("holds.0.paths.{at}.ends_at") == year(2051 - at)
+    }
+
+    why = ida.get("/people/cy/why/pay")
+    expect why.int_at("reasons.size") == 12 and first_chain(why) == [a, b, c]
+  })
+}
+
+test "a name gets 404 until it's added, and is then answered for earlier dates too" {
+  with_office(office => {
+    question = "/people/di/why/pay?on=2020-01-01"
+    expect office.ida.get(question).status() == 404
+    _ = hire("di")
+    answer = office.ida.get(question)
+    expect answer.status() == 200 and answer.json_at("held") == "false"
   })
 }

@@ -1,7 +1,7 @@
 import server/scenarios { TestClient, day, move_clock }
 import ../company {
   add_entitlement, add_group, administrator, april, give, hire, join, june, may, offer, revoke,
-  separate, with_server,
+  separate, with_office, with_server, year,
 }
 
 with scenarios
@@ -35,6 +35,26 @@ test "a grant that would cause a conflict is refused, with both paths" {
     _ = revoke(olga, held)
     _ = give(olga, "pay", "finance", may)
     expect offer(olga, "create-supplier", "ann", may).status() == 409
+  })
+}
+
+test "a refused grant is shown to each person under one id, which is never saved" {
+  with_office(office => {
+    add_entitlement("order", ["olga"])
+    expect separate("order", "pay").status() == 204
+    refused = offer(office.olga, "order", "managers", year(2040))
+    expect refused.status() == 409
+    expect refused.int_at("people_affected") == 2 and refused.int_at("conflicts.size") == 2
+
+    id = refused.text_at("conflicts.0.duties.0.paths.0.grant")
+    for at, person in ["ann", "sam"] {
+      expect refused.text_at("conflicts.{at}.person") == person
+      expect refused.text_at("conflicts.{at}.duties.0.entitlement") == "order"
+      expect refused.text_at("conflicts.{at}.duties.0.paths.0.grant") == id
+    }
+
+    expect office.ida.get("/grants/{id}").status() == 404
+    expect office.ida.get("/entitlements/order/grants").int_at("items.size") == 0
   })
 }
 

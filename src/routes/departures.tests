@@ -2,10 +2,9 @@ import json
 import tasks
 import time
 import server/scenarios { Reply, kill, set_disk_fault, start, wait }
-import ../paths { Hop }
 import ../company {
-  add_entitlement, add_group, administrator, give, hand_over, hire, join, let_go, losses_in, offer,
-  Office, revoke, status_of, with_office, year,
+  add_entitlement, add_group, administrator, first_chain, give, hand_over, hire, join, let_go,
+  losses_in, offer, Office, revoke, status_of, with_office, year,
 }
 
 with scenarios
@@ -126,10 +125,6 @@ test "a leaver's requests that were waiting for the leaving get 401" {
   })
 }
 
-fn chain(why: Reply) -> List<Text> {
-  json.decode<List<Hop>>(why.json_at("reasons.0.chain")).map(hop => hop.grant)
-}
-
 test "a successor takes over a leaver's grants, with no gap" {
   with_sam_outside(office => {
     Office { bo, sam, ida, a, b, c, .. } = office
@@ -155,9 +150,9 @@ test "a successor takes over a leaver's grants, with no gap" {
     }
 
     left_at = time.parse(ida.get("/people").text_at("items.0.left_at")) else panic("it's a time")
-    expect chain(ida.get(why)) == [a, new, c]
-      and chain(ida.get("{why}?at={left_at}")) == [a, new, c]
-    expect chain(ida.get("{why}?at={left_at - 1us}")) == [a, b, c]
+    expect first_chain(ida.get(why)) == [a, new, c]
+      and first_chain(ida.get("{why}?at={left_at}")) == [a, new, c]
+    expect first_chain(ida.get("{why}?at={left_at - 1us}")) == [a, b, c]
     expect ida.get("/people/cy/access?at={earlier.text_at("at")}").body == earlier.body
     expect json.decode<List<Text>>(revoke(sam, new).json_at("ended")) == [new, c]
   })
@@ -178,6 +173,18 @@ test "a successor whose only right came from the person keeps nothing up" {
       and look_up(d).text_at("cuts.0.person") == "ann"
     expect administrator().get("/groups/managers/members").text_at("items.0.name") == "ann"
     expect ann.get("/me/access").text_at("holds.0.until") == year(2040)
+  })
+}
+
+test "a grant to the successor is replaced by their own" {
+  with_office(office => {
+    d = give(office.ann, "pay", "sam", year(2037))
+    reply = hand_over("ann", to_sam)
+    expect lists(reply) == Lists { replaced: [(office.b, year(2039)), (d, year(2037))] }
+
+    own = look_up(reply.text_at("replaced.1.new"))
+    expect own.text_at("status") == "active" and own.int_at("cuts.size") == 0
+    expect own.text_at("from") == "sam" and own.text_at("to") == "sam"
   })
 }
 

@@ -2,7 +2,9 @@ import tasks
 import server/scenarios {
   anonymous, as_user, checkpoint, count_writes_containing, kill, set_disk_fault, start, wait,
 }
-import ../company { add_entitlement, administrator, hire, june, offer, with_server }
+import ../company {
+  add_entitlement, administrator, hire, june, let_go, offer, with_office, with_server,
+}
 
 with scenarios
 
@@ -38,6 +40,18 @@ test "a token is never written to disk" {
   })
 }
 
+test "a repeat doesn't show the token again, and the first one still works" {
+  with_office(_ => {
+    client = administrator().with_header("idempotency-key", "first")
+    first = client.post("/people", `{"name":"di"}`)
+    repeat = client.post("/people", `{"name":"di"}`)
+    expect first.status() == 201
+    expect repeat.status() == 409 and repeat.text_at("error") == "already_done"
+    expect not repeat.contains(`"token"`) and not repeat.contains(first.text_at("token"))
+    expect as_user("di").with_login(first).get("/me/access").status() == 200
+  })
+}
+
 test "a token stops working once it's replaced or withdrawn" {
   with_server(() => {
     first = hire("ann")
@@ -59,6 +73,33 @@ test "people are listed in pages, with their current roles" {
     expect first.int_at("items.size") == 2
     expect ann.get("/people?from={first.text_at("next")}").body
       == `{"items":[{"name":"cy","is_auditor":true}],"next":null}`
+  })
+}
+
+test "a page has 50 people, unless it's given a limit of 1 to 200" {
+  with_office(office => {
+    for number in 0..45 { _ = hire("p{number.zero_pad(2)}") }
+    first = office.ann.get("/people")
+    expect first.int_at("items.size") == 50 and first.text_at("items.49.name") == "p44"
+    expect office.ann.get("/people?from={first.text_at("next")}").body
+      == `{"items":[{"name":"sam","is_auditor":false}],"next":null}`
+
+    expect office.ann.get("/people?limit=200").int_at("items.size") == 51
+    for limit in [0, 201] {
+      expect office.ann.get("/people?limit={limit}").status() == 400
+    }
+  })
+}
+
+test "only a leaver is listed with a left_at, and they keep their role" {
+  with_office(office => {
+    _ = hire("di")
+    expect let_go("ida").status() == 200
+    listed = office.ann.get("/people")
+    expect listed.text_at("items.4.name") == "ida"
+      and listed.json_at("items.4.is_auditor") == "true"
+    expect listed.text_at("items.4.left_at").starts_with("2027-03-01T")
+    expect listed.body.count("left_at") == 1
   })
 }
 
