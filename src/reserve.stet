@@ -1,5 +1,8 @@
 // The memory that's kept so that an owner or an administrator can always end the grants there are.
 // Left to itself, the store would let more grants or a growing directory use it up.
+//
+// The *directory* is every table but the grants. A *recut* is any cut of a grant after its first.
+// Sizes are in bytes, and were measured with the longest names. The scripts in test/ try them.
 import error
 import runtime
 import serving
@@ -8,6 +11,34 @@ import ./access
 import ./grants { max_live_grants }
 import ./state { database, State }
 import ./history
+
+// What a new row takes.
+const per_new_grant = 1_200
+const per_new_directory_row = 400
+
+// What a revocation takes while it runs.
+const to_run_revocation = 4_000_000
+const per_grant_being_ended = 5_200
+const per_recut_being_rewritten = 2_000  // Ending a grant rewrites all of its cuts.
+const per_group_searched = 700
+const per_membership_searched = 8
+
+// What ending something takes for good.
+const per_ended_grant = 550  // for its last cut, and an idempotency key
+const per_ended_membership = 8
+const per_tenure_at_worst = 32  // if every membership, ownership and conflict rule is ended
+
+// What managers can still take once their grants are refused.
+const per_first_cut = 250         // A grant's first shortening is never refused.
+const per_unmeasured_recut = 500  // Revocations that are sent together all see the same room.
+const per_lingering_grant = 300   // A large change holds some for a second or two.
+
+// This is 1,000 people with a membership each, at their largest.
+const for_everyday_work = 4_000_000
+
+// What a handover takes while it runs.
+const to_run_handover = 8_000_000
+const per_grant_being_replaced = 7_500
 
 // The bytes that the saved state may still grow by, or none if memory has no limit. A change can't
 // measure this, so its route does that first.
@@ -23,7 +54,7 @@ pub fn reading() -> Reading {
   Reading { room: room(), grant_count: state.grants.size(), directory_size: directory_size(state) }
 }
 
-// The rows of every table but the grants. None is ever deleted.
+// How many rows it has. None is ever deleted.
 pub fn directory_size(state: State) -> Int {
   // A new table won't compile until it's listed here.
   State {
@@ -49,39 +80,41 @@ pub fn directory_size(state: State) -> Int {
 // change's own, and any that were saved while it waited for its turn.
 fn Reading.room_in(self, state: State) -> Int? {
   (try @room)
-    - 1_200 * (state.grants.size() - @grant_count)
-    - 400 * (directory_size(state) - @directory_size)
+    - per_new_grant * (state.grants.size() - @grant_count)
+    - per_new_directory_row * (directory_size(state) - @directory_size)
 }
 
-// Enough memory to end that many grants, one entitlement at a time. Ending one rewrites all of its
-// cuts. The sizes were measured with the longest names, and the scripts in test/ try them.
+// Enough memory to end that many grants, one entitlement at a time.
 fn bytes_to_end(state: State, count: Int, recuts: Int) -> Int {
-  while_running = 4_000_000 + 5_200 * min(count, max_live_grants) + 2_000 * recuts
-
-  // Each grant keeps its last cut and an idempotency key, and a membership grows as it's ended.
-  for_good = 550 * count + 8 * state.memberships.size()
+  while_running = to_run_revocation
+    + per_grant_being_ended * min(count, max_live_grants)
+    + per_recut_being_rewritten * recuts
+    + bytes_to_search(state)
+  for_good = per_ended_grant * count + per_ended_membership * state.memberships.size()
 
   // What's only needed while a change runs can spill past the point where the store counts as full.
-  // What's saved can't, and no removal is refused, so there has to be room to end every spell too.
-  spells = state.memberships.size() + state.ownerships.size() + state.conflicts.size()
-  max(while_running + bytes_to_search(state), 32 * spells) + for_good
+  // What's saved can't, and no removal is refused, so there has to be room to end every tenure too.
+  tenures = state.memberships.size() + state.ownerships.size() + state.conflicts.size()
+  max(while_running, per_tenure_at_worst * tenures) + for_good
 }
 
 // Managers are stopped sooner than the directory is, by all that they can still use after that, and
-// by enough for an administrator's everyday work.
+// by enough for an administrator's everyday work. So each recut costs them both of its sizes, which
+// add up to README.md's 2.5 KB.
 fn bytes_kept_from_managers(state: State, now: Moment, added: Int = 0) -> Int {
   (count, recuts) = (state.grants.size() + added, live_recuts(state, now))
-  first_cuts = 250 * count  // A grant's first shortening is never refused.
-  unmeasured_cuts = 500 * recuts  // Revocations that are sent together all see the same room.
-  lingering = 300 * min(count, max_live_grants)  // A large change holds some for a second or two.
-  everyday_work = 4_000_000  // This is 1,000 people with a membership each, at their largest.
-  bytes_to_end(state, count, recuts) + first_cuts + unmeasured_cuts + lingering + everyday_work
+  still_usable = per_first_cut * count
+    + per_unmeasured_recut * recuts
+    + per_lingering_grant * min(count, max_live_grants)
+  bytes_to_end(state, count, recuts) + still_usable + for_everyday_work
 }
 
 // Finding what has lost its source goes through the grantors' groups, which could be all there are.
-fn bytes_to_search(state: State) -> Int { 700 * state.groups.size() + 8 * state.memberships.size() }
+fn bytes_to_search(state: State) -> Int {
+  per_group_searched * state.groups.size() + per_membership_searched * state.memberships.size()
+}
 
-// How many cuts the live grants have, apart from each one's first. It visits no rows.
+// How many recuts the live grants have. It visits no rows.
 fn live_recuts(state: State, now: Moment) -> Int {
   var total = 0, recuts = 0
   while next_recuts(state, recuts) is some(next) {
@@ -131,10 +164,10 @@ pub fn permit_replacements(state: State, count: Int, reading: Reading, now: Mome
 
   if count == 0 { return }
   room = reading.room_in(state) else return
-  afterwards = 1_200 * count + bytes_kept_from_managers(state, now, added: count)
+  afterwards = per_new_grant * count + bytes_kept_from_managers(state, now, added: count)
 
   // This is more only if several entitlements are large.
-  while_running = 8_000_000 + 7_500 * count + bytes_to_search(state)
+  while_running = to_run_handover + per_grant_being_replaced * count + bytes_to_search(state)
   if room <= max(afterwards, while_running) {
     fail error.with_client_message(refusal(), "there's no memory for the replacements")
   }
