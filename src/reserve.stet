@@ -6,6 +6,7 @@
 import error
 import runtime
 import serving
+import server/http { Request, Response }
 import server/saved_state { Tx }
 import ./access
 import ./grants { max_live_grants }
@@ -40,22 +41,37 @@ const for_everyday_work = 4_000_000
 const to_run_handover = 8_000_000
 const per_grant_being_replaced = 7_500
 
-// The bytes that the saved state may still grow by, or none if memory has no limit. A change can't
-// measure this, so its route does that first.
-pub fn room() -> Int? {
-  serving.Split.full.of(try runtime.read(:memory_limit)) - try runtime.read(:memory_long_lived)
-}
-
-// The room, and how many rows there were when it was measured.
+// The memory as it was just before a change, which can't measure that itself. `room` is what the
+// saved state could still grow by, or none if memory has no limit.
 pub data Reading { room: Int?, grant_count: Int, directory_size: Int }
 
-pub fn reading() -> Reading {
+fn measure() -> Reading {
   state = database.state()
   Reading { room: room(), grant_count: state.grants.size(), directory_size: directory_size(state) }
 }
 
-// How many rows it has. None is ever deleted.
-pub fn directory_size(state: State) -> Int {
+fn room() -> Int? {
+  serving.Split.full.of(try runtime.read(:memory_limit)) - try runtime.read(:memory_long_lived)
+}
+
+// Makes a route's change, and gives it the reading that each `permit_` function here needs. It's
+// refused if it adds to the directory when there's no room for that.
+pub inline fn write(
+  request: Request,
+  caller: any saved_state.Author,
+  make_edits: fn(edit State, edit Tx, Reading) -> Response fails error.Error,
+) -> Response {
+  memory = measure()
+  database.write(request, caller, (state, tx) => {
+    size_before = directory_size(state)
+    response = make_edits(edit state, edit tx, memory)
+    permit_directory(state, size_before, memory, max(tx.now, state.last_change_at))
+    response
+  })
+}
+
+// None of its rows is ever deleted.
+fn directory_size(state: State) -> Int {
   // A new table won't compile until it's listed here.
   State {
     last_change_at: _,
@@ -131,20 +147,22 @@ fn next_recuts(state: State, recuts: Int) -> Int? {
   none
 }
 
-fn is_used_up(state: State, room: Int?, now: Moment) -> Bool {
-  room is some(bytes) and bytes <= bytes_kept_from_managers(state, now)
+// This goes by the room as it was measured, and not by `room_in`, which is for changes that can add
+// thousands of rows. A manager's adds one at most, and is stopped well before the memory runs out.
+fn is_used_up(state: State, memory: Reading, now: Moment) -> Bool {
+  memory.room is some(room) and room <= bytes_kept_from_managers(state, now)
 }
 
-pub fn permit_grant(state: State, room: Int?, now: Moment) {
-  if is_used_up(state, room, now) { fail refusal() }
+pub fn permit_grant(state: State, memory: Reading, now: Moment) {
+  if is_used_up(state, memory, now) { fail refusal() }
 }
 
 // `state` has the change's rows in it already, and failing undoes them.
-pub fn permit_directory(state: State, size_before: Int, reading: Reading, now: Moment) {
+fn permit_directory(state: State, size_before: Int, memory: Reading, now: Moment) {
   claim if directory_size(state) == size_before { succeeds }
 
   if directory_size(state) == size_before { return }
-  room = reading.room_in(state) else return
+  room = memory.room_in(state) else return
   recuts = live_recuts(state, now)
   if room > bytes_to_end(state, state.grants.size(), recuts) { return }
 
@@ -159,11 +177,11 @@ fn live_count(state: State, now: Moment) -> Int {
 }
 
 // Ask before making the replacements, since there may be no memory even to try.
-pub fn permit_replacements(state: State, count: Int, reading: Reading, now: Moment) {
+pub fn permit_replacements(state: State, count: Int, memory: Reading, now: Moment) {
   claim if count == 0 { succeeds }
 
   if count == 0 { return }
-  room = reading.room_in(state) else return
+  room = memory.room_in(state) else return
   afterwards = per_new_grant * count + bytes_kept_from_managers(state, now, added: count)
 
   // This is more only if several entitlements are large.
@@ -174,9 +192,9 @@ pub fn permit_replacements(state: State, count: Int, reading: Reading, now: Mome
 }
 
 // `state` has a revocation's cuts in it already, and failing undoes them.
-pub fn permit_shortening(state: State, tx: Tx, shortened: [Text], room: Int?, now: Moment) {
+pub fn permit_shortening(state: State, tx: Tx, shortened: [Text], memory: Reading, now: Moment) {
   claim fails
-    == (is_used_up(state, room, now)
+    == (is_used_up(state, memory, now)
       and tx.role != access.administrator_role
       and any id in shortened {
         state.grants.row(id) is some(grant)
@@ -184,7 +202,7 @@ pub fn permit_shortening(state: State, tx: Tx, shortened: [Text], room: Int?, no
           and not history.is_seated(state.ownerships, tx.user_id, grant.entitlement, now)
       })
 
-  if shortened.is_empty() or not is_used_up(state, room, now) { return }
+  if shortened.is_empty() or not is_used_up(state, memory, now) { return }
   for id in shortened {
     grant = state.grant(id)
     if grant.cuts.size > 1 and not access.is_in_charge(state, tx, grant.entitlement, now) {

@@ -53,10 +53,10 @@ type Asked = grant | shortening | addition | replacements(count: Int)
 fn is_permitted(state: State, asked: Asked, room: Int) -> Bool {
   (memory, now) = (earlier_reading(state, room), hour(2))
   match asked {
-    :grant => permit_grant(state, memory.room, now) catch _ { return false }
+    :grant => permit_grant(state, memory, now) catch _ { return false }
     :shortening => {
       tx = saved_state.fake_tx("bo", now)
-      permit_shortening(state, tx, ["2"], memory.room, now) catch _ { return false }
+      permit_shortening(state, tx, ["2"], memory, now) catch _ { return false }
     }
     :addition => permit_directory(state, directory_size(state) - 1, memory, now) catch _ {
       return false

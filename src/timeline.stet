@@ -11,7 +11,7 @@ import server/saved_state { Tx }
 import ./access { Caller }
 import ./finality { change_doubted, change_settled, Finality }
 import ./history { Stamp }
-import ./reserve
+import ./reserve { Reading }
 import ./state { database, State }
 
 // This is longer than a change may compute, and shorter than a request may take.
@@ -47,26 +47,22 @@ fn final_present() -> Moment {
   clock
 }
 
-// Makes a route's change, which `make_edits` dates with the stamp that it's given. It's refused if
-// it adds to the directory when there's no room for that.
+// Makes a route's change, which `make_edits` dates with the stamp that it's given. It goes through
+// `reserve.write`, and is given that reading too.
 pub inline fn write(
   request: Request,
   caller: any saved_state.Author,
-  make_edits: pure fn(edit State, edit Tx, Stamp) -> Response fails error.Error,
+  make_edits: pure fn(edit State, edit Tx, Stamp, Reading) -> Response fails error.Error,
 ) -> Response {
   // The store could put this change ahead of those that a read is waiting for. So let such reads go
   // first. If this times out, they've given up.
   _ = becomes_final(Finality.latest())
 
-  memory = reserve.reading()
   pending = Finality.begin()
   floor = pending.floor
-  response = database.write(request, caller, (state, tx) => {
+  response = reserve.write(request, caller, (state, tx, memory) => {
     stamp = state.begin_change(tx, floor)
-    size_before = reserve.directory_size(state)
-    answer = make_edits(edit state, edit tx, stamp)
-    reserve.permit_directory(state, size_before, memory, stamp.at)
-    answer
+    make_edits(edit state, edit tx, stamp, memory)
   }) catch failure {
     if failure.had_no_effect() { Finality.settle(pending.number) }
     fail failure

@@ -61,7 +61,7 @@ fn list(_: Caller, request: Request, wanted: Wanted) -> Listing<RuleView> {
 
 fn declare(caller: Administrator, request: Request, one: Name, other: Name) -> Response {
   query.allow_only(request, [])
-  timeline.write(request, caller, (state, _, stamp) => {
+  timeline.write(request, caller, (state, _, stamp, _) => {
     rules.declare(edit state, one, other, stamp) catch Refused(why) { fail refusal(why) }
     http.empty(204)
   })
@@ -69,7 +69,7 @@ fn declare(caller: Administrator, request: Request, one: Name, other: Name) -> R
 
 fn withdraw(caller: Administrator, request: Request, one: Name, other: Name) -> Response {
   query.allow_only(request, [])
-  timeline.write(request, caller, (state, _, stamp) => {
+  timeline.write(request, caller, (state, _, stamp, _) => {
     rules.withdraw(edit state, one, other, stamp)
     http.empty(204)
   })

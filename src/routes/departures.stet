@@ -5,7 +5,6 @@ import server/verbs { Verbs }
 import ../access { Administrator }
 import ../departures { Departure, Report }
 import ../losses { Loss, Losses }
-import ../reserve
 import ../state { Name }
 import ../timeline
 import ./query
@@ -49,8 +48,7 @@ fn depart(
   is_preview: Bool,
 ) -> Response {
   query.allow_only(request, [], reads_body: true)
-  memory = reserve.reading()
-  timeline.write(request, caller, (state, tx, stamp) => {
+  timeline.write(request, caller, (state, tx, stamp, memory) => {
     tx.allow_when_full()
     before = copy state
     report = departures.carry_out(edit state, edit tx, departure, memory, stamp)

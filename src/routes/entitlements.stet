@@ -29,7 +29,7 @@ fn view(state: State, name: Str, entitlement: Entitlement) -> EntitlementView {
 
 fn add(caller: Administrator, request: Request, new: NewEntitlement) -> Response {
   query.allow_only(request, [], reads_body: true)
-  timeline.write(request, caller, (state, _, stamp) => {
+  timeline.write(request, caller, (state, _, stamp, _) => {
     if state.entitlements.has(new.name) {
       fail error.conflict("an entitlement has that name", code: "name_taken")
     }
@@ -52,7 +52,7 @@ fn list(_: Caller, request: Request, wanted: Wanted) -> Listing<EntitlementView>
 
 fn add_owner(caller: Administrator, request: Request, entitlement: Name, person: Name) -> Response {
   query.allow_only(request, [])
-  timeline.write(request, caller, (state, _, stamp) => {
+  timeline.write(request, caller, (state, _, stamp, _) => {
     directory.add_owner(edit state, person, entitlement, stamp)
     http.empty(204)
   })
@@ -65,7 +65,7 @@ fn remove_owner(
   person: Name,
 ) -> Response {
   query.allow_only(request, [])
-  timeline.write(request, caller, (state, tx, stamp) => {
+  timeline.write(request, caller, (state, tx, stamp, _) => {
     tx.allow_when_full()
     http.json_of(200, revocation.remove_owner(edit state, person, entitlement, stamp))
   })

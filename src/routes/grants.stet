@@ -9,7 +9,7 @@ import ../cuts { Fallout }
 import ../grants
 import ../history { Stamp }
 import ../losses { Loss }
-import ../reserve
+import ../reserve { Reading }
 import ../revocation
 import ../state { Cut, database, Grant, Name, State }
 import ../timeline
@@ -102,10 +102,9 @@ data NewGrant is Json {
 
 fn add(caller: Caller, request: Request, new: NewGrant) -> Response {
   query.allow_only(request, [], reads_body: true)
-  room = reserve.room()
-  timeline.write(request, caller, (state, tx, stamp) => {
+  timeline.write(request, caller, (state, tx, stamp, memory) => {
     // This is inside the write, so that a repeat still gets its first response.
-    reserve.permit_grant(state, room, stamp.at)
+    reserve.permit_grant(state, memory, stamp.at)
 
     id = tx.new_id()
     grant = Grant {
@@ -146,9 +145,8 @@ fn revoke(
 ) -> Response {
   query.allow_only(request, [], reads_body: true)
   is_preview = not sent.bytes.is_empty() and body.read().preview
-  room = reserve.room()
-  timeline.write(request, caller, (state, tx, stamp) => {
-    revoke_or_preview(edit state, edit tx, id, is_preview, room, stamp)
+  timeline.write(request, caller, (state, tx, stamp, memory) => {
+    revoke_or_preview(edit state, edit tx, id, is_preview, memory, stamp)
   })
 }
 
@@ -158,7 +156,7 @@ inline fn revoke_or_preview(
   edit tx: Tx,
   id: Text,
   is_preview: Bool,
-  room: Int?,
+  memory: Reading,
   stamp: Stamp,
 ) -> Response {
   claim if succeeds {
@@ -169,7 +167,7 @@ inline fn revoke_or_preview(
   access.permit_revoking(state, tx, id, stamp.at)
   before = copy state
   fallout = revocation.revoke(edit state, id, stamp)
-  reserve.permit_shortening(state, tx, fallout.shortened, room, stamp.at)
+  reserve.permit_shortening(state, tx, fallout.shortened, memory, stamp.at)
   if not is_preview { return http.json_of(200, fallout) }
 
   tx.dry_run()

@@ -25,7 +25,7 @@ data GroupView is Json { name: Text }
 
 fn add(caller: Administrator, request: Request, new: NewGroup) -> Response {
   query.allow_only(request, [], reads_body: true)
-  timeline.write(request, caller, (state, _, stamp) => {
+  timeline.write(request, caller, (state, _, stamp, _) => {
     state.check_name_is_free(new.name)
     state.groups.insert(new.name, Group { created: stamp })
     http.json_of(201, GroupView { name: new.name })
@@ -57,7 +57,7 @@ fn list_members(_: Auditor, request: Request, group: Name, wanted: Wanted) -> Li
 
 fn add_member(caller: Administrator, request: Request, group: Name, member: Name) -> Response {
   query.allow_only(request, [])
-  timeline.write(request, caller, (state, _, stamp) => {
+  timeline.write(request, caller, (state, _, stamp, _) => {
     groups.join(edit state, member, group, stamp) catch Refused(why) { fail refusal(why) }
     http.empty(204)
   })
@@ -65,7 +65,7 @@ fn add_member(caller: Administrator, request: Request, group: Name, member: Name
 
 fn remove_member(caller: Administrator, request: Request, group: Name, member: Name) -> Response {
   query.allow_only(request, [])
-  timeline.write(request, caller, (state, tx, stamp) => {
+  timeline.write(request, caller, (state, tx, stamp, _) => {
     tx.allow_when_full()
     http.json_of(200, revocation.remove_member(edit state, member, group, stamp))
   })

@@ -25,12 +25,11 @@ data PersonView is Json { name: Text, is_auditor: Bool, left_at: Moment? = none 
 fn add(caller: Administrator, request: Request, new: NewPerson) -> Response {
   query.allow_only(request, [], reads_body: true)
   token = auth.new_token()
-  memory = reserve.reading()
-  database.write(request, caller, (state, tx) => {
-    size_before = reserve.directory_size(state)
+
+  // People aren't part of the history, so this takes no date, and reads needn't wait for it.
+  reserve.write(request, caller, (state, _, _) => {
     person = Person { is_auditor: new.is_auditor, token_hash: codec.hex(token.hash) }
     directory.add_person(edit state, new.name, person)
-    reserve.permit_directory(state, size_before, memory, max(tx.now, state.last_change_at))
     view = PersonView { name: new.name, is_auditor: new.is_auditor }
     http.json_of(201, view).with_token("token", token)
   })
