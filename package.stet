@@ -10,6 +10,6 @@ limits src/main.stet
   only src/timeline may use src/state.State.begin_change
   only src/finality, src/main, src/timeline may use src/finality.stet
   // It refuses a body that a route doesn't take, which for a GET has to be read by hand.
-  only src/routes/query may use http.Request.any_sent
+  only src/routes/inputs may use http.Request.any_sent
   // Every change has to be proved to keep the state valid.
   nobody may use saved_state.Tx.skip_proof

@@ -4,12 +4,12 @@ import server/saved_state { Tx }
 import ./conflicts { Refused }
 import ./cuts { Fallout }
 import ./departures { Departure, Report }
-import ./directory
+import ./personnel
 import ./grants
 import ./groups
 import ./history { Stamp }
 import ./losses { Losses }
-import ./model { duties, Given, Lost, Model, Move, Outcome, people, Step, Summary, teams }
+import ./model { duties, Given, Lost, Model, Move, Outcome, people, Step, Summary, group_names }
 import ./access
 import ./paths
 import ./reasons { Period, Reason }
@@ -25,7 +25,7 @@ fn new_company() -> State {
     state.people.insert(name, Person { is_auditor: false, token_hash: none })
   }
 
-  for name in teams { state.groups.insert(name, Group { created }) }
+  for name in group_names { state.groups.insert(name, Group { created }) }
   for name in duties {
     state.entitlements.insert(name, Entitlement { description: "", created })
   }
@@ -33,7 +33,7 @@ fn new_company() -> State {
   state
 }
 
-// Each run starts with owners, nested teams and a rule, since chance is slow to set those up.
+// Each run starts with owners, nested groups and a rule, since chance is slow to set those up.
 pub const opening: List<Step> = [
   :add_owner("ann", "pay"),
   :add_owner("ann", "order"),
@@ -72,7 +72,7 @@ fn random_move(edit rng: Rng, model: Model, duty: Text) -> Move {
 // Most grants are of one duty and may be delegated, so that chains and circles are common.
 pub fn random_step(edit rng: Rng, model: Model, id: Str) -> Step {
   duty: Text = if rng.below(2) == 0 { "pay" } else { pick(edit rng, duties) }
-  (person, party) = (pick(edit rng, people), pick(edit rng, people + teams))
+  (person, party) = (pick(edit rng, people), pick(edit rng, people + group_names))
   match rng.below(31) {
     0..=11 => {
       (may_delegate, end) = (rng.below(4) > 0, random_end(edit rng, model.now))
@@ -81,15 +81,15 @@ pub fn random_step(edit rng: Rng, model: Model, id: Str) -> Step {
       :give(Given { id, duty, from, to: party, may_delegate, end })
     }
     12..=14 => :revoke(rng.choice(model.given)?.id else "missing")
-    15..=17 => :join(party, pick(edit rng, teams))
+    15..=17 => :join(party, pick(edit rng, group_names))
     18 | 19 => {
-      (member, team) = rng.choice(model.members.keys()) else (party, teams[0])
-      :leave(member, team)
+      (member, group) = rng.choice(model.members.keys()) else (party, group_names[0])
+      :remove_member(member, group)
     }
     20 => :add_owner(person, duty)
     21 => if model.owners.size > 2 { :remove_owner(person, duty) } else { :add_owner(person, duty) }
     22 => :separate(duty, pick(edit rng, duties))
-    23..=26 => :join(person, pick(edit rng, teams))
+    23..=26 => :join(person, pick(edit rng, group_names))
     27..=29 => :depart(random_move(edit rng, model, duty))
     else => :allow(duty, pick(edit rng, duties))
   }
@@ -108,10 +108,10 @@ fn edit_for(edit state: State, edit tx: Tx, edit step: Step, stamp: Stamp) -> Ou
       fallout = revocation.revoke(edit state, id, stamp)
       return revocation_of(fallout, losses.of_revocation(before, state, fallout, stamp.at))
     }
-    :join(member, team) => groups.join(edit state, member, team, stamp)
-    :leave(member, team) =>
-      return outcome_of(revocation.remove_member(edit state, member, team, stamp))
-    :add_owner(person, duty) => directory.add_owner(edit state, person, duty, stamp)
+    :join(member, group) => groups.join(edit state, member, group, stamp)
+    :remove_member(member, group) =>
+      return outcome_of(revocation.remove_member(edit state, member, group, stamp))
+    :add_owner(person, duty) => personnel.add_owner(edit state, person, duty, stamp)
     :remove_owner(person, duty) =>
       return outcome_of(revocation.remove_owner(edit state, person, duty, stamp))
     :separate(one, other) => conflicts.declare(edit state, one, other, stamp)
@@ -277,10 +277,13 @@ test "the service agrees with the model, now and about every past moment" (seed:
 // person's grants do. These steps delegate one duty, often for as long as the grantor may.
 fn delegating_step(edit rng: Rng, model: Model, id: Str) -> Step {
   if rng.below(5) == 0 { return :depart(random_move(edit rng, model, "pay")) }
-  if rng.below(12) == 0 { return :join(pick(edit rng, people), pick(edit rng, teams)) }
+  if rng.below(12) == 0 {
+    return :join(pick(edit rng, people), pick(edit rng, group_names))
+  }
+
   able = people.filter(each => model.may_delegate(each, "pay", model.now))
   from = rng.choice(able) else return :add_owner(pick(edit rng, people), "pay")
-  to = pick(edit rng, people + people + teams)
+  to = pick(edit rng, people + people + group_names)
   wanted = Given {
     id,
     duty: "pay",

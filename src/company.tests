@@ -30,12 +30,11 @@ pub fn join(member: Str, group: Str) -> Reply {
   administrator().put("/groups/{group}/members/{member}", "")
 }
 
-pub fn leave(member: Str, group: Str) -> Reply {
+pub fn remove_from_group(member: Str, group: Str) -> Reply {
   administrator().delete("/groups/{group}/members/{member}")
 }
 
-// The person leaves the company.
-pub fn let_go(person: Str, body: Str = "\{}") -> Reply {
+pub fn record_leaving(person: Str, body: Str = "\{}") -> Reply {
   administrator().post("/people/{person}/leave", body)
 }
 

@@ -10,7 +10,7 @@ import server/saved_state { Tx }
 import ./access
 import ./cuts { are_cut_from, Fallout, has_same_terms, is_live }
 import ./delegation { may_grant, network, network_without }
-import ./directory
+import ./personnel
 import ./grants { holds }
 import ./groups as nesting { is_inside }
 import ./history { is_in_force, is_seated, Stamp, Tenure, TenureKey, Tenures }
@@ -125,7 +125,7 @@ pub fn carry_out(
   spec doubled = state
   new_ids = Map.of(replaced, each => (each.old, each.new))
   fallout = step_down(edit state, departure, new_ids, stamp)
-  if departure.is_leaving { directory.mark_as_left(edit state, departure.person, stamp) }
+  if departure.is_leaving { personnel.mark_as_left(edit state, departure.person, stamp) }
 
   prove if is_ready(old state, stamp) { is_sound_change(state, old state, stamp) }
   prove if is_ready(old state, stamp) { moves_seats(state, old state, departure, stamp.at) }
@@ -168,7 +168,7 @@ fn make_owner(edit state: State, successor: Text, entitlements: [Text], stamp: S
     adds_owner(state.ownerships, (old state).ownerships, successor, entitlements, stamp)
   }
 
-  for each in entitlements { directory.add_owner(edit state, successor, each, stamp) }
+  for each in entitlements { personnel.add_owner(edit state, successor, each, stamp) }
 }
 
 // Which of the person's grants the successor can keep up, and for how long, oldest first.
@@ -186,7 +186,9 @@ fn plan_replacements(
   for done, id in ids {
     invariant if state.is_dated_by(now) {
       every duty: Text {
-        if limits.get(duty) is some(limit) { is_heirs_limit(state, departure, duty, now, limit) }
+        if limits.get(duty) is some(limit) {
+          is_successors_limit(state, departure, duty, now, limit)
+        }
       }
     }
 

@@ -21,12 +21,12 @@ spec fn adds_owner(
 }
 
 // Whether the successor has the right, by a chain through none of the person's grants.
-spec fn heir_may_grant(state: State, departure: Departure, duty: Text, at: Moment) -> Bool {
+spec fn successor_may_grant(state: State, departure: Departure, duty: Text, at: Moment) -> Bool {
   departure.successor is some(successor)
     and network_without(state, duty, at, departure.person).has_right(successor)
 }
 
-spec fn is_heirs_limit(
+spec fn is_successors_limit(
   state: State,
   departure: Departure,
   duty: Text,
@@ -34,7 +34,9 @@ spec fn is_heirs_limit(
   limit: Moment,
 ) -> Bool {
   every at: Moment {
-    if now <= at < support.no_expiry { heir_may_grant(state, departure, duty, at) == (at < limit) }
+    if now <= at < support.no_expiry {
+      successor_may_grant(state, departure, duty, at) == (at < limit)
+    }
   }
 }
 
@@ -46,7 +48,7 @@ spec fn is_planned(each: Replacement, state: State, departure: Departure, now: M
     and each.ends_at <= was.ends_at()
     and every at: Moment {
       if now <= at < was.ends_at() {
-        heir_may_grant(state, departure, was.entitlement, at) == (at < each.ends_at)
+        successor_may_grant(state, departure, was.entitlement, at) == (at < each.ends_at)
       }
     }
 }
@@ -63,7 +65,7 @@ spec fn plans_for(
         and state.grants.row(id) is some(was)
         and was.is_live(at)
         and departure.passes_on(was)
-        and heir_may_grant(state, departure, was.entitlement, at) {
+        and successor_may_grant(state, departure, was.entitlement, at) {
       any each in planned { each.old == id }
     }
   }
@@ -108,7 +110,8 @@ proof fn planned_are_sound(
 
   prove every duty: Text {
     every at: Moment {
-      if departure.successor is some(successor) and heir_may_grant(before, departure, duty, at) {
+      if departure.successor is some(successor)
+          and successor_may_grant(before, departure, duty, at) {
         may_grant(before, successor, duty, at)
       }
     }
@@ -192,7 +195,7 @@ proof fn others_keep_support(
 
 // The successor's right afterwards is the one that the plan went by. A replacement adds nothing to
 // it, since that would be a circle.
-proof fn heirs_right_stays(
+proof fn successors_right_stays(
   after: State,
   passed: State,
   departure: Departure,
@@ -206,7 +209,7 @@ proof fn heirs_right_stays(
   require ends_seats(after, passed, departure, stamp),
     ends_and_cuts(after, passed, departure, stamp.at)
   require adds_only_replacements(after.grants, passed.grants, departure, stamp)
-  claim may_grant(after, successor, duty, at) == heir_may_grant(passed, departure, duty, at)
+  claim may_grant(after, successor, duty, at) == successor_may_grant(passed, departure, duty, at)
 
   (planned, left) = (network_without(passed, duty, at, departure.person), network(after, duty, at))
   delegation.right_flows(planned)
@@ -242,11 +245,11 @@ proof fn replacements_stay(
     prove every duty: Text {
       every at: Moment {
         if at >= stamp.at and departure.is_about(duty) {
-          may_grant(after, successor, duty, at) == heir_may_grant(passed, departure, duty, at)
+          may_grant(after, successor, duty, at) == successor_may_grant(passed, departure, duty, at)
         }
       }
     } by {
-      heirs_right_stays(after, passed, departure, successor, duty, stamp, at)
+      successors_right_stays(after, passed, departure, successor, duty, stamp, at)
     }
 
     prove every each in planned {

@@ -5,14 +5,14 @@ import server/store
 // Who made a change, and when.
 pub data Stamp { by: Text, at: Moment }
 
-// One unbroken spell as a member, an owner or a conflict rule.
+// One unbroken stretch of time as a member, an owner or a conflict rule.
 pub data Tenure { start: Stamp, end: Stamp? = none }
 
 pub fn Tenure.covers(self, at: Moment) -> Bool {
   @start.at <= at and not (@end is some(end) and end.at <= at)
 }
 
-// Who has a seat, where, and how many spells they'd had there before. A seat is a membership of a
+// Who has a seat, where, and how many tenures they'd had there before. A seat is a membership of a
 // group, or the ownership of an entitlement. A conflict rule uses the same key for its two duties.
 pub type TenureKey = (Text, Text, Int)
 
@@ -36,7 +36,7 @@ pub spec fn is_seated(tenures: Tenures, who: Text, place: Text, at: Moment) -> B
   }
 }
 
-// Whether no spell begins or ends after `now`.
+// Whether no tenure begins or ends after `now`.
 pub spec fn is_dated_by(tenures: Tenures, now: Moment) -> Bool {
   every key: TenureKey {
     if tenures.row(key) is some(tenure) {
@@ -82,7 +82,7 @@ pub fn seated_in(tenures: Tenures, place: Text, at: Moment) -> List<Text> {
 pub fn tenure_at(tenures: Tenures, who: Text, place: Text, at: Moment) -> Tenure? {
   claim (result is not none) == is_seated(tenures, who, place, at)
 
-  tenures.get(try current_spells(tenures, who, place, at).first())
+  tenures.get(try current_tenures(tenures, who, place, at).first())
 }
 
 // Does nothing if they have the seat already.
@@ -95,7 +95,7 @@ pub fn begin_tenure(edit tenures: Tenures, who: Text, place: Text, stamp: Stamp)
   tenures.insert(key, Tenure { start: stamp })
 }
 
-// Whether the only difference is a spell in that seat, which begins with the stamp.
+// Whether the only difference is a tenure in that seat, which begins with the stamp.
 pub spec fn is_begun(
   after: Tenures,
   before: Tenures,
@@ -117,7 +117,7 @@ pub fn end_tenure(edit tenures: Tenures, who: Text, place: Text, stamp: Stamp) -
   claim result == is_seated(old tenures, who, place, stamp.at)
   claim is_ended(tenures, old tenures, who, place, stamp)
 
-  keys = current_spells(tenures, who, place, stamp.at)
+  keys = current_tenures(tenures, who, place, stamp.at)
   for done, key in keys {
     invariant every each: TenureKey {
       tenures.row(each)
@@ -173,7 +173,7 @@ pub spec fn is_ended(
 }
 
 // There's never more than one.
-fn current_spells(tenures: Tenures, who: Text, place: Text, at: Moment) -> List<TenureKey> {
+fn current_tenures(tenures: Tenures, who: Text, place: Text, at: Moment) -> List<TenureKey> {
   claim every key in result {
     key.0 == who and key.1 == place and is_in_force(tenures, key, at)
   }

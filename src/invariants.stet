@@ -114,7 +114,7 @@ pub spec fn keeps_leavers(after: State, before: State) -> Bool {
   }
 }
 
-spec fn has_same_spells(after: Tenures, before: Tenures, at: Moment) -> Bool {
+spec fn has_same_tenures(after: Tenures, before: Tenures, at: Moment) -> Bool {
   every key: TenureKey {
     is_in_force(after, key, at) == is_in_force(before, key, at)
       and (not is_in_force(before, key, at) or after.row(key)?.start == before.row(key)?.start)
@@ -137,9 +137,9 @@ spec fn has_same_grants(after: Grants, before: Grants, at: Moment) -> Bool {
 
 // Whether the same rows were in force at that moment, and say the same about it.
 pub spec fn looks_the_same(after: State, before: State, at: Moment) -> Bool {
-  has_same_spells(after.memberships, before.memberships, at)
-    and has_same_spells(after.ownerships, before.ownerships, at)
-    and has_same_spells(after.conflicts, before.conflicts, at)
+  has_same_tenures(after.memberships, before.memberships, at)
+    and has_same_tenures(after.ownerships, before.ownerships, at)
+    and has_same_tenures(after.conflicts, before.conflicts, at)
     and has_same_grants(after.grants, before.grants, at)
 }
 

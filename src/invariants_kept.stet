@@ -100,7 +100,7 @@ proof fn additions_keep_support(after: State, before: State) {
   claim every at: Moment { is_supported(after, at) } by { more_keeps_rights(before, after, at) }
 }
 
-// Whether the only differences are spells that ended with the stamp.
+// Whether the only differences are tenures that ended with the stamp.
 spec fn only_ends(after: Tenures, before: Tenures, stamp: Stamp) -> Bool {
   every key: TenureKey {
     after.row(key) == before.row(key)

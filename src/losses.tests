@@ -14,18 +14,23 @@ test "in a crowd, the losses are those that a look at each person would find" (s
   var rng = random.new(seed), before = State()
   (made, now) = (Stamp { by: "olga", at: hour(0) }, hour(1))
   people: List<Text> = List.filled_by(1 + rng.below(200), number => "p{number}")
-  teams: List<Text> = List.filled_by(1 + rng.below(6), number => "team{number}")
+  group_names: List<Text> = List.filled_by(1 + rng.below(6), number => "group{number}")
   duties: List<Text> = ["pay", "order", "audit"]
   for name in people {
     before.people.insert(name, Person { is_auditor: false, token_hash: none })
     for _ in 0..rng.below(4) {
-      history.begin_tenure(edit before.memberships, name, pick(edit rng, teams), made)
+      history.begin_tenure(edit before.memberships, name, pick(edit rng, group_names), made)
     }
   }
 
-  for at in 1..teams.size {
+  for at in 1..group_names.size {
     for _ in 0..rng.below(3) {
-      history.begin_tenure(edit before.memberships, teams[at], pick(edit rng, teams[..at]), made)
+      history.begin_tenure(
+        edit before.memberships,
+        group_names[at],
+        pick(edit rng, group_names[..at]),
+        made,
+      )
     }
   }
 
@@ -34,7 +39,7 @@ test "in a crowd, the losses are those that a look at each person would find" (s
     end = 2 + rng.below(3)
     var grant = Grant {
       entitlement: pick(edit rng, duties),
-      holder: if rng.below(3) == 0 { pick(edit rng, people) } else { pick(edit rng, teams) },
+      holder: if rng.below(3) == 0 { pick(edit rng, people) } else { pick(edit rng, group_names) },
       may_delegate: false,
       made,
       expires_at: hour(end),

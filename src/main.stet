@@ -15,17 +15,17 @@ import ./routes/entitlements
 import ./routes/grants
 import ./routes/groups
 import ./routes/people
-import ./routes/query
+import ./routes/inputs
 import ./state { database }
 import ./timeline
 
 // No route answers a request without looking for parameters or a body that it doesn't take.
 claim before http.route_answers(_, _, answer) inside http.run_route {
-  answer is :refused(_) or query.allow_only returned _
+  answer is :refused(_) or inputs.allow_only returned _
 }
 
 // Nor does one change anything first.
-claim before saved_state.Database.write inside http.run_route { query.allow_only returned _ }
+claim before saved_state.Database.write inside http.run_route { inputs.allow_only returned _ }
 
 fn add_routes(edit router: http.Router<Text>) {
   // Granting and revoking are the only writes that aren't for administrators alone.

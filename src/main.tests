@@ -5,8 +5,9 @@ import server/request_search
 import server/scenarios { anonymous, as_user, day, move_clock, power_loss, start }
 import server/two_worlds
 import ./company {
-  add_entitlement, add_group, administrator, give, hand_over, hire, join, june, leave, let_go,
-  losses_in, may, offer, preview_revoking, revoke, separate, status_of, with_office, with_server,
+  add_entitlement, add_group, administrator, give, hand_over, hire, join, june, remove_from_group,
+  record_leaving, losses_in, may, offer, preview_revoking, revoke, separate, status_of, with_office,
+  with_server,
 }
 
 test "the health check needs no token, and ignores a query" with scenarios {
@@ -116,7 +117,7 @@ test "whatever races with a leaving, the leaver ends up with nothing" with scena
     add_group("team")
     _ = (give(olga, "pay", "ann", june, may_delegate: true), give(olga, "pay", "team", june))
     statuses = simulate(only: [], () => tasks.map_index(5, number => match number {
-      0 => let_go("ann").status()
+      0 => record_leaving("ann").status()
       1 => offer(ann, "pay", "bo", may).status()
       2 => offer(olga, "pay", "ann", may).status()
       3 => join("ann", "team").status()
@@ -140,8 +141,8 @@ test "of two people who leave at once, each naming the other, one stays with eve
     add_entitlement("pay", ["ann"])
     _ = (give(olga, "order", "bo", june), give(ann, "pay", "bo", june))
     statuses = simulate(only: [], () => tasks.map_index(2, number => match number {
-      0 => let_go("olga", `{"successor":"ann"}`).status()
-      else => let_go("ann", `{"successor":"olga"}`).status()
+      0 => record_leaving("olga", `{"successor":"ann"}`).status()
+      else => record_leaving("ann", `{"successor":"olga"}`).status()
     }))
 
     expect statuses.sorted() == [200, 409]
@@ -159,7 +160,8 @@ test "whatever fails, a leaving is all or nothing, and a preview is nothing" wit
     (olga, _, bo) = (hire("olga"), hire("ann"), hire("bo"))
     add_entitlement("pay", ["olga"])
     (own, to_bo) = (give(olga, "pay", "olga", june), give(olga, "pay", "bo", june))
-    reply = simulate(() => let_go("olga", "\{\"successor\":\"ann\",\"preview\":{is_preview}}"))
+    reply =
+      simulate(() => record_leaving("olga", "\{\"successor\":\"ann\",\"preview\":{is_preview}}"))
 
     has_left = status_of(to_bo) == "replaced"
     if is_preview or reply.end is :status(200) { expect has_left == not is_preview }
@@ -192,7 +194,7 @@ test "the past is the same after a power failure" with scenarios {
     answer = ida.get("/people/ann/why/pay?on=2027-03-01")
     expect answer.json_at("held") == "true"
 
-    _ = (revoke(olga, id), leave("ann", "payables"))
+    _ = (revoke(olga, id), remove_from_group("ann", "payables"))
     power_loss()
     start([])
     expect ida.get("/people/ann/why/pay?on=2027-03-01").body == answer.body
@@ -227,7 +229,7 @@ fn set_up_department(name: Str) -> Customer {
   // The clerk takes over from a colleague, who then leaves.
   _ = hire("{name}-leaver")
   _ = hand_over("{name}-leaver", "\{\"successor\":\"{clerk}\",\"entitlement\":\"{pay}\"}")
-  _ = let_go("{name}-leaver", "\{\"successor\":\"{clerk}\",\"preview\":false}")
+  _ = record_leaving("{name}-leaver", "\{\"successor\":\"{clerk}\",\"preview\":false}")
 
   Customer {
     people: [owning, clerking],

@@ -2,7 +2,7 @@
 // copies, and support is worked out again for each moment at which a grant ends.
 
 pub const people: List<Text> = ["ann", "bo", "cy", "di", "ed"]
-pub const teams: List<Text> = ["red", "green", "blue"]
+pub const group_names: List<Text> = ["red", "green", "blue"]
 pub const duties: List<Text> = ["order", "pay", "audit"]
 
 pub data Given { id: Text, duty: Text, from: Text, to: Text, may_delegate: Bool, end: Moment }
@@ -33,8 +33,8 @@ pub data Summary {
 pub type Step =
   | give(Given)
   | revoke(Text)
-  | join(member: Text, team: Text)
-  | leave(member: Text, team: Text)
+  | join(member: Text, group: Text)
+  | remove_member(member: Text, group: Text)
   | add_owner(person: Text, duty: Text)
   | remove_owner(person: Text, duty: Text)
   | separate(Text, Text)
@@ -58,7 +58,8 @@ pub data Model {
 }
 
 fn Model.is_in(self, party: Text, holder: Text) -> Bool {
-  party == holder or teams.any(team => @members.has((party, team)) and @is_in(team, holder))
+  party == holder
+    or group_names.any(group => @members.has((party, group)) and @is_in(group, holder))
 }
 
 pub fn Model.reaching(self, person: Text, duty: Text) -> List<Given> {
@@ -158,7 +159,7 @@ fn Model.summary(self, next: Model, move: Move, ended: Set<Text>, shortened: Set
     ended: ended.filter(id => not replaced.any(((old, _)) => old == id)).keys().sorted(),
     shortened: shortened.keys().sorted(),
     ownerships,
-    groups: @members.difference(next.members).map(((_, team)) => team).sorted(),
+    groups: @members.difference(next.members).map(((_, group)) => group).sorted(),
     ownerless: ownerships.filter(duty => not people.any(each => next.owners.has((each, duty)))),
     lost: @lost(next, people.filter(person => person != move.person)),
   }
@@ -173,11 +174,11 @@ fn Model.edit_for(edit self, step: Step) -> Bool {
       @given.push(given)
     }
     :revoke(id) => _ = @given.remove(@given.find_where(each => each.id == id) else return false)
-    :join(member, team) => {
-      if @is_in(team, member) or @leavers.has(member) { return false }
-      @members.add((member, team))
+    :join(member, group) => {
+      if @is_in(group, member) or @leavers.has(member) { return false }
+      @members.add((member, group))
     }
-    :leave(member, team) => return @members.swap_remove((member, team))
+    :remove_member(member, group) => return @members.swap_remove((member, group))
     :add_owner(person, duty) => {
       if @leavers.has(person) { return false }
       @owners.add((person, duty))

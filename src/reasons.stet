@@ -20,19 +20,19 @@ pub data Ownership { person: Text, since: Moment, added_by: Text }
 pub data Reason is Json { at: Moment, owner: Ownership, chain: List<Hop> }
 
 // A membership that was in force at some moment of a period.
-data Spell { member: Text, group: Text, tenure: Tenure }
+data GroupTenure { member: Text, group: Text, tenure: Tenure }
 
 // A grant is named by its position among the candidates.
-type Event = left(member: Text, group: Text) | joined(member: Text, group: Text) | granted(Size)
+type Event = removed(member: Text, group: Text) | added(member: Text, group: Text) | granted(Size)
 
 // Each grant of the entitlement that reached the person at some moment of the period, oldest first.
 // It goes through the period once, and follows just what each event changes.
 pub fn findings(state: State, person: Str, entitlement: Str, period: Period) -> List<Finding> {
-  var spells = List<Spell>()
+  var memberships = List<GroupTenure>()
   holders = graph.reachable<Text>([person], member => {
-    own = spells_of(state, member, period)
-    spells.extend(own)
-    own.map(spell => spell.group)
+    own = memberships_of(state, member, period)
+    memberships.extend(own)
+    own.map(each => each.group)
   })
 
   candidates = holders.keys()
@@ -41,13 +41,13 @@ pub fn findings(state: State, person: Str, entitlement: Str, period: Period) -> 
 
   var found = List<Finding>(), whereabouts = Whereabouts(person)
   var waiting = Map<Text, List<Size>>()  // by holder, the grants that haven't reached them yet
-  for (at, event) in events(leading_to(candidates, spells), candidates, period) {
+  for (at, event) in events(leading_to(candidates, memberships), candidates, period) {
     reached: List<Text> = match event {
-      :left(member, group) => {
-        whereabouts.leave(member, group)
+      :removed(member, group) => {
+        whereabouts.remove_member(member, group)
         continue
       }
-      :joined(member, group) => whereabouts.join(member, group)
+      :added(member, group) => whereabouts.add_member(member, group)
       :granted(position) => {
         holder = candidates[position].1.holder
         waiting.get_or_insert(holder, []).push(position)
@@ -65,31 +65,35 @@ pub fn findings(state: State, person: Str, entitlement: Str, period: Period) -> 
   found
 }
 
-fn spells_of(state: State, member: Str, period: Period) -> List<Spell> {
+fn memberships_of(state: State, member: Str, period: Period) -> List<GroupTenure> {
   state.memberships.all().under(member).to_list().filter_map((((_, group, _), tenure)) => {
     overlaps = tenure.start.at <= period.last and tenure.covers(max(tenure.start.at, period.first))
-    if overlaps { Spell { member, group, tenure } } else { none }
+    if overlaps { GroupTenure { member, group, tenure } } else { none }
   })
 }
 
-// The spells that could carry one of the grants.
-fn leading_to(candidates: [(Text, Grant)], spells: [Spell]) -> List<Spell> {
-  by_group = spells.group_by(spell => spell.group)
+// The memberships that could carry one of the grants.
+fn leading_to(candidates: [(Text, Grant)], memberships: [GroupTenure]) -> List<GroupTenure> {
+  by_group = memberships.group_by(each => each.group)
   inside = graph.reachable(candidates.map(((_, grant)) => grant.holder), group => {
-    by_group.get(group).map(own => own.map(spell => spell.member)) else []
+    by_group.get(group).map(own => own.map(each => each.member)) else []
   })
 
-  spells.filter(spell => inside.has(spell.group))
+  memberships.filter(each => inside.has(each.group))
 }
 
 // They're in order, and what came before the period is dated at its start. A membership is over at
 // the moment that it ends, so that goes ahead of anything else at the same moment.
-fn events(spells: [Spell], candidates: [(Text, Grant)], period: Period) -> List<(Moment, Event)> {
+fn events(
+  memberships: [GroupTenure],
+  candidates: [(Text, Grant)],
+  period: Period,
+) -> List<(Moment, Event)> {
   var all = List<(Moment, Event)>()
-  for Spell { member, group, tenure } in spells {
-    all.push((max(tenure.start.at, period.first), :joined(member, group)))
+  for GroupTenure { member, group, tenure } in memberships {
+    all.push((max(tenure.start.at, period.first), :added(member, group)))
     if tenure.end is some(end) and end.at <= period.last {
-      all.push((end.at, :left(member, group)))
+      all.push((end.at, :removed(member, group)))
     }
   }
 
@@ -97,24 +101,24 @@ fn events(spells: [Spell], candidates: [(Text, Grant)], period: Period) -> List<
     all.push((max(grant.made.at, period.first), :granted(position)))
   }
 
-  all.sort_by(((at, event)) => (at, event is not :left(_, _)))
+  all.sort_by(((at, event)) => (at, event is not :removed(_, _)))
   all
 }
 
 // A grant, and the person whom the search came to it from.
-data Handover { id: Text, grant: Grant, recipient: Text }
+data ChainStep { id: Text, grant: Grant, recipient: Text }
 
 // Searches back from the grant to an owner, through grants that last at least as long as it does.
 pub fn reason(state: State, person: Str, finding: Finding) -> Reason {
   Finding { id, grant, at } = finding
-  var handed_on = Map<Text, Handover>(), seen = Set<Text>(), waiting = Deque<Text>()
-  handed_on[grant.made.by] = Handover { id, grant, recipient: person }
+  var steps = Map<Text, ChainStep>(), seen = Set<Text>(), waiting = Deque<Text>()
+  steps[grant.made.by] = ChainStep { id, grant, recipient: person }
   waiting.push_back(grant.made.by)
 
   while waiting.pop_front() is some(grantor) {
     if history.tenure_at(state.ownerships, grantor, grant.entitlement, at) is some(tenure) {
       owner = Ownership { person: grantor, since: tenure.start.at, added_by: tenure.start.by }
-      return Reason { at, owner, chain: chain_from(state, grantor, handed_on, finding) }
+      return Reason { at, owner, chain: chain_from(state, grantor, steps, finding) }
     }
 
     // Grantors tend to share their groups, so don't climb past one that has been searched.
@@ -129,8 +133,8 @@ pub fn reason(state: State, person: Str, finding: Finding) -> Reason {
       sources =
         grants.made_to(state, holder, at).filter(((_, each)) => can_support(each, grant, at))
       for (source_id, source) in sources.sorted_by(((each_id, _)) => each_id[..]) {
-        if handed_on.has(source.made.by) { continue }
-        handed_on[source.made.by] = Handover { id: source_id, grant: source, recipient: grantor }
+        if steps.has(source.made.by) { continue }
+        steps[source.made.by] = ChainStep { id: source_id, grant: source, recipient: grantor }
         waiting.push_back(source.made.by)
       }
     }
@@ -148,13 +152,12 @@ fn can_support(source: Grant, grant: Grant, at: Moment) -> Bool {
 fn chain_from(
   state: State,
   owner: Str,
-  handed_on: Map<Text, Handover>,
+  steps: Map<Text, ChainStep>,
   finding: Finding,
 ) -> List<Hop> {
   var chain = List<Hop>(), grantor: Text = owner
   loop {
-    Handover { id, grant, recipient } =
-      handed_on.get(grantor) else panic("the search came this way")
+    ChainStep { id, grant, recipient } = steps.get(grantor) else panic("the search came this way")
     chain.push(paths.hop(state, recipient, id, grant, finding.at))
     if id == finding.id { return chain }
     grantor = recipient

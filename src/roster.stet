@@ -17,12 +17,12 @@ pub fn Block.has(self, position: Size) -> Bool {
 }
 
 // A group, with those of its direct members that lead to one of the people.
-data Team { name: Text, people: List<Block> = [], teams: List<Size> = [] }
+data GroupMembers { name: Text, people: List<Block> = [], inner_groups: List<Size> = [] }
 
 pub type Roster {
   pub readonly people: List<Text>,  // in the order of their names
-  teams: List<Team> = [],
-  team_positions: Map<Text, Size> = Map(),
+  groups: List<GroupMembers> = [],
+  group_positions: Map<Text, Size> = Map(),
 }
 
 pub fn Roster.new(state: State, take people: List<Text>, now: Moment) -> Roster {
@@ -30,17 +30,17 @@ pub fn Roster.new(state: State, take people: List<Text>, now: Moment) -> Roster 
   var roster = Roster { people }
   for position in 0..roster.people.size {
     for group in history.places_of(state.memberships, roster.people[position], now) {
-      team = roster.team_for(group)
-      roster.teams[team].add_person(block_of(position))
+      outer = roster.position_of(group)
+      roster.groups[outer].add_person(block_of(position))
     }
   }
 
   // The list grows as this finds groups further out.
   var inner: Size = 0
-  while inner < roster.teams.size {
-    for group in history.places_of(state.memberships, roster.teams[inner].name, now) {
-      team = roster.team_for(group)
-      roster.teams[team].teams.push(inner)
+  while inner < roster.groups.size {
+    for group in history.places_of(state.memberships, roster.groups[inner].name, now) {
+      outer = roster.position_of(group)
+      roster.groups[outer].inner_groups.push(inner)
     }
 
     inner += 1
@@ -49,15 +49,15 @@ pub fn Roster.new(state: State, take people: List<Text>, now: Moment) -> Roster 
   roster
 }
 
-// The group's position among the teams, which it's added to if it's new.
-fn Roster.team_for(edit self, group: Text) -> Size {
-  if @team_positions.get(group) is some(position) { return position }
-  @team_positions[group] = @teams.size
-  @teams.push(Team { name: group })
-  @teams.size - 1
+// The group's position among the groups, which it's added to if it's new.
+fn Roster.position_of(edit self, group: Text) -> Size {
+  if @group_positions.get(group) is some(position) { return position }
+  @group_positions[group] = @groups.size
+  @groups.push(GroupMembers { name: group })
+  @groups.size - 1
 }
 
-fn Team.add_person(edit self, person: Block) {
+fn GroupMembers.add_person(edit self, person: Block) {
   if @people.last()?.index != person.index { return @people.push(person) }
   @people[@people.size - 1].bits |= person.bits
 }
@@ -68,16 +68,16 @@ pub fn Roster.nobody(self) -> List<u64> { List.filled(@people.size.ceil_div(64),
 // Visits the people who are the party, or are in it at any depth. It skips the groups that are in
 // `seen`, and adds the others.
 pub fn Roster.visit_inside(self, party: Text, edit seen: BitSet, visit: fn(Block)) {
-  outermost = @team_positions.get(party) else {
+  outermost = @group_positions.get(party) else {
     position = @people.partition_point(person => person < party)
     if @people.get(position) == party { visit(block_of(position)) }
     return
   }
 
   var waiting: List<Size> = [outermost]
-  while waiting.pop() is some(team) {
-    if not seen.add(team) { continue }
-    for block in @teams[team].people { visit(block) }
-    waiting.extend(@teams[team].teams)
+  while waiting.pop() is some(group) {
+    if not seen.add(group) { continue }
+    for block in @groups[group].people { visit(block) }
+    waiting.extend(@groups[group].inner_groups)
   }
 }

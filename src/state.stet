@@ -220,15 +220,15 @@ pub State is saved_state.Stored {
 
     stamp = Stamp { by: tx.user_id, at: last_change_at }
 
-    is_setup_unchanged = people.all_changes(before.people, (_, _, _) => false)
+    is_directory_unchanged = people.all_changes(before.people, (_, _, _) => false)
       and groups.all_changes(before.groups, (_, _, _) => false)
       and memberships.all_changes(before.memberships, (_, _, _) => false)
       and entitlements.all_changes(before.entitlements, (_, _, _) => false)
       and ownerships.all_changes(before.ownerships, (_, _, _) => false)
       and conflicts.all_changes(before.conflicts, (_, _, _) => false)
     tx.guard_rule(
-      "only an administrator changes the setup",
-      tx.role == access.administrator_role or is_setup_unchanged,
+      "only an administrator changes the directory",
+      tx.role == access.administrator_role or is_directory_unchanged,
     )
 
     is_later = last_change_at > before.last_change_at and last_change_at >= tx.now

@@ -44,8 +44,11 @@ fn cut(edit state: State, id: Str, made: Stamp, ends_at: Moment) {
   expect state.grants.update(id, grant => grant.cuts.push(Cut { made, ends_at, cause: :revoked }))
 }
 
-test "only an administrator changes the setup" {
-  for (user, rule) in [("admin:root", ""), ("olga", "only an administrator changes the setup")] {
+test "only an administrator changes the directory" {
+  for (user, rule) in [
+    ("admin:root", ""),
+    ("olga", "only an administrator changes the directory"),
+  ] {
     expect broken_by(user, (state, _) => state.people.remove("cy")) == rule
     expect broken_by(user, (state, stamp) => {
       history.begin_tenure(edit state.ownerships, "bo", "pay", stamp)
@@ -118,26 +121,26 @@ fn mark_as_left(edit state: State, name: Str, at: Moment) {
 }
 
 // Cy's only grant ends, and he's marked as a leaver.
-fn let_cy_go(edit state: State, stamp: Stamp) {
+fn record_cys_leaving(edit state: State, stamp: Stamp) {
   cut(edit state, "order", stamp, stamp.at)
   mark_as_left(edit state, "cy", stamp.at)
 }
 
 test "a leaver has nothing, for good" {
   rule = "a leaver has nothing, for good"
-  expect broken_by("admin:root", (state, stamp) => let_cy_go(edit state, stamp)) == ""
+  expect broken_by("admin:root", (state, stamp) => record_cys_leaving(edit state, stamp)) == ""
   for name in ["olga", "ann", "cy"] {
     expect broken_by("admin:root", (state, stamp) => mark_as_left(edit state, name, stamp.at))
       == rule
   }
 
   expect broken_by("admin:root", (state, stamp) => {
-    let_cy_go(edit state, stamp)
+    record_cys_leaving(edit state, stamp)
     mark_as_left(edit state, "cy", hour(1))
   }) == rule
 
   expect broken_by("admin:root", (state, stamp) => {
-    let_cy_go(edit state, stamp)
+    record_cys_leaving(edit state, stamp)
     _ = state.people.update("cy", person => { person.token_hash = "hash" })
   }) == rule
 

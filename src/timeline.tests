@@ -5,8 +5,8 @@ import server/scenarios {
   program_is_running, send_sigterm, set_disk_fault, start, wait,
 }
 import ./company {
-  add_entitlement, add_group, administrator, april, give, hand_over, hire, join, june, leave,
-  let_go, offer, revoke, separate, status_of, with_server,
+  add_entitlement, add_group, administrator, april, give, hand_over, hire, join, june,
+  remove_from_group, record_leaving, offer, revoke, separate, status_of, with_server,
 }
 
 with scenarios
@@ -29,16 +29,23 @@ fn is_unchanged(answer: Reply) -> Bool {
   administrator().get("/people/ann/access?at={answer.text_at("at")}").body == answer.body
 }
 
-type Change = revoking | granting | leaving | joining | removing_owner | departing | handing_over
+type Change =
+  | revoking
+  | granting
+  | removing_member
+  | joining
+  | removing_owner
+  | leaving
+  | handing_over
 
 fn make(change: Change, olga: TestClient, id: Str) {
   match change {
     :revoking => _ = revoke(olga, id)
     :granting => _ = offer(olga, "pay", "ann", june)
-    :leaving => _ = leave("ann", "team")
+    :removing_member => _ = remove_from_group("ann", "team")
     :joining => _ = join("ann", "other")
     :removing_owner => _ = administrator().delete("/entitlements/pay/owners/olga")
-    :departing => _ = let_go("ann")
+    :leaving => _ = record_leaving("ann")
     :handing_over => _ = hand_over("olga", `{"successor":"ann"}`)
   }
 }

@@ -16,12 +16,12 @@ pub fn Whereabouts.new(person: Str) -> Whereabouts {
 pub fn Whereabouts.is_inside(self, party: Str) -> Bool { (@ways_in.get(party) else 0) > 0 }
 
 // Returns the groups that this brings the person into.
-pub fn Whereabouts.join(edit self, member: Str, group: Str) -> List<Text> {
+pub fn Whereabouts.add_member(edit self, member: Str, group: Str) -> List<Text> {
   @places.get_or_insert(member, Set()).add(group)
   if @is_inside(member) { @add_ways(group, 1) } else { [] }
 }
 
-pub fn Whereabouts.leave(edit self, member: Str, group: Str) {
+pub fn Whereabouts.remove_member(edit self, member: Str, group: Str) {
   @places.get_or_insert(member, Set()).swap_remove(group)
   if @is_inside(member) { _ = @add_ways(group, -1) }
 }

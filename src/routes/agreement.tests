@@ -7,14 +7,14 @@ import ../agreement {
   beat, check_reason, new_ids, opening, outcome_of, random_step, revocation_of, summary_of,
 }
 import ../company {
-  add_entitlement, add_group, administrator, hand_over, hire, join, leave, let_go, offer,
-  preview_revoking, revoke, separate, with_server,
+  add_entitlement, add_group, administrator, hand_over, hire, join, remove_from_group,
+  record_leaving, offer, preview_revoking, revoke, separate, with_server,
 }
 import ../conflicts { Clash }
 import ../cuts { Fallout }
 import ../departures { Report }
 import ../losses { Loss, Losses }
-import ../model { duties, Given, Model, Move, Outcome, people, Step, teams }
+import ../model { duties, Given, Model, Move, Outcome, people, Step, group_names }
 import ../paths { Holding }
 import ../reasons { Reason }
 import ../samples { pick }
@@ -35,8 +35,8 @@ fn Run.send(self, step: Step) -> Reply {
       offer(@client(from), duty, to, "{end}", may_delegate)
     }
     :revoke(id) => revoke(administrator(), id)
-    :join(member, team) => join(member, team)
-    :leave(member, team) => leave(member, team)
+    :join(member, group) => join(member, group)
+    :remove_member(member, group) => remove_from_group(member, group)
     :add_owner(person, duty) => administrator().put("/entitlements/{duty}/owners/{person}", "")
     :remove_owner(person, duty) => administrator().delete("/entitlements/{duty}/owners/{person}")
     :separate(one, other) => separate(one, other)
@@ -49,7 +49,7 @@ data MoveBody is Json { successor: Text?, entitlement: Text?, preview: Bool }
 
 fn send_move(move: Move, preview: Bool) -> Reply {
   body = json.encode(MoveBody { successor: move.successor, entitlement: move.duty, preview })
-  if move.is_leaving { let_go(move.person, body) } else { hand_over(move.person, body) }
+  if move.is_leaving { record_leaving(move.person, body) } else { hand_over(move.person, body) }
 }
 
 // Asks for a preview first, which has to say all that the real call does.
@@ -181,7 +181,7 @@ test "the routes agree with the model, and never change a word about the past" (
   with_server(() => {
     var rng = random.new(seed)
     clients = Map.of_pairs(people.map(name => (name, hire(name))))
-    for team in teams { add_group(team) }
+    for group in group_names { add_group(group) }
     for duty in duties { add_entitlement(duty, []) }
 
     var run = Run { clients, model: Model { now: Clock.now() } }

@@ -10,7 +10,7 @@ import ../reasons { Period, Reason }
 import ../state { Name }
 import ../timeline
 import ./paging { Cursor, PageSize }
-import ./query
+import ./inputs
 import ./times { SentTime }
 
 pub fn add_routes(edit router: http.Router<Text>) {
@@ -44,7 +44,7 @@ fn read_access(caller: Caller, request: Request, person: Str, when: When) -> Acc
     holder == caller.id or caller.role >= access.auditor_role
   }
 
-  query.allow_only(request, ["at"])
+  inputs.allow_only(request, ["at"])
   access.permit_asking_about(caller, person)
   timeline.read(request, caller, (state, now) => {
     state.check_person(person)
@@ -81,7 +81,7 @@ fn explain(
   entitlement: Name,
   question: Question,
 ) -> Answer {
-  query.allow_only(request, ["at", "on", "from", "limit"])
+  inputs.allow_only(request, ["at", "on", "from", "limit"])
   timeline.read(request, auditor.caller, (state, now) => {
     state.check_person(person)
     state.check_entitlement(entitlement)

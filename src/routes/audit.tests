@@ -1,7 +1,7 @@
 import server/scenarios { day, move_clock }
 import ../company {
-  add_entitlement, add_group, april, first_chain, give, hire, join, june, leave, may, Office,
-  revoke, with_office, with_server, year,
+  add_entitlement, add_group, april, first_chain, give, hire, join, june, remove_from_group, may,
+  Office, revoke, with_office, with_server, year,
 }
 
 with scenarios
@@ -46,7 +46,7 @@ test "past access is shown as it stood then" {
 
     _ = revoke(olga, long)
     expect bo.get("/me/access").text_at("holds.0.until") == may
-    _ = leave("bo", "payables")
+    _ = remove_from_group("bo", "payables")
     expect bo.get("/me/access").int_at("holds.size") == 0
     expect bo.get(question).body == answer.body
     expect bo.get("/me/access?at=2027-03-01T00:00:00Z").int_at("holds.size") == 0
@@ -92,7 +92,7 @@ test "a question about a date finds access that lasted only a minute of it" {
     move_clock(day)
     _ = join("ann", "payables")
     move_clock(1m)
-    _ = leave("ann", "payables")
+    _ = remove_from_group("ann", "payables")
     move_clock(day)
     _ = revoke(olga, id)
     _ = join("ann", "payables")

@@ -8,7 +8,7 @@ import ../conflicts as rules { Clash, Refused }
 import ../state { database, Name }
 import ../timeline
 import ./paging { Listing, Wanted }
-import ./query
+import ./inputs
 
 pub fn add_routes(edit router: http.Router<Text>) {
   router.read("GET /conflicts", list)
@@ -48,7 +48,7 @@ pub fn respond_to_failure(request: Request, failure: error.Error) -> Response {
 data RuleView is Json { duties: List<Text>, since: Moment, declared_by: Text }
 
 fn list(_: Caller, request: Request, wanted: Wanted) -> Listing<RuleView> {
-  query.allow_only(request, paging.parameters)
+  inputs.allow_only(request, paging.parameters)
   database.read(request, state => {
     paging.listing(
       state.conflicts.all().page(wanted.start(), wanted.limit, ((one, other, _), rule) => {
@@ -60,7 +60,7 @@ fn list(_: Caller, request: Request, wanted: Wanted) -> Listing<RuleView> {
 }
 
 fn declare(caller: Administrator, request: Request, one: Name, other: Name) -> Response {
-  query.allow_only(request, [])
+  inputs.allow_only(request, [])
   timeline.write(request, caller, (state, _, stamp, _) => {
     rules.declare(edit state, one, other, stamp) catch Refused(why) { fail refusal(why) }
     http.empty(204)
@@ -68,7 +68,7 @@ fn declare(caller: Administrator, request: Request, one: Name, other: Name) -> R
 }
 
 fn withdraw(caller: Administrator, request: Request, one: Name, other: Name) -> Response {
-  query.allow_only(request, [])
+  inputs.allow_only(request, [])
   timeline.write(request, caller, (state, _, stamp, _) => {
     rules.withdraw(edit state, one, other, stamp)
     http.empty(204)

@@ -7,16 +7,21 @@ import ../departures { Departure, Report }
 import ../losses { Loss, Losses }
 import ../state { Name }
 import ../timeline
-import ./query
+import ./inputs
 
 pub fn add_routes(edit router: http.Router<Text>) {
-  router.write("POST /people/:person/handover", change_job)
+  router.write("POST /people/:person/handover", make_handover)
   router.write("POST /people/:person/leave", leave)
 }
 
 data Handover is Json { successor: Name, entitlement: Name?, preview: Bool = false }
 
-fn change_job(caller: Administrator, request: Request, person: Name, body: Handover) -> Response {
+fn make_handover(
+  caller: Administrator,
+  request: Request,
+  person: Name,
+  body: Handover,
+) -> Response {
   Handover { successor, entitlement, preview } = body
   depart(caller, request, Departure { person, successor, entitlement, is_leaving: false }, preview)
 }
@@ -47,7 +52,7 @@ fn depart(
   departure: Departure,
   is_preview: Bool,
 ) -> Response {
-  query.allow_only(request, [], reads_body: true)
+  inputs.allow_only(request, [], reads_body: true)
   timeline.write(request, caller, (state, tx, stamp, memory) => {
     tx.allow_when_full()
     before = copy state

@@ -3,8 +3,8 @@ import tasks
 import time
 import server/scenarios { Reply, kill, set_disk_fault, start, wait }
 import ../company {
-  add_entitlement, add_group, administrator, first_chain, give, hand_over, hire, join, let_go,
-  losses_in, offer, Office, revoke, status_of, with_office, year,
+  add_entitlement, add_group, administrator, first_chain, give, hand_over, hire, join,
+  record_leaving, losses_in, offer, Office, revoke, status_of, with_office, year,
 }
 
 with scenarios
@@ -50,7 +50,7 @@ test "a leaver loses everything at one moment, and auditors can still ask about 
   with_sam_outside(office => {
     Office { olga, ann, ida, a, b, c, .. } = office
     d = give(olga, "order", "ann", year(2040))
-    expect lists(let_go("ann")) == Lists { ended: [b, c, d], groups: ["managers"] }
+    expect lists(record_leaving("ann")) == Lists { ended: [b, c, d], groups: ["managers"] }
 
     expect status_of(a) == "active" and [b, c, d].all(id => status_of(id) == "lost_source")
     expect look_up(c).text_at("cuts.0.cause") == "person_left"
@@ -65,7 +65,7 @@ test "a leaver loses everything at one moment, and auditors can still ask about 
 test "leaving is for good" {
   is_restarted = each(false, true)
   with_sam_outside(office => {
-    expect let_go("ann").status() == 200
+    expect record_leaving("ann").status() == 200
     if is_restarted {
       kill()
       start([])
@@ -78,10 +78,10 @@ test "leaving is for good" {
       administrator().post("/entitlements", `{"name":"audit","owners":["olga","ann"]}`),
       administrator().post("/people/ann/token", ""),
       administrator().put("/people/ann/role", `{"is_auditor":true}`),
-      let_go("ann"),
+      record_leaving("ann"),
       hand_over("ann", to_sam),
       hand_over("ann", preview_to_sam),
-      let_go("bo", `{"successor":"ann"}`),
+      record_leaving("bo", `{"successor":"ann"}`),
       hand_over("bo", `{"successor":"ann"}`),
     ] {
       expect reply.status() == 409 and reply.text_at("error") == "has_left"
@@ -98,7 +98,7 @@ test "an owner who leaves takes their grants along, and only what they owned alo
     Office { olga, a, b, c, .. } = office
     add_entitlement("audit", ["olga", "sam"])
     own = give(olga, "order", "olga", year(2040), may_delegate: true)
-    expect lists(let_go("olga")) == Lists {
+    expect lists(record_leaving("olga")) == Lists {
       ended: [a, b, c, own],
       ownerships: ["audit", "order", "pay"],
       ownerless: ["order", "pay"],
@@ -112,7 +112,7 @@ test "a leaver's requests that were waiting for the leaving get 401" {
     expect administrator().put("/people/ann/role", `{"is_auditor":true}`).status() == 200
     set_disk_fault(:slow(2s))
     statuses = tasks.map_index(4, number => {
-      if number == 0 { return let_go("ann").status() }
+      if number == 0 { return record_leaving("ann").status() }
       wait(1s)
       match number {
         1 => offer(office.ann, "pay", "sam", year(2030)).status()
@@ -130,7 +130,7 @@ test "a successor takes over a leaver's grants, with no gap" {
     Office { bo, sam, ida, a, b, c, .. } = office
     expect join("sam", "managers").status() == 204
     earlier = ida.get("/people/cy/access")
-    reply = let_go("ann", to_sam)
+    reply = record_leaving("ann", to_sam)
     expect lists(reply) == Lists { replaced: [(b, year(2039))], groups: ["managers"] }
     expect look_up(c).int_at("cuts.size") == 0
 
@@ -199,7 +199,7 @@ test "an owner hands over one entitlement, and later leaves" {
     expect sam.get("/entitlements").json_at("items.1.owners") == `["sam"]`
     expect sam.get("/me/access").int_at("holds.size") == 0
 
-    expect lists(let_go("olga")) == Lists {
+    expect lists(record_leaving("olga")) == Lists {
       ended: [d, reply.text_at("replaced.1.new")],
       ownerships: ["order"],
       ownerless: ["order"],
@@ -229,7 +229,7 @@ test "a departure is an administrator's to make, and has to name the right peopl
 
     expect hand_over("ann", `{"successor":"sam","entitlement":"nothing"}`).status() == 404
     expect hand_over("ann", "\{}").status() == 400
-    expect let_go("ann", `{"successor":"sam","entitlement":"pay"}`).status() == 400
+    expect record_leaving("ann", `{"successor":"sam","entitlement":"pay"}`).status() == 400
     expect lists(hand_over("cy", to_sam)) == Lists {}
     expect status_of(office.b) == "active"
   })
@@ -237,7 +237,7 @@ test "a departure is an administrator's to make, and has to name the right peopl
 
 test "a leaving needs no body" {
   with_sam_outside(office => {
-    expect lists(let_go("cy", "")) == Lists { ended: [office.c] }
+    expect lists(record_leaving("cy", "")) == Lists { ended: [office.c] }
   })
 }
 
@@ -245,7 +245,7 @@ test "a preview shows who would lose what when the successor's right ends sooner
   with_sam_outside(office => {
     Office { olga, ann, a, b, c, .. } = office
     _ = give(olga, "pay", "sam", year(2037), may_delegate: true)
-    preview = let_go("ann", preview_to_sam)
+    preview = record_leaving("ann", preview_to_sam)
     expect lists(preview)
       == Lists { replaced: [(b, year(2037))], shortened: [c], groups: ["managers"] }
     expect not preview.contains(`"new"`) and preview.int_at("people_affected") == 2
@@ -253,7 +253,7 @@ test "a preview shows who would lose what when the successor's right ends sooner
     expect ann.get("/me/access").status() == 200
     expect [a, b, c].all(id => look_up(id).int_at("cuts.size") == 0)
 
-    real = let_go("ann", to_sam)
+    real = record_leaving("ann", to_sam)
     expect lists(real) == lists(preview) and not real.contains("losses")
     expect look_up(real.text_at("replaced.0.new")).text_at("expires_at") == year(2037)
   })
@@ -266,7 +266,7 @@ test "a preview counts everyone who'd lose, and shows the first 200 losses" {
     add_group("staff", names.map(name => name[..]))
     for duty in ["pay", "order"] { _ = give(office.olga, duty, "staff", year(2030)) }
 
-    preview = let_go("olga", `{"preview":true}`)
+    preview = record_leaving("olga", `{"preview":true}`)
     expect preview.int_at("people_affected") == 113
     expected = ["ann", "bo", "cy"].map(name => "{name} pay")
       + names.sorted().flat_map(name => ["{name} order", "{name} pay"])
@@ -294,7 +294,7 @@ test "a preview that's asked for in the wrong way is never carried out" {
   with_sam_outside(office => {
     expect administrator().post("/people/ann/leave?preview=true", to_sam).status() == 400
     for body in [`{"preview":"true"}`, `{"preview":null}`, `{"Preview":true}`, "preview"] {
-      expect let_go("ann", body).status() == 400
+      expect record_leaving("ann", body).status() == 400
     }
 
     expect status_of(office.b) == "active"

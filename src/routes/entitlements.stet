@@ -4,13 +4,13 @@ import json { Json }
 import server/http { Request, Response }
 import server/verbs { Verbs }
 import ../access { Administrator, Caller }
-import ../directory
+import ../personnel
 import ../history
 import ../revocation
 import ../state { database, Description, Entitlement, Name, State }
 import ../timeline
 import ./paging { Listing, Wanted }
-import ./query
+import ./inputs
 
 pub fn add_routes(edit router: http.Router<Text>) {
   router.write("POST /entitlements", add)
@@ -28,7 +28,7 @@ fn view(state: State, name: Str, entitlement: Entitlement) -> EntitlementView {
 }
 
 fn add(caller: Administrator, request: Request, new: NewEntitlement) -> Response {
-  query.allow_only(request, [], reads_body: true)
+  inputs.allow_only(request, [], reads_body: true)
   timeline.write(request, caller, (state, _, stamp, _) => {
     if state.entitlements.has(new.name) {
       fail error.conflict("an entitlement has that name", code: "name_taken")
@@ -36,14 +36,14 @@ fn add(caller: Administrator, request: Request, new: NewEntitlement) -> Response
 
     entitlement = Entitlement { description: new.description, created: stamp }
     state.entitlements.insert(new.name, entitlement)
-    for owner in new.owners { directory.add_owner(edit state, owner, new.name, stamp) }
+    for owner in new.owners { personnel.add_owner(edit state, owner, new.name, stamp) }
 
     http.json_of(201, view(state, new.name, entitlement))
   })
 }
 
 fn list(_: Caller, request: Request, wanted: Wanted) -> Listing<EntitlementView> {
-  query.allow_only(request, paging.parameters)
+  inputs.allow_only(request, paging.parameters)
   database.read(request, state => {
     rows = state.entitlements.all()
     paging.listing(rows.page(wanted.start(), wanted.limit, (name, row) => view(state, name, row)))
@@ -51,9 +51,9 @@ fn list(_: Caller, request: Request, wanted: Wanted) -> Listing<EntitlementView>
 }
 
 fn add_owner(caller: Administrator, request: Request, entitlement: Name, person: Name) -> Response {
-  query.allow_only(request, [])
+  inputs.allow_only(request, [])
   timeline.write(request, caller, (state, _, stamp, _) => {
-    directory.add_owner(edit state, person, entitlement, stamp)
+    personnel.add_owner(edit state, person, entitlement, stamp)
     http.empty(204)
   })
 }
@@ -64,7 +64,7 @@ fn remove_owner(
   entitlement: Name,
   person: Name,
 ) -> Response {
-  query.allow_only(request, [])
+  inputs.allow_only(request, [])
   timeline.write(request, caller, (state, tx, stamp, _) => {
     tx.allow_when_full()
     http.json_of(200, revocation.remove_owner(edit state, person, entitlement, stamp))

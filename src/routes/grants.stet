@@ -15,7 +15,7 @@ import ../state { Cut, database, Grant, Name, State }
 import ../timeline
 import ./conflicts as conflict_routes { refusal }
 import ./paging { Listing, Wanted }
-import ./query
+import ./inputs
 import ./times { SentTime }
 
 pub fn add_routes(edit router: http.Router<Text>) {
@@ -101,7 +101,7 @@ data NewGrant is Json {
 }
 
 fn add(caller: Caller, request: Request, new: NewGrant) -> Response {
-  query.allow_only(request, [], reads_body: true)
+  inputs.allow_only(request, [], reads_body: true)
   timeline.write(request, caller, (state, tx, stamp, memory) => {
     // This is inside the write, so that a repeat still gets its first response.
     reserve.permit_grant(state, memory, stamp.at)
@@ -127,7 +127,7 @@ fn show(caller: Caller, request: Request, id: Str) -> GrantView {
     }
   }
 
-  query.allow_only(request, [])
+  inputs.allow_only(request, [])
   timeline.read(request, caller, (state, now) => {
     view(id, access.visible_grant(state, caller.id, caller.role, id, now), now)
   })
@@ -143,7 +143,7 @@ fn revoke(
   sent: http.Body,
   body: http.Later<Revocation>,
 ) -> Response {
-  query.allow_only(request, [], reads_body: true)
+  inputs.allow_only(request, [], reads_body: true)
   is_preview = not sent.bytes.is_empty() and body.read().preview
   timeline.write(request, caller, (state, tx, stamp, memory) => {
     revoke_or_preview(edit state, edit tx, id, is_preview, memory, stamp)
@@ -221,8 +221,12 @@ fn list_by_grantor(
   person: Name,
   wanted: Wanted,
 ) -> Listing<GrantView> {
-  query.allow_only(request, paging.parameters)
-  timeline.read(request, caller, (state, now) => made_by(state, caller, person, wanted, now))
+  inputs.allow_only(request, paging.parameters)
+  timeline.read(
+    request,
+    caller,
+    (state, now) => page_by_grantor(state, caller, person, wanted, now),
+  )
 }
 
 spec fn may_see_all(state: State, caller: Caller, views: [GrantView], now: Moment) -> Bool {
@@ -232,7 +236,7 @@ spec fn may_see_all(state: State, caller: Caller, views: [GrantView], now: Momen
   }
 }
 
-fn made_by(
+fn page_by_grantor(
   state: State,
   caller: Caller,
   person: Text,
@@ -253,11 +257,15 @@ fn list_by_entitlement(
   entitlement: Name,
   wanted: Wanted,
 ) -> Listing<GrantView> {
-  query.allow_only(request, paging.parameters)
-  timeline.read(request, caller, (state, now) => made_of(state, caller, entitlement, wanted, now))
+  inputs.allow_only(request, paging.parameters)
+  timeline.read(
+    request,
+    caller,
+    (state, now) => page_by_entitlement(state, caller, entitlement, wanted, now),
+  )
 }
 
-fn made_of(
+fn page_by_entitlement(
   state: State,
   caller: Caller,
   entitlement: Text,

@@ -10,7 +10,7 @@ import ../state { database, Group, Name }
 import ../timeline
 import ./conflicts as conflict_routes { refusal }
 import ./paging { Listing, Wanted }
-import ./query
+import ./inputs
 
 pub fn add_routes(edit router: http.Router<Text>) {
   router.write("POST /groups", add)
@@ -24,7 +24,7 @@ data NewGroup is Json { name: Name }
 data GroupView is Json { name: Text }
 
 fn add(caller: Administrator, request: Request, new: NewGroup) -> Response {
-  query.allow_only(request, [], reads_body: true)
+  inputs.allow_only(request, [], reads_body: true)
   timeline.write(request, caller, (state, _, stamp, _) => {
     state.check_name_is_free(new.name)
     state.groups.insert(new.name, Group { created: stamp })
@@ -33,7 +33,7 @@ fn add(caller: Administrator, request: Request, new: NewGroup) -> Response {
 }
 
 fn list(_: Caller, request: Request, wanted: Wanted) -> Listing<GroupView> {
-  query.allow_only(request, paging.parameters)
+  inputs.allow_only(request, paging.parameters)
   database.read(request, state => {
     page = state.groups.all().page(wanted.start(), wanted.limit, (name, _) => GroupView { name })
     paging.listing(page)
@@ -43,7 +43,7 @@ fn list(_: Caller, request: Request, wanted: Wanted) -> Listing<GroupView> {
 data MemberView is Json { name: Text, is_group: Bool, since: Moment, added_by: Text }
 
 fn list_members(_: Auditor, request: Request, group: Name, wanted: Wanted) -> Listing<MemberView> {
-  query.allow_only(request, paging.parameters)
+  inputs.allow_only(request, paging.parameters)
   database.read(request, state => {
     state.check_group(group)
     rows = state.memberships.all_with_key(it => it.place, group)
@@ -56,7 +56,7 @@ fn list_members(_: Auditor, request: Request, group: Name, wanted: Wanted) -> Li
 }
 
 fn add_member(caller: Administrator, request: Request, group: Name, member: Name) -> Response {
-  query.allow_only(request, [])
+  inputs.allow_only(request, [])
   timeline.write(request, caller, (state, _, stamp, _) => {
     groups.join(edit state, member, group, stamp) catch Refused(why) { fail refusal(why) }
     http.empty(204)
@@ -64,7 +64,7 @@ fn add_member(caller: Administrator, request: Request, group: Name, member: Name
 }
 
 fn remove_member(caller: Administrator, request: Request, group: Name, member: Name) -> Response {
-  query.allow_only(request, [])
+  inputs.allow_only(request, [])
   timeline.write(request, caller, (state, tx, stamp, _) => {
     tx.allow_when_full()
     http.json_of(200, revocation.remove_member(edit state, member, group, stamp))

@@ -1,9 +1,9 @@
 import server/scenarios { move_clock }
-import ../company { add_group, administrator, hire, join, leave, with_server }
+import ../company { add_group, administrator, hire, join, remove_from_group, with_server }
 
 with scenarios
 
-test "a group holds people and groups, who can leave and come back" {
+test "a group holds people and groups, who can be removed and added again" {
   with_server(() => {
     (ann, ida) = (hire("ann"), hire("ida", is_auditor: true))
     add_group("payables")
@@ -14,7 +14,8 @@ test "a group holds people and groups, who can leave and come back" {
     expect ann.get("/groups/finance/members").status() == 403
     expect ann.get("/groups").int_at("items.size") == 2
 
-    expect leave("ann", "finance").status() == 200 and leave("ann", "finance").status() == 404
+    expect remove_from_group("ann", "finance").status() == 200
+      and remove_from_group("ann", "finance").status() == 404
     expect ida.get("/groups/finance/members").int_at("items.size") == 1
     expect join("ann", "finance").status() == 204
     expect ida.get("/groups/finance/members").int_at("items.size") == 2
@@ -30,7 +31,7 @@ test "a group can't be inside itself, at any depth" {
     expect join("outer", "inner").text_at("error") == "group_cycle"
     expect join("inner", "outer").status() == 204
 
-    _ = (leave("middle", "outer"), leave("inner", "outer"))
+    _ = (remove_from_group("middle", "outer"), remove_from_group("inner", "outer"))
     expect join("outer", "inner").status() == 204
   })
 }

@@ -5,11 +5,11 @@ import server/auth
 import server/http { Request, Response }
 import server/verbs { Verbs }
 import ../access { Administrator, Caller }
-import ../directory
+import ../personnel
 import ../reserve
 import ../state { database, Name, Person }
 import ./paging { Listing, Wanted }
-import ./query
+import ./inputs
 
 pub fn add_routes(edit router: http.Router<Text>) {
   router.write("POST /people", add)
@@ -23,20 +23,20 @@ data NewPerson is Json { name: Name, is_auditor: Bool = false }
 data PersonView is Json { name: Text, is_auditor: Bool, left_at: Moment? = none }
 
 fn add(caller: Administrator, request: Request, new: NewPerson) -> Response {
-  query.allow_only(request, [], reads_body: true)
+  inputs.allow_only(request, [], reads_body: true)
   token = auth.new_token()
 
   // People aren't part of the history, so this takes no date, and reads needn't wait for it.
   reserve.write(request, caller, (state, _, _) => {
     person = Person { is_auditor: new.is_auditor, token_hash: codec.hex(token.hash) }
-    directory.add_person(edit state, new.name, person)
+    personnel.add_person(edit state, new.name, person)
     view = PersonView { name: new.name, is_auditor: new.is_auditor }
     http.json_of(201, view).with_token("token", token)
   })
 }
 
 fn list(_: Caller, request: Request, wanted: Wanted) -> Listing<PersonView> {
-  query.allow_only(request, paging.parameters)
+  inputs.allow_only(request, paging.parameters)
   database.read(request, state => {
     paging.listing(state.people.all().page(wanted.start(), wanted.limit, (name, person) => {
       PersonView { name, is_auditor: person.is_auditor, left_at: person.left_at }
@@ -47,7 +47,7 @@ fn list(_: Caller, request: Request, wanted: Wanted) -> Listing<PersonView> {
 data Role is Json { is_auditor: Bool }
 
 fn set_role(caller: Administrator, request: Request, person: Name, role: Role) -> Response {
-  query.allow_only(request, [], reads_body: true)
+  inputs.allow_only(request, [], reads_body: true)
   database.write(request, caller, (state, _) => {
     state.check_person(person)
     state.check_has_not_left(person)
@@ -57,7 +57,7 @@ fn set_role(caller: Administrator, request: Request, person: Name, role: Role) -
 }
 
 fn replace_token(caller: Administrator, request: Request, person: Name) -> Response {
-  query.allow_only(request, [])
+  inputs.allow_only(request, [])
   token = auth.new_token()
   database.write(request, caller, (state, _) => {
     state.check_person(person)
@@ -68,7 +68,7 @@ fn replace_token(caller: Administrator, request: Request, person: Name) -> Respo
 }
 
 fn withdraw_token(caller: Administrator, request: Request, person: Name) -> Response {
-  query.allow_only(request, [])
+  inputs.allow_only(request, [])
   database.write(request, caller, (state, tx) => {
     tx.allow_when_full()
     state.check_person(person)

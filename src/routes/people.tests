@@ -3,7 +3,7 @@ import server/scenarios {
   anonymous, as_user, checkpoint, count_writes_containing, kill, set_disk_fault, start, wait,
 }
 import ../company {
-  add_entitlement, administrator, hire, june, let_go, offer, with_office, with_server,
+  add_entitlement, administrator, hire, june, record_leaving, offer, with_office, with_server,
 }
 
 with scenarios
@@ -94,7 +94,7 @@ test "a page has 50 people, unless it's given a limit of 1 to 200" {
 test "only a leaver is listed with a left_at, and they keep their role" {
   with_office(office => {
     _ = hire("di")
-    expect let_go("ida").status() == 200
+    expect record_leaving("ida").status() == 200
     listed = office.ann.get("/people")
     expect listed.text_at("items.4.name") == "ida"
       and listed.json_at("items.4.is_auditor") == "true"

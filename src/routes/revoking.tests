@@ -1,7 +1,7 @@
 import server/scenarios { TestClient, day, move_clock }
 import ../company {
-  add_entitlement, add_group, administrator, april, give, hire, join, june, leave, may, revoke,
-  status_of, with_server,
+  add_entitlement, add_group, administrator, april, give, hire, join, june, remove_from_group, may,
+  revoke, status_of, with_server,
 }
 
 with scenarios
@@ -63,7 +63,7 @@ test "a circle lasts while something from outside feeds it, and no longer" {
   })
 }
 
-test "leaving a group ends what was delegated through it, even to oneself" {
+test "removing a member ends what was delegated through the group, even to oneself" {
   with_staff((olga, ann, bo) => {
     add_group("payables", ["ann"])
     add_group("finance", ["payables", "bo"])
@@ -71,7 +71,7 @@ test "leaving a group ends what was delegated through it, even to oneself" {
     kept_for_herself = give(ann, "pay", "ann", june, may_delegate: true)
     from_bo = give(bo, "pay", "cy", june)
 
-    expect leave("payables", "finance").json_at("ended") == "[\"{kept_for_herself}\"]"
+    expect remove_from_group("payables", "finance").json_at("ended") == "[\"{kept_for_herself}\"]"
     expect ann.get("/grants/{kept_for_herself}").text_at("cuts.0.group") == "finance"
     expect join("payables", "finance").status() == 204
     expect status_of(kept_for_herself) == "lost_source" and status_of(from_bo) == "active"

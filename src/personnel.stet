@@ -1,4 +1,4 @@
-// Adding people and owners, and marking leavers.
+// Adding a person, making them an owner, and marking them as a leaver.
 import ./history { Stamp }
 import ./invariants { is_ready, is_sound_change, is_valid }
 import ./state { Person, State }
