@@ -14,8 +14,9 @@ import ./routes/departures
 import ./routes/entitlements
 import ./routes/grants
 import ./routes/groups
-import ./routes/people
 import ./routes/inputs
+import ./routes/people
+import ./routes/revocations
 import ./state { database }
 import ./timeline
 
@@ -43,6 +44,7 @@ fn add_routes(edit router: http.Router<Text>) {
     groups.add_routes(edit group)
     entitlements.add_routes(edit group)
     grants.add_routes(edit group)
+    revocations.add_routes(edit group)
     conflicts.add_routes(edit group)
     audit.add_routes(edit group)
   })
