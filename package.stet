@@ -9,7 +9,7 @@ limits src/main.stet
   // A change has to be dated later than the moments that reads have answered about.
   only src/timeline may use src/state.State.begin_change
   only src/finality, src/main, src/timeline may use src/finality.stet
-  // It refuses a body that a route doesn't take, which for a GET has to be read by hand.
+  // It looks at whether a body was sent, which for a GET has to be done by hand.
   only src/routes/inputs may use http.Request.any_sent
   // Every change has to be proved to keep the state valid.
   nobody may use saved_state.Tx.skip_proof

@@ -4,10 +4,11 @@ import server/http { Request, Response }
 import server/verbs { Verbs }
 import ../access { Administrator }
 import ../departures { Departure, Report }
-import ../losses { Loss, Losses }
+import ../losses
 import ../state { Name }
 import ../timeline
 import ./inputs
+import ./previews
 
 pub fn add_routes(edit router: http.Router<Text>) {
   router.write("POST /people/:person/handover", make_handover)
@@ -28,15 +29,13 @@ fn make_handover(
 
 data Leaving is Json { successor: Name? = none, preview: Bool = false }
 
-// Nothing in the body is required, so it may be left out.
 fn leave(
   caller: Administrator,
   request: Request,
   person: Name,
-  sent: http.Body,
   body: http.Later<Leaving>,
 ) -> Response {
-  Leaving { successor, preview } = if sent.bytes.is_empty() { Leaving {} } else { body.read() }
+  Leaving { successor, preview } = inputs.optional_body(request, body, if_empty: Leaving {})
   depart(
     caller,
     request,
@@ -45,7 +44,6 @@ fn leave(
   )
 }
 
-// A preview makes the real change, and the store checks that and then discards it.
 fn depart(
   caller: Administrator,
   request: Request,
@@ -54,42 +52,35 @@ fn depart(
 ) -> Response {
   inputs.allow_only(request, [], reads_body: true)
   timeline.write(request, caller, (state, tx, stamp, memory) => {
-    tx.allow_when_full()
-    before = copy state
-    report = departures.carry_out(edit state, edit tx, departure, memory, stamp)
-    if not is_preview { return http.json_of(200, report) }
-
-    tx.dry_run()
-    http.json_of(
-      200,
-      preview_of(report, losses.of_departure(before, state, report, departure.person, stamp.at)),
+    previews.make_or_preview(
+      edit state,
+      edit tx,
+      is_preview,
+      make_edits: (edited, change) => {
+        departures.carry_out(edit edited, edit change, departure, memory, stamp)
+      },
+      preview_of: (before, after, _, report) => {
+        found = losses.of_departure(before, after, report, departure.person, stamp.at)
+        previews.with_losses(plan_of(report), found)
+      },
     )
   })
 }
 
 data PlannedReplacement is Json { old: Text, ends_at: Moment }
 
-data Preview is Json {
+// A report without the replacements' ids, since a preview's are never saved.
+data Plan is Json {
   replaced: List<PlannedReplacement>,
   ended: List<Text>,
   shortened: List<Text>,
   ownerships: List<Text>,
   groups: List<Text>,
   ownerless: List<Text>,
-  people_affected: Int,
-  losses: List<Loss>,
 }
 
-fn preview_of(report: Report, found: Losses) -> Preview {
+fn plan_of(report: Report) -> Plan {
   Report { replaced, ended, shortened, ownerships, groups, ownerless } = report
-  Preview {
-    replaced: replaced.map(each => PlannedReplacement { old: each.old, ends_at: each.ends_at }),
-    ended,
-    shortened,
-    ownerships,
-    groups,
-    ownerless,
-    people_affected: found.people_affected,
-    losses: found.shown,
-  }
+  planned = replaced.map(each => PlannedReplacement { old: each.old, ends_at: each.ends_at })
+  Plan { replaced: planned, ended, shortened, ownerships, groups, ownerless }
 }

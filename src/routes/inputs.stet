@@ -19,6 +19,15 @@ pub fn allow_only(request: Request, parameters: [Str], reads_body: Bool = false)
   }
 }
 
+// For a body with no required field, which may be left out.
+pub fn optional_body<T: http.Input + Owned>(
+  request: Request,
+  body: http.Later<T>,
+  take if_empty: T,
+) -> T {
+  if request.any_sent().body().is_empty() { if_empty } else { body.read() }
+}
+
 // Whether it's empty, or an object with no fields.
 fn says_nothing(body: [u8]) -> Bool {
   text = body.utf8() else return false

@@ -1,4 +1,5 @@
 // Revoking a grant, or previewing that.
+import format { Flat }
 import json { Json }
 import server/http { Request, Response }
 import server/saved_state { Tx }
@@ -6,12 +7,13 @@ import server/verbs { Verbs }
 import ../access { Caller }
 import ../cuts { Fallout }
 import ../history { Stamp }
-import ../losses { Loss }
+import ../losses
 import ../reserve { Reading }
 import ../revocation
 import ../state { State }
 import ../timeline
 import ./inputs
+import ./previews { Preview }
 
 pub fn add_routes(edit router: http.Router<Text>) {
   router.write("POST /grants/:id/revoke", revoke_grant)
@@ -19,22 +21,19 @@ pub fn add_routes(edit router: http.Router<Text>) {
 
 data Revocation is Json { preview: Bool = false }
 
-// The body may be left out.
 fn revoke_grant(
   caller: Caller,
   request: Request,
   id: Str,
-  sent: http.Body,
   body: http.Later<Revocation>,
 ) -> Response {
   inputs.allow_only(request, [], reads_body: true)
-  is_preview = not sent.bytes.is_empty() and body.read().preview
+  Revocation { preview } = inputs.optional_body(request, body, if_empty: Revocation {})
   timeline.write(request, caller, (state, tx, stamp, memory) => {
-    revoke_or_preview(edit state, edit tx, id, is_preview, memory, stamp)
+    revoke_or_preview(edit state, edit tx, id, preview, memory, stamp)
   })
 }
 
-// A preview makes the real change, and the store checks that and then discards it.
 inline fn revoke_or_preview(
   edit state: State,
   edit tx: Tx,
@@ -47,34 +46,31 @@ inline fn revoke_or_preview(
     tx.saves_nothing() == (is_preview or (old tx).saves_nothing())
   }
 
-  tx.allow_when_full()
-  access.permit_revoking(state, tx, id, stamp.at)
-  before = copy state
-  fallout = revocation.revoke(edit state, id, stamp)
-  reserve.permit_shortening(state, tx, fallout.shortened, memory, stamp.at)
-  if not is_preview { return http.json_of(200, fallout) }
-
-  tx.dry_run()
-  http.json_of(200, preview_of(before, state, tx, id, fallout, stamp.at))
+  previews.make_or_preview(
+    edit state,
+    edit tx,
+    is_preview,
+    make_edits: (edited, change) => {
+      access.permit_revoking(edited, change, id, stamp.at)
+      fallout = revocation.revoke(edit edited, id, stamp)
+      reserve.permit_shortening(edited, change, fallout.shortened, memory, stamp.at)
+      fallout
+    },
+    preview_of: (before, after, change, fallout) => {
+      revocation_preview(before, after, change, id, fallout, stamp.at)
+    },
+  )
 }
 
-// The last two fields are left out for a caller who may not see them.
-data Preview is Json {
-  ended: List<Text>,
-  shortened: List<Text>,
-  people_affected: Int? = none,
-  losses: List<Loss>? = none,
-}
-
-fn preview_of(
+fn revocation_preview(
   before: State,
   after: State,
   tx: Tx,
   id: Text,
   fallout: Fallout,
   now: Moment,
-) -> Preview {
-  claim result.ended == fallout.ended and result.shortened == fallout.shortened
+) -> Preview<Fallout> {
+  claim result.outcome.value == fallout
 
   // It only shows losses to a caller who can look up all of the entitlement's grants, or who holds
   // each one that was cut.
@@ -90,11 +86,9 @@ fn preview_of(
       }
   }
 
-  Fallout { ended, shortened } = fallout
   if not access.may_see_losses(before, tx, before.grant(id).entitlement, fallout, now) {
-    return Preview { ended, shortened }
+    return Preview { outcome: Flat(fallout) }
   }
 
-  found = losses.of_revocation(before, after, fallout, now)
-  Preview { ended, shortened, people_affected: found.people_affected, losses: found.shown }
+  previews.with_losses(fallout, losses.of_revocation(before, after, fallout, now))
 }

@@ -1,4 +1,4 @@
-// Previews of a revocation.
+// Previews of a revocation. Those of a departure are in departures.tests.
 import json
 import server/scenarios { Reply, kill, set_disk_fault, start }
 import ../company {
