@@ -14,62 +14,19 @@ pub State is saved_state.Stored {
 
   // This runs after every change, whichever route made it. If a rule is broken, nothing is saved.
   fn rules(before: State, after: State, edit tx: Tx) {
-    // A new table won't compile until it's listed here.
-    State {
-      last_change_at,
-      people,
-      groups,
-      memberships,
-      entitlements,
-      ownerships,
-      conflicts,
-      grants,
-    } = after
-
-    stamp = Stamp { by: tx.user_id, at: last_change_at }
-
-    is_directory_unchanged = people.all_changes(before.people, (_, _, _) => false)
-      and groups.all_changes(before.groups, (_, _, _) => false)
-      and memberships.all_changes(before.memberships, (_, _, _) => false)
-      and entitlements.all_changes(before.entitlements, (_, _, _) => false)
-      and ownerships.all_changes(before.ownerships, (_, _, _) => false)
-      and conflicts.all_changes(before.conflicts, (_, _, _) => false)
+    is_administrator = tx.role == access.administrator_role
     tx.guard_rule(
       "only an administrator changes the directory",
-      tx.role == access.administrator_role or is_directory_unchanged,
+      is_administrator or is_directory_unchanged(before, after),
     )
 
-    is_later = last_change_at > before.last_change_at and last_change_at >= tx.now
-    is_past_kept = last_change_at >= before.last_change_at
-      and memberships.all_changes(before.memberships, (_, was, now) => {
-        is_later and history.is_tenure_step(was, now, stamp)
-      })
-      and ownerships.all_changes(before.ownerships, (_, was, now) => {
-        is_later and history.is_tenure_step(was, now, stamp)
-      })
-      and conflicts.all_changes(before.conflicts, (_, was, now) => {
-        is_later and history.is_tenure_step(was, now, stamp)
-      })
-      and grants.all_changes(before.grants, (_, was, now) => {
-        is_later and is_grant_step(was, now, stamp)
-      })
+    tx.guard_rule("the past never changes", is_past_kept(before, after, tx))
+    tx.guard_rule(
+      "a new grant doesn't outlast or exceed its source",
+      are_new_grants_within_source(before, after, is_administrator),
+    )
 
-    tx.guard_rule("the past never changes", is_past_kept)
-
-    // A replacement's source may come with it, so the next rule looks for that, once for them all.
-    is_within_source = grants.all_changes(before.grants, (id, was, now) => {
-      if was is not none { return true }
-      grant = now else return false
-      if grant.succession is none { return granting.is_within_source(before, grant) }
-      tx.role == access.administrator_role and is_replacement(before, after, id, grant)
-    })
-
-    tx.guard_rule("a new grant doesn't outlast or exceed its source", is_within_source)
-
-    weakened = weakened_entitlements(before, after).keys()
-    is_supported = unsupported.find(after, weakened, last_change_at).is_empty()
-    tx.guard_rule("no grant outlasts the loss of its source", is_supported)
-
+    tx.guard_rule("no grant outlasts the loss of its source", are_grants_supported(before, after))
     tx.guard_rule("nobody holds conflicting duties", causes_no_conflict(before, after))
     tx.guard_rule("a leaver has nothing, for good", gives_leavers_nothing(before, after))
 
@@ -87,6 +44,72 @@ pub State is saved_state.Stored {
       }
     }
   }
+}
+
+// `all_changes` asks about each row that changed, so a test that none can pass is only met if there
+// are none. Comparing the tables would read every row.
+fn is_unchanged<K: store.SavedKey, V: Copy + Owned + Equal, By: store.Indexes<K, V>>(
+  before: store.Table<K, V, store.InMemory, By>,
+  after: store.Table<K, V, store.InMemory, By>,
+) -> Bool {
+  after.all_changes(before, (_, _, _) => false)
+}
+
+// The store has no loop over the rows that changed. `all_changes` stops at the first that fails its
+// test, so it visits them all, once each, if none does.
+fn visit_changes<K: store.SavedKey, V: Copy + Owned + Equal, By: store.Indexes<K, V>>(
+  before: store.Table<K, V, store.InMemory, By>,
+  after: store.Table<K, V, store.InMemory, By>,
+  visit: fn(K, V?, V?),
+) {
+  _ = after.all_changes(before, (key, was, now) => {
+    visit(key, was, now)
+    true
+  })
+}
+
+fn is_directory_unchanged(before: State, after: State) -> Bool {
+  // A new table won't compile until it's listed here. If it's part of the history, add it to
+  // `is_past_kept` too.
+  State {
+    last_change_at: _,
+    grants: _,
+    people,
+    groups,
+    memberships,
+    entitlements,
+    ownerships,
+    conflicts,
+  } = after
+
+  is_unchanged(before.people, people)
+    and is_unchanged(before.groups, groups)
+    and is_unchanged(before.memberships, memberships)
+    and is_unchanged(before.entitlements, entitlements)
+    and is_unchanged(before.ownerships, ownerships)
+    and is_unchanged(before.conflicts, conflicts)
+}
+
+// Whether time didn't go back, and each edit to the history has the change's own author and date.
+fn is_past_kept(before: State, after: State, tx: Tx) -> Bool {
+  now = after.last_change_at
+
+  // A change that took no date of its own has no stamp, and may not edit the history at all.
+  is_dated = now > before.last_change_at and now >= tx.now
+  own_stamp: Stamp? = if is_dated { Stamp { by: tx.user_id, at: now } } else { none }
+  now >= before.last_change_at
+    and has_only_tenure_steps(before.memberships, after.memberships, own_stamp)
+    and has_only_tenure_steps(before.ownerships, after.ownerships, own_stamp)
+    and has_only_tenure_steps(before.conflicts, after.conflicts, own_stamp)
+    and after.grants.all_changes(before.grants, (_, was, new) => {
+      own_stamp is some(stamp) and is_grant_step(was, new, stamp)
+    })
+}
+
+fn has_only_tenure_steps(before: Tenures, after: Tenures, own_stamp: Stamp?) -> Bool {
+  after.all_changes(before, (_, was, new) => {
+    own_stamp is some(stamp) and history.is_tenure_step(was, new, stamp)
+  })
 }
 
 // Whether a change made with `stamp` may edit a grant like this. It may make one, or bring its end
@@ -111,6 +134,17 @@ fn is_grant_step(before: Grant?, after: Grant?, stamp: Stamp) -> Bool {
     and now == Grant { ..was, cuts: was.cuts + [cut] }
 }
 
+// A replacement's source may come with it, so `are_grants_supported` looks for that, once for them
+// all.
+fn are_new_grants_within_source(before: State, after: State, is_administrator: Bool) -> Bool {
+  after.grants.all_changes(before.grants, (id, was, new) => {
+    if was is not none { return true }
+    grant = new else return false
+    if grant.succession is none { return granting.is_within_source(before, grant) }
+    is_administrator and is_replacement(before, after, id, grant)
+  })
+}
+
 // Whether the grant took over from another as that ended, and gives no more than that did.
 fn is_replacement(before: State, after: State, id: Text, grant: Grant) -> Bool {
   replaces = grant.succession?.replaces else return false
@@ -124,29 +158,29 @@ fn is_replacement(before: State, after: State, id: Text, grant: Grant) -> Bool {
     and grant.may_delegate == was.may_delegate
 }
 
+fn are_grants_supported(before: State, after: State) -> Bool {
+  weakened = weakened_entitlements(before, after).keys()
+  unsupported.find(after, weakened, after.last_change_at).is_empty()
+}
+
 // The entitlements that a change may have taken a source from, or has replaced a grant of.
 fn weakened_entitlements(before: State, after: State) -> Set<Text> {
   var weakened = Set<Text>()
-  _ = after.grants.all_changes(before.grants, (_, was, now) => {
+  visit_changes(before.grants, after.grants, (_, was, now) => {
     if was is some(grant) and grant.may_delegate { weakened.add(grant.entitlement) }
     if now is some(grant) and grant.succession is not none and was is none {
       weakened.add(grant.entitlement)
     }
-
-    true
   })
 
-  _ = after.ownerships.all_changes(before.ownerships, ((_, entitlement, _), was, _) => {
+  visit_changes(before.ownerships, after.ownerships, ((_, entitlement, _), was, _) => {
     if was is not none { weakened.add(entitlement) }
-    true
   })
 
-  _ = after.memberships.all_changes(before.memberships, ((_, group, _), was, _) => {
+  visit_changes(before.memberships, after.memberships, ((_, group, _), was, _) => {
     if was is not none {
       weakened.extend(revocation.delegated_through(before, group, after.last_change_at))
     }
-
-    true
   })
 
   weakened

@@ -50,6 +50,12 @@ test "only an administrator changes the directory" {
     ("olga", "only an administrator changes the directory"),
   ] {
     expect broken_by(user, (state, _) => state.people.remove("cy")) == rule
+    expect broken_by(user, (state, created) => state.groups.insert("new", Group { created }))
+      == rule
+    expect broken_by(user, (state, created) => {
+      state.entitlements.insert("new", Entitlement { description: "", created })
+    }) == rule
+
     expect broken_by(user, (state, stamp) => {
       history.begin_tenure(edit state.ownerships, "bo", "pay", stamp)
     }) == rule
@@ -77,6 +83,21 @@ test "the past never changes" {
   expect broken_by("bo", (state, stamp) => {
     state.grants.insert("forged", grant_of("pay", "bo", Stamp { ..stamp, by: "olga" }))
   }) == rule
+}
+
+test "a change that takes no date of its own can't edit the history" {
+  before = company()
+  stamp = Stamp { by: "admin:root", at: before.last_change_at }
+  var after = copy before, tx = saved_state.fake_tx(stamp.by, stamp.at, access.administrator_role)
+  match each(0..4) {
+    0 => history.begin_tenure(edit after.memberships, "bo", "team", stamp)
+    1 => history.begin_tenure(edit after.ownerships, "bo", "pay", stamp)
+    2 => history.begin_tenure(edit after.conflicts, "audit", "order", stamp)
+    else => cut(edit after, "leaf", stamp, stamp.at)
+  }
+
+  saved_state.run_rules(before, after, edit tx)
+  expect tx.broken_rule.map(rule => rule.text()) == "the past never changes"
 }
 
 test "a new grant doesn't outlast or exceed its source" {
