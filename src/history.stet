@@ -172,7 +172,8 @@ pub spec fn is_ended(
   }
 }
 
-// There's never more than one.
+// There's never more than one, since `begin_tenure` adds none beside another. It's a list for the
+// proofs' sake: they aren't told that, so to prove a seat lost, `end_tenure` has to end them all.
 fn current_tenures(tenures: Tenures, who: Text, place: Text, at: Moment) -> List<TenureKey> {
   claim every key in result {
     key.0 == who and key.1 == place and is_in_force(tenures, key, at)

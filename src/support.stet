@@ -12,31 +12,50 @@ pub data Link { from: Text, to: Text, until: Moment }
 
 // Parties can have many more memberships than grants. So a group's links are kept as the positions
 // of its members among the parties, and only written out as they're followed.
-pub data Links {
+pub type Links {
   delegations: Map<Text, List<Link>>,  // by grantor
-  parties: List<Text> = [],
-  members: Map<Text, List<u32>> = Map(),  // by group
+  pub readonly parties: List<Text>,
+  member_positions: Map<Text, List<u32>>,  // by group
+}
+  claim every grantor, made in @delegations {
+    every link in made { link.from == grantor }
+  }
+
+pub fn Links.new(
+  delegations: [Link],
+  take parties: List<Text> = [],
+  take member_positions: Map<Text, List<u32>> = Map(),
+) -> Links {
+  claim result.parties == parties
+  claim every link: Link {
+    result.has(link)
+      == (delegations.has(link)
+        or (link.until == no_expiry and is_member(member_positions, parties, link.to, link.from)))
+  }
+
+  Links { delegations: delegations.group_by(link => link.from), parties, member_positions }
 }
 
 pub spec fn Links.has(self, link: Link) -> Bool {
   (@delegations.get(link.from) is some(made) and made.has(link))
-    or (link.until == no_expiry and is_member(@members, @parties, link.to, link.from))
+    or (link.until == no_expiry and is_member(@member_positions, @parties, link.to, link.from))
 }
 
 pub spec fn is_member(
-  members: Map<Text, List<u32>>,
+  member_positions: Map<Text, List<u32>>,
   parties: [Text],
   party: Text,
   group: Text,
 ) -> Bool {
-  members.get(group) is some(positions) and any at in positions { parties.get(at) == party }
+  member_positions.get(group) is some(positions)
+    and any at in positions { parties.get(at) == party }
 }
 
 fn Links.from(self, party: Text) -> List<Link> {
   claim every link: Link { result.has(link) == (link.from == party and @has(link)) }
 
-  made = (@delegations.get(party) else []).filter(link => link.from == party)
-  positions = @members.get(party) else return made
+  made = @delegations.get(party) else []
+  positions = @member_positions.get(party) else return made
   made + positions.map(at => Link { from: party, to: @parties[at], until: no_expiry })
 }
 
@@ -144,7 +163,7 @@ pub proof fn rights_come_from_owners(
 
   claim if found.get(party) is some(end) and at < end { is_true_of(party) }
 
-  senders = SpecSet.of(links.delegations.keys()).union(SpecSet.of(links.members.keys()))
+  senders = SpecSet.of(links.delegations.keys()).union(SpecSet.of(links.member_positions.keys()))
   others = senders.with_key(party).filter(each => not is_true_of(each))
   if found.get(party) is some(end) and at < end { prove is_cut_off(others, end, owners, links) }
 }

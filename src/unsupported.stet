@@ -61,7 +61,8 @@ fn find_for(state: State, entitlement: Text, now: Moment) -> List<(Text, Moment)
   claim if state.is_dated_by(now) { misses_none(state, result, entitlement, now) }
 
   live = grants.of_entitlement(state, entitlement, now)
-  rights = grantors_rights(state, entitlement, live, [], none, now)
+  parties = groups.above(state, grantors_of(live), now)
+  rights = rights_among(state, parties, entitlement, live, now)
   prove if state.is_dated_by(now) {
     every (_, grant) in live { is_limit(state, grant, now, limit_of(rights, grant, now)) }
   }
@@ -85,8 +86,11 @@ pub fn right_ends(
   }
 
   live = grants.of_entitlement(state, entitlement, now)
-  grantors_rights(state, entitlement, live, [party], without, now).get(party) else now
+  parties = groups.above(state, grantors_of(live) + [party], now)
+  rights_among(state, parties, entitlement, live, now, without).get(party) else now
 }
+
+fn grantors_of(live: [(Text, Grant)]) -> List<Text> { live.map(((_, grant)) => grant.made.by) }
 
 fn limit_of(rights: Map<Text, Moment>, grant: Grant, now: Moment) -> Moment {
   min(max(rights.get(grant.made.by) else now, now), grant.ends_at())
@@ -132,36 +136,46 @@ spec fn outlasts(rights: Map<Text, Moment>, party: Text, at: Moment) -> Bool {
   rights.get(party) is some(end) and at < end
 }
 
-// The rights of the grantors, and of `others`. Only the memberships that lead to one of them
-// matter, so a large group costs no more than a small one.
-fn grantors_rights(
+// Whether these parties have every grantor among them, and every group that one of them is in.
+spec fn covers_every_chain(
   state: State,
+  parties: Set<Text>,
+  live: [(Text, Grant)],
+  now: Moment,
+) -> Bool {
+  (every (_, grant) in live { parties.has(grant.made.by) }) and every key: TenureKey {
+    if is_in_force(state.memberships, key, now) and parties.has(key.0) { parties.has(key.1) }
+  }
+}
+
+// When each of these parties' rights ends, counting no grant that `without` made. It only follows
+// their own memberships, so a large group costs no more than a small one.
+fn rights_among(
+  state: State,
+  take parties: Set<Text>,
   entitlement: Text,
   live: [(Text, Grant)],
-  others: [Text],
-  without: Text?,
   now: Moment,
+  without: Text? = none,
 ) -> Map<Text, Moment> {
   proved require lists_live_grants(state, entitlement, live, now)
+  proved require covers_every_chain(state, parties, live, now)
   claim every at: Moment {
     if state.is_dated_by(now) and now <= at < no_expiry {
       net = network_without(state, entitlement, at, without)
-      (every (_, grant) in live {
-        net.has_right(grant.made.by) == outlasts(result, grant.made.by, at)
-      }) and every party in others { net.has_right(party) == outlasts(result, party, at) }
+      every party in parties { net.has_right(party) == outlasts(result, party, at) }
     }
   }
 
-  members = groups.above(state, live.map(((_, grant)) => grant.made.by) + others, now)
-  found = links(state, live, without, members, now)
+  found = links(state, live, without, parties, now)
   owners = found.parties.filter(party => grants.is_owner(state, party, entitlement, now))
   rights = support.rights(owners, found)
 
-  // The search follows every chain that leads to a grantor.
+  // The search follows every chain that leads to one of the parties.
   prove every at: Moment {
     if state.is_dated_by(now) and now <= at < no_expiry {
       every party: Text {
-        if members.has(party)
+        if parties.has(party)
             and network_without(state, entitlement, at, without).has_right(party) {
           outlasts(rights, party, at)
         }
@@ -169,7 +183,7 @@ fn grantors_rights(
     }
   } by {
     prove every owner: Text {
-      if members.has(owner) and network_without(state, entitlement, at, without).is_owner(owner) {
+      if parties.has(owner) and network_without(state, entitlement, at, without).is_owner(owner) {
         outlasts(rights, owner, at)
       }
     }
@@ -177,13 +191,13 @@ fn grantors_rights(
     prove every id: Text {
       if state.grants.row(id) is some(grant)
           and network_without(state, entitlement, at, without).is_source(grant) {
-        live.has((id, grant)) and members.has(grant.made.by) and found.has(link_of(grant))
+        live.has((id, grant)) and parties.has(grant.made.by) and found.has(link_of(grant))
       }
     }
 
     delegation.along_every_chain(
       network_without(state, entitlement, at, without),
-      party => not members.has(party) or outlasts(rights, party, at),
+      party => not parties.has(party) or outlasts(rights, party, at),
     )
   }
 
@@ -209,21 +223,22 @@ fn grantors_rights(
   rights
 }
 
+// `links` writes this out again, so that one slip can't change both it and its claims.
 spec fn link_of(grant: Grant) -> Link {
   Link { from: grant.made.by, to: grant.holder, until: grant.ends_at() }
 }
 
 fn is_link(grant: Grant, without: Text?) -> Bool { grant.may_delegate and without != grant.made.by }
 
-// A link for each of these grants that passes the right on, and each membership of these members.
+// A link for each of these grants that passes the right on, and each membership of these parties.
 fn links(
   state: State,
   live: [(Text, Grant)],
   without: Text?,
-  members: Set<Text>,
+  parties: Set<Text>,
   now: Moment,
 ) -> Links {
-  claim every party in members { result.parties.has(party) }
+  claim every party in parties { result.parties.has(party) }
   claim every link: Link {
     if result.has(link) {
       (any (_, grant) in live { is_link(grant, without) and link == link_of(grant) })
@@ -236,7 +251,7 @@ fn links(
   }
 
   claim every key: TenureKey {
-    if is_in_force(state.memberships, key, now) and members.has(key.0) {
+    if is_in_force(state.memberships, key, now) and parties.has(key.0) {
       result.has(Link { from: key.1, to: key.0, until: no_expiry })
     }
   }
@@ -248,12 +263,9 @@ fn links(
     until: grant.ends_at(),
   })
 
-  parties = members.keys()
-  Links {
-    delegations: delegations.group_by(link => link.from),
-    members: positions_by_group(state, parties, now),
-    parties,
-  }
+  listed = parties.keys()
+  member_positions = positions_by_group(state, listed, now)
+  Links(delegations, listed, member_positions)
 }
 
 // For each group that one of the parties is directly in, the positions of those that are.
@@ -270,22 +282,22 @@ fn positions_by_group(state: State, parties: [Text], now: Moment) -> Map<Text, L
     }
   }
 
-  var members = Map<Text, List<u32>>()
+  var by_group = Map<Text, List<u32>>()
   for at, party in parties {
-    add_to_each(edit members, history.places_of(state.memberships, party, now), u32(at))
+    add_to_each(edit by_group, history.places_of(state.memberships, party, now), u32(at))
   }
 
-  members
+  by_group
 }
 
-fn add_to_each(edit members: Map<Text, List<u32>>, places: [Text], position: u32) {
+fn add_to_each(edit by_group: Map<Text, List<u32>>, places: [Text], position: u32) {
   claim every group: Text {
     every at: u32 {
-      (members.get(group) is some(positions) and positions.has(at))
-        == (((old members).get(group) is some(was) and was.has(at))
+      (by_group.get(group) is some(positions) and positions.has(at))
+        == (((old by_group).get(group) is some(was) and was.has(at))
           or (at == position and places.has(group)))
     }
   }
 
-  for group in places { members.get_or_insert(group, []).push(position) }
+  for group in places { by_group.get_or_insert(group, []).push(position) }
 }
