@@ -63,7 +63,7 @@ pub type State {
   pub entitlements: store.Table<Text, Entitlement> = store.Table(),
   pub ownerships: Tenures = store.Table(),  // by person and entitlement
   pub conflicts: Tenures = store.Table(),   // by the two entitlements, in order
-  pub grants: Grants = store.Table(),
+  pub grants: store.Table<Text, Grant, store.InMemory, GrantIndexes> = store.Table(),
 }
 
 pub State is store.Tables
