@@ -1,9 +1,9 @@
 #!/usr/bin/env python3
 """Fills the memory with memberships, removes them all, and then ends the grants."""
 from directories import hire_managers, managers_in_many_groups
-from service import ADMIN, call, call_many, call_until_full, empty_server, small_company
+from service import ADMIN, Server, call, call_many, call_until_full, small_company
 
-with empty_server(96) as restart:
+with Server(96) as server:
     tokens, (a, _, _) = small_company()
     managers, one_round = hire_managers(0)
     made, paths = len(call_many(one_round)), []
@@ -12,6 +12,6 @@ with empty_server(96) as restart:
             break
         paths += [path for _, method, path, _, _ in batch if method == "PUT"]
 
-    restart()
+    server.restart()
     call_many([(ADMIN, "DELETE", path, None, 200) for path in paths])
     assert len(call(tokens["olga"], "POST", f"/grants/{a}/revoke", None, 200)["ended"]) == made + 3

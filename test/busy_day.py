@@ -1,7 +1,7 @@
 #!/usr/bin/env python3
 """Asks why someone held access on a day when thousands of their groups changed."""
-from service import (ADMIN, add_group, add_person, call, call_many, call_within, connect, grant, join,
-                     send, small_company, start)
+from service import (ADMIN, Server, add_group, add_person, call, call_many, call_within, connect,
+                     grant, join, send, small_company)
 
 GROUPS = [f"g{number}" for number in range(10_000)]
 
@@ -14,8 +14,7 @@ def why(person, limit=50):
     return [[hop["grant"] for hop in reason["chain"]] for reason in answer["reasons"]]
 
 
-server = start()
-try:
+with Server() as server:
     tokens, (a, _, _) = small_company()
     call_many([add_group(name) for name in ["all"] + GROUPS])
     call(*join("ann", "all"))
@@ -44,5 +43,3 @@ try:
         send(connection, *join(member, group))
     outermost = call(*grant(tokens["olga"], "pay", levels[-1]))["id"]
     assert why("ed") == [[outermost]]
-finally:
-    server.kill()

@@ -4,8 +4,8 @@ Each shape gives batches of requests for as long as it's asked. Try its names at
 which makes the most rows, and at their longest, which makes the largest.
 """
 from itertools import count
-from service import (ADMIN, add_entitlement, add_group, add_person, call, call_many, call_until_full,
-                     join, plain_grant)
+from service import (ADMIN, add_entitlement, add_group, add_person, call, call_many,
+                     call_until_full, join, plain_grant)
 
 BATCH = 300
 

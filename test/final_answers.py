@@ -3,8 +3,8 @@
 import time
 from concurrent.futures import ThreadPoolExecutor
 from datetime import datetime, timezone
-from service import (ADMIN, call, call_all, connect, empty_server, exchange, fill, grant, join, send,
-                     start)
+from service import (ADMIN, PLENTY, Server, call, call_many, call_until_full, connect, exchange,
+                     grant, join, send)
 
 
 def answers_during(work, token):
@@ -52,8 +52,7 @@ def set_up():
     return [person["token"] for person in people]
 
 
-server = start()
-try:
+with Server() as server:
     olga, ann, bo, _, ida = set_up()
     call(ADMIN, "POST", "/groups", {"name": "payers"}, 201)
     call(*grant(olga, "pay", "payers"))
@@ -63,7 +62,7 @@ try:
             check_unchanged(answers_during(pool.submit(small_changes), ann), ann)
 
         root = call(*grant(olga, "pay", "ann"))["id"]
-        call_all([grant(ann, "pay", "bo")] + [grant(ann, "pay", "cy")] * 40_000)
+        call_many([grant(ann, "pay", "bo")] + [grant(ann, "pay", "cy")] * 40_000)
         revocation = pool.submit(call, olga, "POST", f"/grants/{root}/revoke", None, 200)
         audit = pool.submit(ask_why_soon)
         answers = answers_during(revocation, bo)
@@ -73,21 +72,17 @@ try:
     check_unchanged(answers, bo)
     assert call(ida, "GET", question, None, 200) == why
 
-    server.kill()
-    server.wait()
-    server = start()
+    server.restart()
     check_unchanged(answers, bo)
     assert call(ida, "GET", question, None, 200) == why
-finally:
-    server.kill()
 
 # Olga shortens Ann's grants until a request is stopped for memory, which may be after it has saved.
-with empty_server(48):
+with Server(48):
     olga, ann, bo, _, ida = set_up()
-    sources = call_all([grant(olga, "pay", "ann", until=f"{9999 - years}-01-01T00:00:00Z")
+    sources = call_many([grant(olga, "pay", "ann", until=f"{9999 - years}-01-01T00:00:00Z")
                         for years in range(50)])
     call(*grant(ann, "pay", "bo"))
-    fill(ann, "pay", "cy")
+    call_until_full([grant(ann, "pay", "cy")] * PLENTY)
     assert any(exchange(connect(), olga, "POST", f"/grants/{source['id']}/revoke", None)[0] != 200
                for source in sources)
     answer = call(bo, "GET", "/me/access", None, 200)

@@ -1,7 +1,7 @@
 #!/usr/bin/env python3
 """Lets a manager make grants until there's no room for more, and then takes their access away."""
 import sys
-from service import ADMIN, PER_ENTITLEMENT, call, empty_server, fill, grant
+from service import ADMIN, PLENTY, Server, call, call_until_full, grant
 
 MEMORY_MB = int(sys.argv[1]) if len(sys.argv) > 1 else 96
 
@@ -21,9 +21,9 @@ def check(way, name_size):
         if way.startswith("shorten"):
             call(*grant(owner, duty, ann, until="9000-01-01T00:00:00Z"))
 
-    made = {duty: fill(manager, duty, bo) for duty in sources}
+    made = {duty: len(call_until_full([grant(manager, duty, bo)] * PLENTY)) for duty in sources}
     print(f"{way}, with names of {name_size}: {sum(made.values())} grants")
-    assert made[duty] < PER_ENTITLEMENT, "memory never filled"
+    assert made[duty] < PLENTY, "memory never filled"
     assert sum(made.values()) >= 75 * MEMORY_MB, "grants were refused far too soon"
 
     for duty, source in sources.items():
@@ -51,5 +51,5 @@ def check(way, name_size):
 ways = ["revoke", "shorten", "shorten by leaving", "leave", "disown"]
 cases = [("revoke", 0)] + [(way, 64) for way in ways]
 for way, name_size in cases:
-    with empty_server(MEMORY_MB):
+    with Server(MEMORY_MB):
         check(way, name_size)

@@ -2,7 +2,8 @@
 """Hands grants over until there's no room for their replacements, and then ends them all."""
 import json, sys
 from concurrent.futures import ThreadPoolExecutor
-from service import ADMIN, call, call_all, connect, empty_server, exchange, fill, grant, join
+from service import (ADMIN, PLENTY, Server, call, call_many, call_until_full, connect, exchange,
+                     grant, join)
 
 MEMORY_MB = int(sys.argv[1]) if len(sys.argv) > 1 else 96
 
@@ -13,7 +14,7 @@ def hire(names):
 
 def delegate_to_managers(olga, owner, duties, managers):
     call(ADMIN, "POST", "/groups", {"name": "managers"}, 201)
-    call_all([join(name, "managers") for name in managers])
+    call_many([join(name, "managers") for name in managers])
     for duty in duties:
         call(ADMIN, "POST", "/entitlements", {"name": duty, "owners": [owner]}, 201)
         call(*grant(olga, duty, "managers"))
@@ -35,7 +36,7 @@ def leave_a_full_server(name_size):
     delegate_to_managers(olga, OLGA, [PAY], [ANN, SAM])
     call(*grant(ann, PAY, BO))
     call(*grant(bo, PAY, CY))
-    made = fill(ann, PAY, CY) + 2
+    made = len(call_until_full([grant(ann, PAY, CY)] * PLENTY)) + 2
 
     leave = ADMIN, "POST", f"/people/{ANN}/leave"
     for preview in [True, False]:
@@ -64,7 +65,7 @@ def hand_over_all_that_fits(manager_count):
     batch *= 4 * MEMORY_MB // len(batch)
     made = []
     while hand_over(names[0], SAM, preview=True):
-        made += call_all(batch)
+        made += call_many(batch)
     assert len(made) >= 30 * MEMORY_MB, "the handover was refused far too soon"
 
     # The memory in use wavers by a megabyte or two, so only real calls find the largest that fits.
@@ -72,7 +73,7 @@ def hand_over_all_that_fits(manager_count):
     with ThreadPoolExecutor(manager_count) as pool:
         while not any(done := list(pool.map(lambda name: hand_over(name, SAM), names))):
             ids = [live.pop() for _ in batch[::2]]
-            call_all([(olga, "POST", f"/grants/{id}/revoke", None, 200) for id in ids])
+            call_many([(olga, "POST", f"/grants/{id}/revoke", None, 200) for id in ids])
     print(f"{len(made)} grants were made, {len(live)} kept, and {sum(done)} of {manager_count} handed over")
     assert sum(done) == 1
 
@@ -83,9 +84,9 @@ def hand_over_all_that_fits(manager_count):
 
 # With much more memory, one entitlement's grants don't fill it.
 for name_size in [0, 64] if MEMORY_MB <= 512 else []:
-    with empty_server(MEMORY_MB):
+    with Server(MEMORY_MB):
         leave_a_full_server(name_size)
 
 for manager_count in [1, 4]:
-    with empty_server(MEMORY_MB):
+    with Server(MEMORY_MB):
         hand_over_all_that_fits(manager_count)

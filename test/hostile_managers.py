@@ -8,7 +8,7 @@ import json, sys, time, uuid
 from concurrent.futures import ThreadPoolExecutor
 from datetime import date, timedelta
 from directories import do_everyday_work, grow, many_people
-from service import ADMIN, CALLERS, call, call_all, connect, empty_server, exchange, grant
+from service import ADMIN, Server, call, call_many, call_until_full, connect, exchange, grant
 
 MEMORY_MB = int(sys.argv[1]) if len(sys.argv) > 1 else 96
 OLGA, ANN, BO, CY = NAMES = [name.ljust(64, "-") for name in ["olga", "ann", "bo", "cy"]]
@@ -35,22 +35,13 @@ class Managers:
         self.duty, self.ann, self.bo, self.made = duty, ann, bo, []
         self.root = call(*grant(olga, duty, ANN))["id"]
         ends = [date(9999, 1, 1) - timedelta(days) for days in range(60)]
-        sources = call_all([grant(ann, duty, BO, until=f"{end}T00:00:00Z") for end in ends])
+        sources = call_many([grant(ann, duty, BO, until=f"{end}T00:00:00Z") for end in ends])
         self.sources = {source["id"]: source["ends_at"] for source in sources}
 
     def give(self, count=49_000):
-        request = grant(self.bo, self.duty, CY, until=max(self.sources.values()))[:-1]
+        request = grant(self.bo, self.duty, CY, until=max(self.sources.values()))
         request[3]["may_delegate"] = False
-
-        def share(_):
-            connection = connect()
-            for _ in range(count // CALLERS):
-                if not (made := attempt(connection, *request)):
-                    return
-                self.made.append(made["id"])
-
-        with ThreadPoolExecutor(CALLERS) as pool:
-            list(pool.map(share, range(CALLERS)))
+        self.made += [each["id"] for each in call_until_full([request] * count)]
 
     def give_few(self):
         self.give(5 * MEMORY_MB)
@@ -81,14 +72,9 @@ class Managers:
                                 range(12)))
 
     def revoke_singly(self):
-        def share(first):
-            connection = connect()
-            assert all(revoke(connection, self.bo, id) for id in self.made[first::CALLERS])
-
         # The first duty is left whole, so that it takes as much as ever to end.
         if self.duty != DUTIES[0]:
-            with ThreadPoolExecutor(CALLERS) as pool:
-                list(pool.map(share, range(CALLERS)))
+            call_many([(self.bo, "POST", f"/grants/{id}/revoke", None, 200) for id in self.made], is_keyed=True)
 
 
 for steps in [
@@ -97,7 +83,7 @@ for steps in [
     [Managers.give_many, Managers.shorten_at_once, Managers.shorten, Managers.give],
 ]:
     for is_by_owner in [True, False]:
-        with empty_server(MEMORY_MB):
+        with Server(MEMORY_MB):
             olga, ann, bo, cy = [call(ADMIN, "POST", "/people", {"name": name}, 201)["token"]
                                  for name in NAMES]
             teams = [Managers(duty, olga, ann, bo) for duty in DUTIES]

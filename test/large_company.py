@@ -1,13 +1,12 @@
 #!/usr/bin/env python3
 """Runs the built server for a large company, with the most grants that one entitlement may have."""
-from service import ADMIN, call, call_all, connect, grant, join, send, start
+from service import ADMIN, MAX_GRANTS, Server, call, call_many, connect, grant, join, send
 
-PEOPLE, CHAIN, NESTING, MAX_GRANTS = 10_000, 1_000, 200, 50_000
+PEOPLE, CHAIN, NESTING = 10_000, 1_000, 200
 
-server = start()
-try:
+with Server() as server:
     names = [f"p{number}" for number in range(PEOPLE)]
-    hired = call_all([(ADMIN, "POST", "/people", {"name": name}, 201) for name in names])
+    hired = call_many([(ADMIN, "POST", "/people", {"name": name}, 201) for name in names])
     tokens = [reply["token"] for reply in hired]
     owner = call(ADMIN, "POST", "/people", {"name": "olga"}, 201)["token"]
     for duty in ["pay", "order", "audit", "read"]:
@@ -26,16 +25,16 @@ try:
 
     # Everyone is in "staff", which is at the bottom of a deep stack of groups.
     levels = ["staff"] + [f"level{number}" for number in range(NESTING)]
-    call_all([(ADMIN, "POST", "/groups", {"name": name}, 201) for name in levels])
-    call_all([join(name, "staff") for name in names])
+    call_many([(ADMIN, "POST", "/groups", {"name": name}, 201) for name in levels])
+    call_many([join(name, "staff") for name in names])
 
     # One long circle of delegation, and then as many other grants as are allowed.
     root = call(*grant(owner, "pay", names[0]))["id"]
-    call_all([grant(tokens[at], "pay", names[(at + 1) % CHAIN]) for at in range(CHAIN)], callers=1)
+    call_many([grant(tokens[at], "pay", names[(at + 1) % CHAIN]) for at in range(CHAIN)], callers=1)
     others = range(MAX_GRANTS - CHAIN - 1)
-    call_all([grant(tokens[at % CHAIN], "pay", names[at % PEOPLE]) for at in others])
+    call_many([grant(tokens[at % CHAIN], "pay", names[at % PEOPLE]) for at in others])
     assert call(*grant(owner, "pay", names[0], 409))["error"] == "too_many_grants"
-    call_all([join(inner, outer) for inner, outer in zip(levels, levels[1:])], callers=1)
+    call_many([join(inner, outer) for inner, outer in zip(levels, levels[1:])], callers=1)
 
     to_everyone = call(*grant(owner, "read", levels[-1]))["id"]
     assert call(*grant(owner, "order", levels[-1], 409))["people_affected"] == PEOPLE
@@ -57,12 +56,8 @@ try:
         assert preview["people_affected"] == PEOPLE
 
     assert len(call(owner, "POST", f"/grants/{root}/revoke", None, 200)["ended"]) == MAX_GRANTS
-    server.kill()
-    server.wait()
-    server = start()
+    server.restart()
     assert not call(ADMIN, "GET", why, None, 200)["held"]
     assert call(ADMIN, "GET", f"{why}?at={before}", None, 200)["held"]
-    server.terminate()
-    assert server.wait(20) == 0, "the server didn't stop cleanly"
-finally:
-    server.kill()
+    server.process.terminate()
+    assert server.process.wait(20) == 0, "the server didn't stop cleanly"

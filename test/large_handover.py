@@ -2,20 +2,10 @@
 """Hands over an entitlement with the most grants that it may have, and kills the server meanwhile."""
 import http.client, shutil, time
 from concurrent.futures import ThreadPoolExecutor
-from service import ADMIN, call, call_all, connect, exchange, grant, join, start
+from service import ADMIN, Server, call, call_many, connect, exchange, grant, join
 
 PEOPLE, ANNS_GRANTS = 1_000, 49_998
 LEAVE = ADMIN, "POST", "/people/ann/leave"
-
-
-def start_on(data):
-    """README.md says that this much memory is enough."""
-    return start(STET_MEMORY="768M", DATA=data)
-
-
-def kill(server):
-    server.kill()
-    server.wait()
 
 
 def has_left(ann):
@@ -27,46 +17,44 @@ def has_left(ann):
     return left
 
 
-server = start_on("before")
-try:
+# README.md says that this much memory is enough.
+with Server(768) as server:
     olga, ann, bo, _, _ = [call(ADMIN, "POST", "/people", {"name": name}, 201)["token"]
                            for name in ["olga", "ann", "bo", "cy", "sam"]]
     names = [f"p{number}".ljust(64, "-") for number in range(PEOPLE)]
-    call_all([(ADMIN, "POST", "/people", {"name": name}, 201) for name in names])
+    call_many([(ADMIN, "POST", "/people", {"name": name}, 201) for name in names])
     for duty in ["pay", "order"]:
         call(ADMIN, "POST", "/entitlements", {"name": duty, "owners": ["olga"]}, 201)
     call(ADMIN, "POST", "/groups", {"name": "managers"}, 201)
-    call_all([join("ann", "managers"), join("sam", "managers")])
+    call_many([join("ann", "managers"), join("sam", "managers")])
     for token, to in [(olga, "managers"), (ann, "bo"), (bo, "cy")]:
         call(*grant(token, "pay", to))
-    call_all([grant(ann, "pay", names[at % PEOPLE]) for at in range(ANNS_GRANTS - 1)])
+    call_many([grant(ann, "pay", names[at % PEOPLE]) for at in range(ANNS_GRANTS - 1)])
     assert call(*grant(olga, "pay", "cy", 409))["error"] == "too_many_grants"
     call(ADMIN, "PUT", "/conflicts/pay/order", None, 204)
 
     preview = call(*LEAVE, {"successor": "sam", "preview": True}, 200)
     assert len(preview["replaced"]) == ANNS_GRANTS
     assert preview["losses"] == [] and preview["people_affected"] == 0
-    kill(server)
+    server.kill()
 
-    shutil.copytree("before", "whole")
-    server = start_on("whole")
+    shutil.copytree(server.data, "whole")
+    server.start(data="whole")
     began = time.monotonic()
     real = call(*LEAVE, {"successor": "sam"}, 200)
     duration = time.monotonic() - began
     assert [each["old"] for each in real["replaced"]] == [each["old"] for each in preview["replaced"]]
     assert real["ended"] == real["shortened"] == []
     assert has_left(ann)
-    kill(server)
+    server.kill()
 
     # The change is saved near the end of the call.
-    server = start_on("before")
+    server.start()
     with ThreadPoolExecutor(1) as pool:
         reply = pool.submit(call, *LEAVE, {"successor": "sam"}, 200)
         time.sleep(0.95 * duration)
-        kill(server)
+        server.kill()
     failure = reply.exception()
     assert failure is None or isinstance(failure, (OSError, http.client.HTTPException)), failure
-    server = start_on("before")
+    server.start()
     assert has_left(ann) or failure
-finally:
-    server.kill()

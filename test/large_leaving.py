@@ -1,7 +1,7 @@
 #!/usr/bin/env python3
 """Previews the departure of someone who has granted thousands of entitlements to a large group."""
-from service import (ADMIN, add_entitlement, add_group, add_person, call, call_many, call_within,
-                     grant, join, start, year)
+from service import (ADMIN, Server, add_entitlement, add_group, add_person, call, call_many,
+                     call_within, grant, join, year)
 
 PEOPLE = [f"p{number:05}" for number in range(50_000)]
 DUTIES = [f"e{number:04}" for number in range(4_000)]
@@ -31,8 +31,7 @@ def owning(person, method, status):
     call_many([(ADMIN, method, f"/entitlements/{duty}/owners/{person}", None, status) for duty in DUTIES])
 
 
-server = start()
-try:
+with Server() as server:
     olga, ann, _ = map(hire, ["olga", "ann", "sam"])
     call_many([add_person(name) for name in PEOPLE] + [add_entitlement(duty, ["olga"]) for duty in DUTIES])
     add_team("all", PEOPLE)
@@ -65,5 +64,3 @@ try:
     add_team("most", teams[1:])
     call_many([grant(olga, duty, "most") for duty in DUTIES])
     check(preview("leave", "ann"), 50, "p00000", DUTIES, None)
-finally:
-    server.kill()

@@ -1,20 +1,20 @@
 #!/usr/bin/env python3
 """Previews revoking the most grants that one entitlement may have, and then revokes them."""
-from service import ADMIN, call, call_all, empty_server, grant, join
+from service import ADMIN, MAX_GRANTS, Server, call, call_many, grant, join
 
-PEOPLE, MAX_GRANTS = 1_000, 50_000
+PEOPLE = 1_000
 
-with empty_server(512):
+with Server(512):
     olga, ann, bo, _, _ = [call(ADMIN, "POST", "/people", {"name": name}, 201)["token"]
                            for name in ["olga", "ann", "bo", "cy", "sam"]]
     names = [f"p{number}" for number in range(PEOPLE)]
-    call_all([(ADMIN, "POST", "/people", {"name": name}, 201) for name in names])
+    call_many([(ADMIN, "POST", "/people", {"name": name}, 201) for name in names])
     call(ADMIN, "POST", "/entitlements", {"name": "pay", "owners": ["olga"]}, 201)
     call(ADMIN, "POST", "/groups", {"name": "managers"}, 201)
-    call_all([join("ann", "managers"), join("sam", "managers")])
+    call_many([join("ann", "managers"), join("sam", "managers")])
     made = [call(*grant(token, "pay", to, until=f"{year}-01-01T00:00:00Z"))
             for token, to, year in [(olga, "managers", 9040), (ann, "bo", 9039), (bo, "cy", 9038)]]
-    made += call_all([grant(ann, "pay", names[at % PEOPLE], until="9039-01-01T00:00:00Z")
+    made += call_many([grant(ann, "pay", names[at % PEOPLE], until="9039-01-01T00:00:00Z")
                       for at in range(MAX_GRANTS - 3)])
 
     revoke = ADMIN, "POST", f"/grants/{made[0]['id']}/revoke"

@@ -3,19 +3,19 @@
 import sys
 from itertools import count, cycle, islice
 from directories import OTHERS, SEARCHED, do_everyday_work, grow, hire_managers
-from service import (ADMIN, add_entitlement, add_group, add_person, call, call_until_full,
-                     empty_server, join, small_company)
+from service import (ADMIN, PLENTY, Server, add_entitlement, add_group, add_person, call,
+                     call_until_full, join, small_company)
 
 MEMORY_MB = int(sys.argv[1]) if len(sys.argv) > 1 else 64
 
 
 def fill_with_grants(name_size):
     managers, one_round = hire_managers(name_size)
-    return managers, len(call_until_full(islice(cycle(one_round), 49_990)))
+    return managers, len(call_until_full(islice(cycle(one_round), PLENTY)))
 
 
 for shape in SEARCHED + OTHERS:
-    with empty_server(MEMORY_MB):
+    with Server(MEMORY_MB):
         tokens, (a, _, _) = small_company()
         managers, made = fill_with_grants(64)
         do_everyday_work()
@@ -29,7 +29,7 @@ def listed():
 
 
 # Only what would add to the directory is refused.
-with empty_server(MEMORY_MB) as restart:
+with Server(MEMORY_MB) as server:
     tokens, (a, _, _) = small_company()
     for request in [add_group("spare"), join("bo", "spare"), add_entitlement("audit", []),
                     add_entitlement("order", ["sam", "bo"]),
@@ -65,6 +65,6 @@ with empty_server(MEMORY_MB) as restart:
         call(*request)
 
     # Nothing is kept for grants that have ended, so the directory can then use that memory.
-    restart()
+    server.restart()
     assert len(call(ADMIN, "POST", f"/grants/{a}/revoke", None, 200)["ended"]) == made + 3
     do_everyday_work()

@@ -1,10 +1,10 @@
 #!/usr/bin/env python3
 """Has an administrator add people to a server that's full of grants, and then ends the grants."""
 from itertools import repeat
-from service import (add_group, add_person, call, call_until_full, empty_server, join,
-                     plain_grant, small_company)
+from service import (Server, add_group, add_person, call, call_until_full, join, plain_grant,
+                     small_company)
 
-with empty_server(96):
+with Server(96):
     tokens, (a, _, _) = small_company()
     call(*add_group("all"))
     made = len(call_until_full(repeat(plain_grant(tokens["ann"], "pay", "cy"))))

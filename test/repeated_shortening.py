@@ -2,7 +2,8 @@
 """Has a manager shorten the same grants again and again, and then has their owner end them."""
 import json
 from datetime import date, timedelta
-from service import ADMIN, call, call_all, connect, empty_server, exchange, fill, grant
+from service import (ADMIN, PLENTY, Server, call, call_many, call_until_full, connect, exchange,
+                     grant)
 
 
 def check(source_count, grant_count, asks_for_help=False):
@@ -16,12 +17,12 @@ def check(source_count, grant_count, asks_for_help=False):
     call(ADMIN, "POST", "/entitlements", {"name": "pay", "owners": ["olga"]}, 201)
     root = call(*grant(olga, "pay", "ann"))["id"]
     ends = [f"{date(9999, 1, 1) - timedelta(days)}T00:00:00Z" for days in range(source_count)]
-    sources = [made["id"] for made in call_all([grant(ann, "pay", "bo", until=end) for end in ends])]
+    sources = [made["id"] for made in call_many([grant(ann, "pay", "bo", until=end) for end in ends])]
     is_full = not grant_count
     if is_full:
-        grant_count = fill(bo, "pay", "cy")
+        grant_count = len(call_until_full([grant(bo, "pay", "cy")] * PLENTY))
     else:
-        call_all([grant(bo, "pay", "cy")] * grant_count)
+        call_many([grant(bo, "pay", "cy")] * grant_count)
 
     def bos_grants():
         return call(bo, "GET", "/people/bo/grants", None, 200)
@@ -55,14 +56,14 @@ def check(source_count, grant_count, asks_for_help=False):
 
 
 for source_count, grant_count in [(20, None), (200, 3_000)]:
-    with empty_server(96):
+    with Server(96):
         assert any("error" in reply for reply in check(source_count, grant_count))
 
-with empty_server(96):
+with Server(96):
     counts = [(len(reply["ended"]), len(reply["shortened"])) for reply in check(20, 10)]
     assert counts == [(1, 10)] * 19 + [(11, 0)]
 
 # Nobody else is refused, and nor is Ann when she shortens the grants first, or ends them.
-with empty_server(96):
+with Server(96):
     replies = check(4, None, asks_for_help=True)
     assert [reply.get("error") for reply in replies] == [None, "memory", "memory", None]

@@ -1,43 +1,51 @@
 """Starts the built server and calls it, for the scripts beside this file."""
-import asyncio, contextlib, http.client, json, os, re, subprocess, tempfile, time, uuid
-from concurrent.futures import ThreadPoolExecutor
+import asyncio, http.client, json, os, re, shutil, subprocess, tempfile, time, uuid
 
 ADMIN = "a-token-for-this-script-only"
 EXPIRY = "9999-01-01T00:00:00Z"
 PORT = int(os.environ["PORT"])
-CALLERS, PER_ENTITLEMENT = 8, 49_992
+MAX_GRANTS = 50_000  # that one entitlement may have in force
+PLENTY = MAX_GRANTS - 8  # This leaves room for the grants that are the others' sources.
+TIMEOUT = 60
 
 
-def start(**settings):
-    env = dict(os.environ, ADMIN_TOKENS="root:" + ADMIN, **settings)
-    server = subprocess.Popen([os.environ["PROGRAM"]], env=env, stdout=subprocess.PIPE,
-                              stderr=open("server.log", "a"))
-    assert server.stdout.readline(), "the server didn't start"
-    return server
+class Server:
+    """The built server, which runs for as long as a `with` block does. It starts with no data."""
 
+    def __init__(self, memory_mb=None):
+        self.settings = {"STET_MEMORY": f"{memory_mb}M"} if memory_mb else {}
 
-@contextlib.contextmanager
-def empty_server(memory_mb):
-    """Gives a function that kills the server and starts it again."""
-    with tempfile.TemporaryDirectory(dir=".") as data:
-        settings = dict(STET_MEMORY=f"{memory_mb}M", DATA=data)
-        server = start(**settings)
+    def __enter__(self):
+        self.data = tempfile.mkdtemp(dir=".")
+        self.start()
+        return self
 
-        def restart():
-            nonlocal server
-            server.kill()
-            server.wait()
-            server = start(**settings)
+    def __exit__(self, *_):
+        self.kill()
+        shutil.rmtree(self.data)
 
-        try:
-            yield restart
-        finally:
-            server.kill()
-            server.wait()
+    def start(self, data=None):
+        env = dict(os.environ, ADMIN_TOKENS="root:" + ADMIN, DATA=data or self.data, **self.settings)
+        self.process = subprocess.Popen([os.environ["PROGRAM"]], env=env, stdout=subprocess.PIPE,
+                                        stderr=open("server.log", "a"))
+        assert self.process.stdout.readline(), "the server didn't start"
+
+    def kill(self):
+        self.process.kill()
+        self.process.wait()
+
+    def restart(self):
+        self.kill()
+        self.start()
+
+    def cpu_seconds(self):
+        with open(f"/proc/{self.process.pid}/stat") as stat:
+            user, system = stat.read().rsplit(")", 1)[1].split()[11:13]
+        return (int(user) + int(system)) / os.sysconf("SC_CLK_TCK")
 
 
 def connect():
-    return http.client.HTTPConnection("127.0.0.1", PORT, timeout=60)
+    return http.client.HTTPConnection("127.0.0.1", PORT, timeout=TIMEOUT)
 
 
 def exchange(connection, token, method, path, body, key=None):
@@ -65,26 +73,10 @@ def call(*request):
 
 def call_within(seconds, server, *request):
     """It counts the server's CPU time, since other scripts are competing for the machine."""
-    def used():
-        with open(f"/proc/{server.pid}/stat") as stat:
-            user, system = stat.read().rsplit(")", 1)[1].split()[11:13]
-        return (int(user) + int(system)) / os.sysconf("SC_CLK_TCK")
-
-    before = used()
+    before = server.cpu_seconds()
     reply = call(*request)
-    assert used() - before < seconds, f"{request[2]} took over {seconds} s"
+    assert server.cpu_seconds() - before < seconds, f"{request[2]} took over {seconds} s"
     return reply
-
-
-def call_all(requests, callers=32):
-    """Sends the requests from several callers at once, and returns the replies in order."""
-    def share(first):
-        connection = connect()
-        return [send(connection, *request) for request in requests[first::callers]]
-
-    with ThreadPoolExecutor(callers) as pool:
-        shares = list(pool.map(share, range(callers)))
-    return [shares[at % callers][at // callers] for at in range(len(requests))]
 
 
 def grant(token, entitlement, to, status=201, until=EXPIRY):
@@ -96,57 +88,42 @@ def join(member, group, status=204):
     return ADMIN, "PUT", f"/groups/{group}/members/{member}", None, status
 
 
-def fill(token, entitlement, holder):
-    """Returns how many grants were made, which is fewer than PER_ENTITLEMENT if memory is full."""
-    def share(_):
-        connection = connect()
-        for made in range(PER_ENTITLEMENT // CALLERS):
-            status, text = exchange(connection, *grant(token, entitlement, holder)[:-1])
-            if status == 507:
-                return made
-            assert status == 201, (status, text)
-        return PER_ENTITLEMENT // CALLERS
+def call_until_full(requests, is_keyed=False, callers=32):
+    """Sends the requests from several callers at once, each of whom stops at a 507 `memory`.
 
-    with ThreadPoolExecutor(CALLERS) as pool:
-        return sum(pool.map(share, range(CALLERS)))
-
-
-def call_until_full(requests, is_keyed=False):
-    """Sends the requests until one gets 507 `memory`, and returns the replies before that.
-
-    It's several times as fast as `call_all`, for a directory of hundreds of thousands of rows.
+    Returns the other replies, in order. It writes its own HTTP, which is several times as fast as
+    `http.client`, for a directory of hundreds of thousands of rows.
     """
     requests, replies = enumerate(requests), {}
 
     async def share():
-        nonlocal requests
         reader, writer = await asyncio.open_connection("127.0.0.1", PORT)
-        while each := next(requests, None):
-            number, (token, method, path, body, expected) = each
+        for number, (token, method, path, body, expected) in requests:
             text = json.dumps(body) if body else ""
             key = f"idempotency-key: {uuid.uuid4()}\r\n" if is_keyed else ""
             writer.write(f"{method} {path} HTTP/1.1\r\nhost: 127.0.0.1\r\nauthorization: Bearer {token}\r\n{key}"
                          f"content-type: application/json\r\ncontent-length: {len(text)}\r\n\r\n{text}".encode())
-            head = await reader.readuntil(b"\r\n\r\n")
+            async with asyncio.timeout(TIMEOUT):
+                head = await reader.readuntil(b"\r\n\r\n")
             status, size = int(head[9:12]), re.search(rb"content-length: (\d+)", head, re.I)
             reply = json.loads(await reader.readexactly(int(size[1]))) if size else None
             if status == expected:
                 replies[number] = reply
             else:
                 assert (status, reply["error"]) == (507, "memory"), (method, path, status, reply)
-                requests = iter([])
+                break
         writer.close()
 
     async def run():
-        await asyncio.gather(*[share() for _ in range(32)])
+        await asyncio.gather(*[share() for _ in range(callers)])
 
     asyncio.run(run())
     return [replies[number] for number in sorted(replies)]
 
 
-def call_many(requests, is_keyed=False):
+def call_many(requests, is_keyed=False, callers=32):
     """Sends the requests, which all have to be accepted, and returns the replies in order."""
-    replies = call_until_full(requests, is_keyed)
+    replies = call_until_full(requests, is_keyed, callers)
     assert len(replies) == len(requests), f"memory was full after {len(replies)} of {len(requests)}"
     return replies
 
