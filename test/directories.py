@@ -4,8 +4,9 @@ Each shape gives batches of requests for as long as it's asked. Try its names at
 which makes the most rows, and at their longest, which makes the largest.
 """
 from itertools import count
-from service import (ADMIN, add_entitlement, add_group, add_person, call, call_many,
-                     call_until_full, join, plain_grant)
+from api import (add_entitlement, add_group, add_owner, add_person, grant, hand_over, join,
+                 remove_member, separate)
+from service import COMPANY_END, call, call_many, call_until_full, hire, padded
 
 BATCH = 300
 
@@ -13,7 +14,7 @@ BATCH = 300
 def names(kind, name_size):
     """Gives batches of new names."""
     for first in count(0, BATCH):
-        yield [f"{kind}{number:x}".ljust(name_size, "-") for number in range(first, first + BATCH)]
+        yield [padded(f"{kind}{number:x}", name_size) for number in range(first, first + BATCH)]
 
 
 def managers_in_many_groups(managers, name_size):
@@ -53,7 +54,7 @@ def groups_inside_groups(managers, name_size):
 def many_owners(managers, name_size):
     for people in names("p", name_size):
         yield [add_person(name) for name in people]
-        yield [(ADMIN, "PUT", f"/entitlements/pay/owners/{name}", None, 204) for name in people]
+        yield [add_owner(name, "pay") for name in people]
 
 
 def a_manager_who_keeps_changing_groups(managers, name_size):
@@ -61,7 +62,7 @@ def a_manager_who_keeps_changing_groups(managers, name_size):
     yield [add_group(group) for group in groups]
     while True:
         yield [join(managers[0], group) for group in groups]
-        yield [(ADMIN, "DELETE", f"/groups/{group}/members/{managers[0]}", None, 200) for group in groups]
+        yield [remove_member(managers[0], group) for group in groups]
 
 
 def many_people(managers, name_size):
@@ -76,8 +77,7 @@ def many_groups(managers, name_size):
 
 def long_descriptions(managers, name_size):
     for duties in names("e", name_size):
-        yield [(ADMIN, "POST", "/entitlements", {"name": name, "description": "x" * 1_000}, 201)
-               for name in duties]
+        yield [add_entitlement(name, [], description="x" * 1_000) for name in duties]
 
 
 def entitlements_with_many_owners(managers, name_size):
@@ -91,7 +91,7 @@ def many_conflicts(managers, name_size):
     for duties in names("e", name_size):
         for duty in duties:
             yield [add_entitlement(duty, [])]
-            yield [(ADMIN, "PUT", f"/conflicts/{duty}/{rival}", None, 204) for rival in rivals]
+            yield [separate(duty, rival) for rival in rivals]
 
 
 def ownerships_handed_to_and_fro(managers, name_size):
@@ -100,7 +100,7 @@ def ownerships_handed_to_and_fro(managers, name_size):
     yield [add_entitlement(name, [one]) for name in next(names("e", name_size))]
     while True:
         for person, successor in [(one, other), (other, one)]:
-            yield [(ADMIN, "POST", f"/people/{person}/handover", {"successor": successor}, 200)]
+            yield [hand_over(person, successor)]
 
 
 # A revocation has to search these.
@@ -111,12 +111,17 @@ OTHERS = [many_people, many_groups, long_descriptions, entitlements_with_many_ow
           many_conflicts, ownerships_handed_to_and_fro]
 
 
-def hire_managers(name_size):
-    """Returns their names, and a grant for each of them to make."""
-    managers = next(names("m", name_size))
-    hired = call_many([add_person(name) for name in managers])
+def hire_managers(managers, holders):
+    """Adds them to `small_company`, and returns a grant for each to make, to their own holder."""
+    tokens = hire(managers)
     call_many([join(name, "managers") for name in managers])
-    return managers, [plain_grant(each["token"], "pay", to) for each, to in zip(hired, reversed(managers))]
+    return [grant(token, "pay", to, COMPANY_END) for token, to in zip(tokens, holders)]
+
+
+def hire_batch_of_managers(name_size):
+    """Returns their names too."""
+    managers = next(names("m", name_size))
+    return managers, hire_managers(managers, reversed(managers))
 
 
 def grow(shape, managers, name_size):
@@ -131,8 +136,8 @@ def grow(shape, managers, name_size):
 
 def do_everyday_work():
     """Adds 1,000 people with a membership each, which managers mustn't be able to stop."""
-    group = "newcomers".ljust(64, "-")
-    people = [f"new{number}".ljust(64, "-") for number in range(1_000)]
-    call(*add_group(group))
+    group = padded("newcomers")
+    people = [padded(f"new{number}") for number in range(1_000)]
+    call(add_group(group))
     call_many([add_person(name) for name in people], is_keyed=True)
     call_many([join(name, group) for name in people], is_keyed=True)

@@ -1,26 +1,22 @@
 #!/usr/bin/env python3
 """Previews revoking the most grants that one entitlement may have, and then revokes them."""
-from service import ADMIN, MAX_GRANTS, Server, call, call_many, grant, join
+from api import ADMIN, MAX_GRANTS, delegable_grant, revoke, year
+from service import Server, call, call_many, hire, small_company
 
 PEOPLE = 1_000
 
 with Server(512):
-    olga, ann, bo, _, _ = [call(ADMIN, "POST", "/people", {"name": name}, 201)["token"]
-                           for name in ["olga", "ann", "bo", "cy", "sam"]]
+    tokens, made = small_company()
     names = [f"p{number}" for number in range(PEOPLE)]
-    call_many([(ADMIN, "POST", "/people", {"name": name}, 201) for name in names])
-    call(ADMIN, "POST", "/entitlements", {"name": "pay", "owners": ["olga"]}, 201)
-    call(ADMIN, "POST", "/groups", {"name": "managers"}, 201)
-    call_many([join("ann", "managers"), join("sam", "managers")])
-    made = [call(*grant(token, "pay", to, until=f"{year}-01-01T00:00:00Z"))
-            for token, to, year in [(olga, "managers", 9040), (ann, "bo", 9039), (bo, "cy", 9038)]]
-    made += call_many([grant(ann, "pay", names[at % PEOPLE], until="9039-01-01T00:00:00Z")
-                      for at in range(MAX_GRANTS - 3)])
+    hire(names)
+    others = [delegable_grant(tokens["ann"], "pay", names[at % PEOPLE], until=year(9039))
+              for at in range(MAX_GRANTS - len(made))]
+    made += [each["id"] for each in call_many(others)]
 
-    revoke = ADMIN, "POST", f"/grants/{made[0]['id']}/revoke"
-    preview = call(*revoke, {"preview": True}, 200)
-    assert sorted(preview["ended"]) == sorted(each["id"] for each in made)
+    revocation = revoke(ADMIN, made[0])
+    preview = call(revocation.previewed())
+    assert sorted(preview["ended"]) == sorted(made)
     assert preview["people_affected"] == PEOPLE + 4
     assert preview["losses"] == [{"person": name, "entitlement": "pay", "until": None}
                                  for name in sorted(names + ["ann", "bo", "cy", "sam"])[:200]]
-    assert call(*revoke, None, 200) == {"ended": preview["ended"], "shortened": []}
+    assert call(revocation) == {"ended": preview["ended"], "shortened": []}

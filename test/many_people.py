@@ -1,13 +1,13 @@
 #!/usr/bin/env python3
 """Has an administrator add people to a server that's full of grants, and then ends the grants."""
 from itertools import repeat
-from service import (Server, add_group, add_person, call, call_until_full, join, plain_grant,
-                     small_company)
+from api import add_group, add_person, grant, join, revoke
+from service import COMPANY_END, Server, call, call_until_full, holdings, small_company
 
 with Server(96):
     tokens, (a, _, _) = small_company()
-    call(*add_group("all"))
-    made = len(call_until_full(repeat(plain_grant(tokens["ann"], "pay", "cy"))))
+    call(add_group("all"))
+    made = len(call_until_full(repeat(grant(tokens["ann"], "pay", "cy", COMPANY_END))))
     assert made >= 8_000
 
     people = 0
@@ -21,5 +21,5 @@ with Server(96):
     print(f"{made} grants, and then {people} people")
     assert people >= 1_000
 
-    assert len(call(tokens["olga"], "POST", f"/grants/{a}/revoke", None, 200)["ended"]) == made + 3
-    assert call(tokens["cy"], "GET", "/me/access", None, 200)["holds"] == []
+    assert len(call(revoke(tokens["olga"], a))["ended"]) == made + 3
+    assert holdings(tokens["cy"]) == []

@@ -1,12 +1,12 @@
 """Starts the built server and calls it, for the scripts beside this file."""
 import asyncio, http.client, json, os, re, shutil, subprocess, tempfile, time, uuid
+from api import (ADMIN, MAX_GRANTS, add_entitlement, add_group, add_person, delegable_grant, get,
+                 grant, join, year)
 
-ADMIN = "a-token-for-this-script-only"
-EXPIRY = "9999-01-01T00:00:00Z"
 PORT = int(os.environ["PORT"])
-MAX_GRANTS = 50_000  # that one entitlement may have in force
 PLENTY = MAX_GRANTS - 8  # This leaves room for the grants that are the others' sources.
-TIMEOUT = 60
+TIMEOUT = 60  # seconds, for each request
+LONGEST = 64  # bytes, for a name
 
 
 class Server:
@@ -48,44 +48,56 @@ def connect():
     return http.client.HTTPConnection("127.0.0.1", PORT, timeout=TIMEOUT)
 
 
-def exchange(connection, token, method, path, body, key=None):
-    headers = {"authorization": "Bearer " + token, "content-type": "application/json"}
-    if key:
-        headers["idempotency-key"] = key
-    connection.request(method, path, body and json.dumps(body), headers)
+def headers_of(request, is_keyed):
+    headers = {"authorization": "Bearer " + request.token, "content-type": "application/json"}
+    return {**headers, "idempotency-key": str(uuid.uuid4())} if is_keyed else headers
+
+
+def body_of(request):
+    return "" if request.body is None else json.dumps(request.body)
+
+
+def exchange(request, connection=None, is_keyed=False):
+    """Returns the reply's status and its bytes, whatever they are."""
+    connection = connection or connect()
+    connection.request(request.method, request.path, body_of(request) or None, headers_of(request, is_keyed))
     response = connection.getresponse()
     return response.status, response.read()
 
 
-def send(connection, token, method, path, body, expected):
-    status, text = exchange(connection, token, method, path, body)
-    assert status == expected, (method, path, status, text[:300])
+def check_is_for_memory(request, status, text):
+    assert status == 507 and json.loads(text)["error"] == "memory", (request, status, text[:300])
+
+
+def call_unless_full(request, is_keyed=False):
+    """Returns the reply, or None if it's refused for memory. Nothing else may go wrong."""
+    status, text = exchange(request, is_keyed=is_keyed)
+    if status == request.status:
+        return json.loads(text)
+    check_is_for_memory(request, status, text)
+
+
+def send(request, connection=None):
+    """Returns the reply, which has to have the request's status."""
+    status, text = exchange(request, connection)
+    assert status == request.status, (request, status, text[:300])
     return json.loads(text) if text else None
 
 
-def call(*request):
+def call(request):
     """Sends one request, and prints how long it took."""
     began = time.monotonic()
-    reply = send(connect(), *request)
-    print(f"{time.monotonic() - began:6.3f} s  {request[1]} {request[2]} {request[4]}")
+    reply = send(request)
+    print(f"{time.monotonic() - began:6.3f} s  {request.method} {request.path} {request.status}")
     return reply
 
 
-def call_within(seconds, server, *request):
+def call_within(seconds, server, request):
     """It counts the server's CPU time, since other scripts are competing for the machine."""
     before = server.cpu_seconds()
-    reply = call(*request)
-    assert server.cpu_seconds() - before < seconds, f"{request[2]} took over {seconds} s"
+    reply = call(request)
+    assert server.cpu_seconds() - before < seconds, f"{request.path} took over {seconds} s"
     return reply
-
-
-def grant(token, entitlement, to, status=201, until=EXPIRY):
-    body = {"entitlement": entitlement, "to": to, "expires_at": until, "may_delegate": True}
-    return token, "POST", "/grants", body, status
-
-
-def join(member, group, status=204):
-    return ADMIN, "PUT", f"/groups/{group}/members/{member}", None, status
 
 
 def call_until_full(requests, is_keyed=False, callers=32):
@@ -98,20 +110,19 @@ def call_until_full(requests, is_keyed=False, callers=32):
 
     async def share():
         reader, writer = await asyncio.open_connection("127.0.0.1", PORT)
-        for number, (token, method, path, body, expected) in requests:
-            text = json.dumps(body) if body else ""
-            key = f"idempotency-key: {uuid.uuid4()}\r\n" if is_keyed else ""
-            writer.write(f"{method} {path} HTTP/1.1\r\nhost: 127.0.0.1\r\nauthorization: Bearer {token}\r\n{key}"
-                         f"content-type: application/json\r\ncontent-length: {len(text)}\r\n\r\n{text}".encode())
+        for number, request in requests:
+            body = body_of(request)
+            headers = "".join(f"{name}: {value}\r\n" for name, value in headers_of(request, is_keyed).items())
+            writer.write(f"{request.method} {request.path} HTTP/1.1\r\nhost: 127.0.0.1\r\n{headers}"
+                         f"content-length: {len(body)}\r\n\r\n{body}".encode())
             async with asyncio.timeout(TIMEOUT):
                 head = await reader.readuntil(b"\r\n\r\n")
             status, size = int(head[9:12]), re.search(rb"content-length: (\d+)", head, re.I)
-            reply = json.loads(await reader.readexactly(int(size[1]))) if size else None
-            if status == expected:
-                replies[number] = reply
-            else:
-                assert (status, reply["error"]) == (507, "memory"), (method, path, status, reply)
+            text = await reader.readexactly(int(size[1])) if size else b""
+            if status != request.status:
+                check_is_for_memory(request, status, text)
                 break
+            replies[number] = json.loads(text) if text else None
         writer.close()
 
     async def run():
@@ -128,38 +139,40 @@ def call_many(requests, is_keyed=False, callers=32):
     return replies
 
 
-def add_person(name):
-    return ADMIN, "POST", "/people", {"name": name}, 201
+def padded(name, size=LONGEST):
+    return name.ljust(size, "-")
 
 
-def add_group(name):
-    return ADMIN, "POST", "/groups", {"name": name}, 201
+def hire(names):
+    """Returns their tokens, in order."""
+    return [reply["token"] for reply in call_many([add_person(name) for name in names])]
 
 
-def add_entitlement(name, owners):
-    return ADMIN, "POST", "/entitlements", {"name": name, "owners": owners}, 201
+def add_group_of(members, name):
+    call_many([add_group(name)])
+    call_many([join(member, name) for member in members])
 
 
-def plain_grant(token, entitlement, to):
-    """One that can't be delegated, and ends before those of `small_company` do."""
-    return token, "POST", "/grants", {"entitlement": entitlement, "to": to, "expires_at": year(9038)}, 201
+def holdings(token):
+    return call(get(token, "/me/access"))["holds"]
 
 
-def year(number):
-    return f"{number}-01-01T00:00:00Z"
+COMPANY_END = year(9038)  # No grant of `small_company` ends before this.
 
 
-def small_company():
+def small_company(name_size=0):
     """Olga grants pay to managers, who are Ann and Sam. Ann grants it to Bo, and he to Cy.
 
-    Returns their tokens by name, and the ids of the three grants.
+    The people's names and the entitlement's are padded to that size. Returns the people's tokens by
+    their short names, and the ids of the three grants.
     """
-    names = ["olga", "ann", "sam", "bo", "cy"]
-    tokens = {name: call(*add_person(name))["token"] for name in names}
-    call_many([add_entitlement("pay", ["olga"]), add_group("managers")])
-    call_many([join("ann", "managers"), join("sam", "managers")])
-    return tokens, [call(*request)["id"] for request in [
-        grant(tokens["olga"], "pay", "managers", until=year(9040)),
-        grant(tokens["ann"], "pay", "bo", until=year(9039)),
-        plain_grant(tokens["bo"], "pay", "cy"),
+    short_names = ["olga", "ann", "sam", "bo", "cy"]
+    olga, ann, sam, bo, cy, pay = [padded(name, name_size) for name in short_names + ["pay"]]
+    tokens = dict(zip(short_names, hire([olga, ann, sam, bo, cy])))
+    call(add_entitlement(pay, [olga]))
+    add_group_of([ann, sam], "managers")
+    return tokens, [call(request)["id"] for request in [
+        delegable_grant(tokens["olga"], pay, "managers", until=year(9040)),
+        delegable_grant(tokens["ann"], pay, bo, until=year(9039)),
+        grant(tokens["bo"], pay, cy, until=COMPANY_END),
     ]]
