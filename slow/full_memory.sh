@@ -1,6 +1,6 @@
 #!/bin/sh
 # Runs the scripts that fill the server, with more memory than the gate gives them.
-# Run `stet build` first. It takes several minutes.
+# Run `stet build` first. It takes about 25 minutes on four cores.
 project=$(cd "$(dirname "$0")/.." && pwd)
 folder=$(mktemp -d)
 trap 'rm -rf "$folder"' EXIT
