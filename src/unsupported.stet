@@ -188,6 +188,7 @@ fn rights_among(
       }
     }
 
+    // Each grant that's a source was given to the search as a link.
     prove every id: Text {
       if state.grants.row(id) is some(grant)
           and network_without(state, entitlement, at, without).is_source(grant) {

@@ -5,8 +5,8 @@ import json
 import url
 import server/http { Request }
 
-// Every route begins with this. The library ignores a query's unknown parameters, and a body that
-// isn't read. It does refuse unknown fields in one that is.
+// Every route calls this before it reads or writes. The library ignores a query's unknown
+// parameters, and a body that isn't read. It does refuse unknown fields in one that is.
 pub fn allow_only(request: Request, parameters: [Str], reads_body: Bool = false) {
   (_, query) = request.target().cut('?')
   if not url.parse_query(query else "").all(parameter => parameters.has(parameter.name)) {
